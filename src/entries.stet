@@ -1,0 +1,102 @@
+// The journal's entries, and the rules that decide which of them recovery replays.
+//
+// A change is logged as `begin`, its cancellations and images, `commit` and `settled`. Nothing is
+// added after a change that was cut short, so only the journal's last change can lack its commit.
+import bytes { Bytes }
+import ./bookkeeping { Image }
+import ./pages { Page }
+
+pub type Entry =
+  | begin(description: Text)
+  | cancel(Page)  // The page now holds sound, so its older images mustn't be replayed.
+  | image(Image)
+  | commit(page_count: Page)  // The change counts, and the store now has this many pages.
+  | settled                   // The commit is known to be on disk.
+
+pub Entry is Bytes { is_saved = true }
+
+// What recovery does with an entry. `by` is the position of a cancellation.
+pub type Verdict = applied | cancelled(by: Size) | uncommitted
+
+spec fn is_committed(entries: [Entry], at: Int) -> Bool {
+  any later in 0..entries.size { later >= at and entries[later] is :commit(_) }
+}
+
+spec fn is_cancellation_of(entry: Entry, page: Int) -> Bool {
+  entry is :cancel(cancelled) and cancelled == page
+}
+
+// Whether the entry at `by` is a committed cancellation that's newer than the image at `at`.
+spec fn suppresses(entries: [Entry], by: Int, at: Int) -> Bool {
+  0 <= at < by < entries.size
+    and entries[at] is :image(image)
+    and is_cancellation_of(entries[by], image.page)
+    and is_committed(entries, by)
+}
+
+spec fn is_applied(entries: [Entry], at: Int) -> Bool {
+  is_committed(entries, at) and every by in 0..entries.size { not suppresses(entries, by, at) }
+}
+
+spec fn is_right(verdict: Verdict, entries: [Entry], at: Int) -> Bool {
+  match verdict {
+    :applied => is_applied(entries, at)
+    :cancelled(by) => suppresses(entries, by, at)
+    :uncommitted => not is_committed(entries, at)
+  }
+}
+
+// Returns how many entries there are up to and including the last commit.
+fn committed_count(entries: [Entry]) -> Size {
+  claim result <= entries.size
+  claim every at in 0..entries.size { (at < result) == is_committed(entries, at) }
+
+  last = entries.find_last_where(entry => entry is :commit(_)) else return 0
+  last + 1
+}
+
+// Returns a verdict for each entry.
+pub fn verdicts(entries: [Entry]) -> List<Verdict> {
+  claim result.size == entries.size
+  claim every at in 0..entries.size { is_right(result[at], entries, at) }
+
+  committed = committed_count(entries)
+  var found = List.filled(entries.size, Verdict.uncommitted)
+
+  // Going from newest to oldest, this holds just the cancellations that are newer than the entry.
+  var cancellations = Map<Page, Size>()
+  for at in reverse 0..committed {
+    invariant found.size == entries.size
+    invariant every done in at..entries.size { is_right(found[done], entries, done) }
+    invariant every page, by in cancellations {
+      at <= by < committed and is_cancellation_of(entries[by], page)
+    }
+
+    invariant every done in at..committed {
+      if entries[done] is :cancel(page) { cancellations.has(page) }
+    }
+
+    found[at] = :applied
+    match entries[at] {
+      :cancel(page) => cancellations[page] = at
+      :image(image) => if cancellations.get(image.page) is some(by) { found[at] = :cancelled(by) }
+      :begin(_) | :commit(_) | :settled => {}
+    }
+  }
+
+  found
+}
+
+// Returns the images that recovery writes, oldest first.
+pub fn replayed_images(entries: [Entry]) -> List<Image> {
+  claim result == range_list(0, entries.size).filter_map(at => {
+    if is_applied(entries, at) and entries[at] is :image(image) { some(image) } else { none }
+  })
+
+  var images = List<Image>()
+  for at, verdict in verdicts(entries) {
+    if verdict is :applied and entries[at] is :image(image) { images.push(image) }
+  }
+
+  images
+}
