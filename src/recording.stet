@@ -1,0 +1,69 @@
+// Where one recording's sound is, and the pointer pages that say so.
+import crc
+import ./bookkeeping { Image, Listing, Name, PointerPage, extents_per_page }
+import ./damage { Damage }
+import ./pages { Extent, Page, page_size }
+import ./space { Space }
+
+// The sound fills `extents` in order, and only its last page may be partly full.
+pub data Recording {
+  name: Name,
+  size: Size = 0,
+  checksum: u32 = 0,
+  extents: List<Extent> = [],
+  pointer_pages: List<Page> = [],
+}
+
+// Follows a listing's chain of pointer pages.
+pub fn Recording.load<E>(
+  listing: Listing,
+  read_page: fn(Page) -> PointerPage fails E | Damage,
+) -> Recording {
+  var recording = Recording { name: listing.name, size: listing.size, checksum: listing.checksum }
+  var next = listing.pointers, pages_left = listing.size.ceil_div(page_size)
+  while next is some(page) {
+    pointers = read_page(page)
+    fewest = if pointers.next is none { 1 } else { extents_per_page }
+    if pointers.extents.size < fewest { fail Damage.bad_page(page) }
+
+    pages_left -= pointers.extents.sum(extent => Int(extent.page_count()))
+    if pages_left < 0 { fail Damage.wrong_length(listing.name) }
+    recording.extents.extend(pointers.extents)
+    recording.pointer_pages.push(page)
+    next = pointers.next
+  }
+
+  if pages_left > 0 { fail Damage.wrong_length(listing.name) }
+  recording
+}
+
+pub fn Recording.listing(self) -> Listing {
+  Listing { name: @name, size: @size, checksum: @checksum, pointers: @pointer_pages.first() }
+}
+
+pub fn Recording.pointer_images(self) -> List<Image> {
+  List.filled_by(@pointer_pages.size, at => {
+    extents = copy @extents[at * extents_per_page..].first_items(extents_per_page)
+    pointers = PointerPage { extents, next: @pointer_pages.get(at + 1) }
+    Image { page: @pointer_pages[at], contents: :pointers(pointers) }
+  })
+}
+
+// Notes that `sound` was written to `extent`, which is new to this recording.
+pub fn Recording.add_sound(edit self, extent: Extent, sound: [u8]) {
+  require @size % page_size == 0, sound.size.ceil_div(page_size) == extent.page_count()
+
+  @size += sound.size
+  @checksum = crc.crc32c(@checksum, sound)
+  if edit @extents.last() is some(last) and last.end == extent.start {
+    last = Extent { start: last.start, end: extent.end }
+  } else {
+    @extents.push(extent)
+  }
+}
+
+pub fn Recording.allocate_pointer_pages(edit self, edit space: Space) {
+  while @pointer_pages.size * extents_per_page < @extents.size {
+    @pointer_pages.push(space.allocate(1).start)
+  }
+}
