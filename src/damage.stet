@@ -1,7 +1,7 @@
 // The ways that a store's files can be wrong, none of which a kill or a power cut can cause.
 import ./pages { Page }
 
-pub type Damage = bad_page(Page) | wrong_length(name: Text) | listed_twice(name: Text)
+pub type Damage = bad_page(Page) | wrong_length(name: Text) | listed_twice(name: Text) | overlap
 
 pub Damage is Shown {
   fn text(self) -> LogLine {
@@ -9,6 +9,7 @@ pub Damage is Shown {
       :bad_page(page) => "bookkeeping page {page} isn't valid"
       :wrong_length(name) => "the pages of {name} don't add up to its size"
       :listed_twice(name) => "the directory lists {name} twice"
+      :overlap => "a page has two owners, or is past the end of the store"
     }
   }
 }

@@ -1,0 +1,146 @@
+// All of a store's bookkeeping, in memory. A method that changes it returns the images of just the
+// pages that have changed, for the journal.
+import ./bookkeeping { Contents, DirectoryPage, Image, listings_per_page, root_page }
+import ./damage { Damage }
+import ./pages { Extent, Page }
+import ./recording { Recording }
+import ./space { Space }
+
+// The recordings that one directory page lists.
+pub data Shelf { page: Page, recordings: List<Recording> }
+
+// The shelves are in the order of the directory's chain, so the first is the root.
+pub type Catalog { pub readonly shelves: List<Shelf> }
+
+pub fn Catalog.load<E>(read_page: fn(Page) -> Contents fails E | Damage) -> Catalog {
+  var shelves = List<Shelf>(), names = Set<Text>(), visited = Set<Page>()
+  var next: Page? = root_page
+  while next is some(page) {
+    visit(edit visited, page)
+    :directory(directory) = read_page(page) else fail Damage.bad_page(page)
+
+    var recordings = List<Recording>()
+    for listing in directory.listings {
+      if not names.add(listing.name) { fail Damage.listed_twice(listing.name) }
+      recordings.push(Recording.load(listing, pointer_page => {
+        visit(edit visited, pointer_page)
+        :pointers(pointers) = read_page(pointer_page) else fail Damage.bad_page(pointer_page)
+        pointers
+      }))
+    }
+
+    shelves.push(Shelf { page, recordings })
+    next = directory.next
+  }
+
+  Catalog { shelves }
+}
+
+// Stops a damaged chain from going round in a circle.
+fn visit(edit visited: Set<Page>, page: Page) {
+  if not visited.add(page) { fail Damage.overlap }
+}
+
+pub fn Catalog.find(self, name: Str) -> Recording? {
+  (shelf, slot) = try @place_of(name)
+  @shelves[shelf].recordings[slot]
+}
+
+fn Catalog.place_of(self, name: Str) -> (Size, Size)? {
+  for at, shelf in @shelves {
+    if shelf.recordings.find_where(each => each.name == name) is some(slot) { return (at, slot) }
+  }
+
+  none
+}
+
+pub fn Catalog.recordings(self) -> List<Recording> {
+  @shelves.flat_map(shelf => copy shelf.recordings)
+}
+
+pub spec fn Catalog.holds_sound(self, page: Int) -> Bool {
+  any shelf in @shelves {
+    any recording in shelf.recordings {
+      any extent in recording.extents { extent.start <= page < extent.end }
+    }
+  }
+}
+
+pub spec fn Catalog.holds_bookkeeping(self, page: Int) -> Bool {
+  any shelf in @shelves {
+    shelf.page == page or any recording in shelf.recordings {
+      any own in recording.pointer_pages { own == page }
+    }
+  }
+}
+
+fn Catalog.sound_extents(self) -> List<Extent> {
+  claim every page: Int {
+    if @holds_sound(page) { result.any(extent => extent.has(page)) }
+  }
+
+  @shelves.flat_map(shelf => shelf.recordings.flat_map(recording => copy recording.extents))
+}
+
+fn Catalog.bookkeeping_pages(self) -> List<Page> {
+  claim every page: Int {
+    if @holds_bookkeeping(page) {
+      any own in result { own == page }
+    }
+  }
+
+  @shelves.map(shelf => shelf.page)
+    + @shelves.flat_map(shelf => shelf.recordings.flat_map(each => copy each.pointer_pages))
+}
+
+pub fn Catalog.free_space(self, page_count: Page) -> Space {
+  claim if succeeds {
+    every page: Page {
+      if result.is_free(page) { not @holds_sound(page) and not @holds_bookkeeping(page) }
+    }
+  }
+
+  used = @sound_extents() + @bookkeeping_pages().map(page => Extent.of_page(page))
+  Space.around(used, page_count) else fail Damage.overlap
+}
+
+// Adds the recording, or replaces the one of its name, which it has to be an extension of.
+pub fn Catalog.put(edit self, take recording: Recording, edit space: Space) -> List<Image> {
+  recording.allocate_pointer_pages(edit space)
+  var images = recording.pointer_images()
+
+  if @place_of(recording.name) is some((at, slot)) {
+    unchanged = @shelves[at].recordings[slot].pointer_images()
+    images.retain(image => not unchanged.has(image))
+    @shelves[at].recordings[slot] = recording
+    images.push(@image_of(at))
+  } else if @shelves.find_where(shelf => shelf.recordings.size < listings_per_page) is some(at) {
+    @shelves[at].recordings.push(recording)
+    images.push(@image_of(at))
+  } else {
+    @shelves.push(Shelf { page: space.allocate(1).start, recordings: [recording] })
+    images.extend([@image_of(@shelves.size - 2), @image_of(@shelves.size - 1)])
+  }
+
+  images
+}
+
+// Returns none if there's no such recording. A directory page that's left empty is dropped from the
+// chain, unless it's the root.
+pub fn Catalog.remove(edit self, name: Str) -> Image? {
+  (at, slot) = try @place_of(name)
+  _ = @shelves[at].recordings.remove(slot)
+  if at == 0 or not @shelves[at].recordings.is_empty() { return @image_of(at) }
+
+  _ = @shelves.remove(at)
+  @image_of(at - 1)
+}
+
+fn Catalog.image_of(self, at: Int) -> Image {
+  directory = DirectoryPage {
+    listings: @shelves[at].recordings.map(recording => recording.listing()),
+    next: @shelves.get(at + 1)?.page,
+  }
+
+  Image { page: @shelves[at].page, contents: :directory(directory) }
+}

@@ -1,0 +1,68 @@
+import ./bookkeeping { empty_root }
+
+// A store with no files: the latest image of each bookkeeping page.
+type Book { images: Map<Page, Contents> = Map(), page_count: Page = 1 }
+
+fn Book.new() -> Book {
+  var book = Book {}
+  book.apply([empty_root()])
+  book
+}
+
+fn Book.apply(edit self, images: [Image]) {
+  for image in images { @images[image.page] = image.contents }
+}
+
+fn Book.catalog(self) -> Catalog {
+  Catalog.load(page => @images.get(page) else fail Damage.bad_page(page))
+}
+
+// Adds a page of sound to the recording, which may be new, and returns the pages that changed.
+fn Book.grow(edit self, name: Str) -> List<Page> {
+  var catalog = @catalog()
+  var space = catalog.free_space(@page_count)
+  var recording = catalog.find(name) else Recording { name }
+  recording.add_sound(space.allocate(1), List.filled(pages.page_size, u8(1)))
+  images = catalog.put(recording, edit space)
+
+  @apply(images)
+  @page_count = space.page_count
+  expect @catalog() == catalog
+  images.map(image => image.page)
+}
+
+fn Book.delete(edit self, name: Str) {
+  var catalog = @catalog()
+  @apply([catalog.remove(name) else panic("it's listed")])
+  expect @catalog() == catalog and catalog.find(name) is none
+}
+
+test "the directory grows by a page, and drops one that's empty" {
+  var book = Book.new()
+  for number in 0..25 { _ = book.grow("take {number}") }
+  expect book.catalog().shelves.map(shelf => shelf.recordings.size) == [12, 12, 1]
+
+  for number in 0..24 { book.delete("take {number}") }
+  expect book.catalog().shelves.map(shelf => shelf.recordings.size) == [0, 1]
+}
+
+test "an extension changes only the last pointer page and the directory" {
+  var book = Book.new()
+  for _ in 0..201 { _ = (book.grow("a"), book.grow("b")) }
+  pointer_pages = book.catalog().find("a")?.pointer_pages else panic("it's listed")
+  expect pointer_pages.size == 2
+  expect book.grow("a") == [pointer_pages[1], root_page]
+}
+
+test "a directory that goes round in a circle is damage" {
+  var book = Book.new()
+  book.images[root_page] = :directory(DirectoryPage { listings: [], next: root_page })
+  expect book.catalog() fails Damage.overlap
+}
+
+test "a name that's listed twice is damage" {
+  var book = Book.new()
+  listing = Recording { name: "a" }.listing()
+  book.images[root_page] = :directory(DirectoryPage { listings: [listing, listing], next: none })
+  expect book.catalog() fails Damage.listed_twice("a")
+}
