@@ -1,11 +1,19 @@
 // The ways that a store's files can be wrong, none of which a kill or a power cut can cause.
 import ./pages { Page }
 
-pub type Damage = bad_page(Page) | wrong_length(name: Text) | listed_twice(name: Text) | overlap
+pub type Damage =
+  | bad_header
+  | bad_entry(number: Size)
+  | bad_page(Page)
+  | wrong_length(name: Text)
+  | listed_twice(name: Text)
+  | overlap
 
 pub Damage is Shown {
   fn text(self) -> LogLine {
     match self {
+      :bad_header => "the journal's header isn't valid"
+      :bad_entry(number) => "journal entry {number} isn't valid"
       :bad_page(page) => "bookkeeping page {page} isn't valid"
       :wrong_length(name) => "the pages of {name} don't add up to its size"
       :listed_twice(name) => "the directory lists {name} twice"
