@@ -8,6 +8,7 @@ pub type Damage =
   | wrong_length(name: Text)
   | listed_twice(name: Text)
   | overlap
+  | cut_short
 
 pub Damage is Shown {
   fn text(self) -> LogLine {
@@ -18,6 +19,7 @@ pub Damage is Shown {
       :wrong_length(name) => "the pages of {name} don't add up to its size"
       :listed_twice(name) => "the directory lists {name} twice"
       :overlap => "a page has two owners, or is past the end of the store"
+      :cut_short => "the file of pages is too short"
     }
   }
 }

@@ -1,0 +1,65 @@
+// A store is a folder with two files, the volume and the journal. Its state is what the volume
+// would hold if the journal were replayed, and it can be read without doing that.
+import io
+import ./bookkeeping { Contents }
+import ./catalog { Catalog }
+import ./entries
+import ./journal { Journal }
+import ./journal_file
+import ./pages { Page }
+import ./volume { Volume }
+
+// The reasons to turn a request down. None of them changes any recording.
+pub type Refusal = no_store | store_exists | busy
+
+pub Refusal is Shown {
+  fn text(self) -> LogLine {
+    match self {
+      :no_store => "there's no store in that folder"
+      :store_exists => "that folder already has a store's files"
+      :busy => "the store is busy"
+    }
+  }
+}
+
+// Holds the store's lock until it's dropped.
+pub type Store {
+  lock: io.Lock,
+  volume: Volume,
+  pub readonly journal: Journal,
+  pub readonly catalog: Catalog,
+}
+
+// The journal comes last, since it's what makes the folder a store.
+pub fn create(folder: Path, wait: Duration) {
+  io.make_folders(folder)
+  _lock = lock_folder(folder, wait, is_shared: false)
+  if journal_file.exists(folder) or not volume.create(folder) { fail Refusal.store_exists }
+  journal_file.save(folder, Journal.new())
+}
+
+fn lock_folder(folder: Path, wait: Duration, is_shared: Bool) -> io.Lock {
+  io.lock("{folder}/", wait, shared: is_shared) catch e {
+    if e.reason is :busy { fail Refusal.busy }
+    if e.reason is :missing { fail Refusal.no_store }
+    fail e
+  }
+}
+
+// Other readers can have the store open too, but nobody can change it meanwhile.
+pub fn Store.open_to_read(folder: Path, wait: Duration) -> Store {
+  lock = lock_folder(folder, wait, is_shared: true)
+  if not journal_file.exists(folder) { fail Refusal.no_store }
+
+  journal = journal_file.load(folder)
+  volume = Volume.open_to_read(folder)
+  catalog = load_catalog(journal, volume)
+  Store { lock, volume, journal, catalog }
+}
+
+fn load_catalog(journal: Journal, volume: Volume) -> Catalog {
+  var logged = Map<Page, Contents>()
+  for image in entries.replayed_images(journal.entries) { logged[image.page] = image.contents }
+
+  Catalog.load(page => logged.get(page) else volume.read_bookkeeping(page))
+}

@@ -1,0 +1,28 @@
+// The file that holds all of a store's pages, both sound and bookkeeping.
+import io
+import ./bookkeeping { Contents }
+import ./damage { Damage }
+import ./pages { Page, page_size }
+
+pub type Volume { file: io.File }
+
+fn path_in(folder: Path) -> Path { "{folder}/pages" }
+
+// Returns false if the folder has a volume that holds anything. A blank one is only what's left of
+// an earlier try.
+pub fn create(folder: Path) -> Bool {
+  blank = bookkeeping.empty_root().sealed()
+  if io.stat(path_in(folder)) is some(stat) {
+    if stat.size != blank.size or io.read(path_in(folder)) != blank { return false }
+  }
+
+  io.save(path_in(folder), blank)
+  true
+}
+
+pub fn Volume.open_to_read(folder: Path) -> Volume { Volume { file: io.open(path_in(folder)) } }
+
+pub fn Volume.read_bookkeeping(self, page: Page) -> Contents {
+  sealed = @file.read_exact(page * page_size, page_size) else fail Damage.cut_short
+  bookkeeping.decode(page, sealed) else fail Damage.bad_page(page)
+}
