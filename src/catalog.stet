@@ -74,6 +74,12 @@ pub spec fn Catalog.holds_bookkeeping(self, page: Int) -> Bool {
   }
 }
 
+pub fn Catalog.has_sound_at(self, page: Page) -> Bool {
+  claim result == @holds_sound(page)
+
+  @shelves.any(shelf => shelf.recordings.any(each => each.extents.any(extent => extent.has(page))))
+}
+
 fn Catalog.sound_extents(self) -> List<Extent> {
   claim every page: Int {
     if @holds_sound(page) { result.any(extent => extent.has(page)) }

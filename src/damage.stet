@@ -9,6 +9,7 @@ pub type Damage =
   | listed_twice(name: Text)
   | overlap
   | cut_short
+  | image_over_sound(Page)
 
 pub Damage is Shown {
   fn text(self) -> LogLine {
@@ -20,6 +21,7 @@ pub Damage is Shown {
       :listed_twice(name) => "the directory lists {name} twice"
       :overlap => "a page has two owners, or is past the end of the store"
       :cut_short => "the file of pages is too short"
+      :image_over_sound(page) => "replaying the journal would overwrite the sound in page {page}"
     }
   }
 }

@@ -1,5 +1,9 @@
 // These tests run the real main on a simulated machine.
 import server/scenarios { CommandResult, read_file_bytes, remove_file, run_command, write_file }
+import ./bookkeeping { DirectoryPage, Image, Listing, PointerPage }
+import ./entries { Entry }
+import ./journal { journal_of }
+import ./pages { Extent, page_size }
 
 // Runs a scene on a machine that has an empty store in the folder s.
 fn with_store(scene: fn()) {
@@ -40,5 +44,52 @@ test "init finishes a store that was half made" with scenarios {
     remove_file("s/journal")
     expect run_command("s init") == CommandResult {}
     expect run_command("s list") == CommandResult {}
+  })
+}
+
+// Gives the store a recording in page 1, whose bookkeeping is only in the journal, as a kill just
+// after its commit would. `earlier` are entries that come before that bookkeeping.
+fn stage_recording(earlier: List<Entry>) {
+  root = read_file_bytes("s/pages") else panic("the store exists")
+  write_file("s/pages", root + List.filled(page_size, u8('x')) + List.filled(page_size, u8(0)))
+
+  pointers = PointerPage { extents: [Extent.of_page(1)], next: none }
+  listing = Listing { name: "a", size: page_size, checksum: 0, pointers: 2 }
+  directory = DirectoryPage { listings: [listing], next: none }
+  var logged: List<Entry> = [:begin("import a")]
+  logged.append(earlier)
+  logged.push(:image(Image { page: 2, contents: :pointers(pointers) }))
+  logged.push(:image(Image { page: 0, contents: :directory(directory) }))
+  logged.push(:commit(3))
+  write_file("s/journal", journal_of(logged).encode())
+}
+
+test "recovery replays a committed change once, and readers see it even before" with scenarios {
+  with_store(() => {
+    stage_recording([])
+    replay = """
+      import a (committed)
+        entry 2: replayed pointer page 2
+        entry 3: replayed directory page 0
+      2 replayed, 0 skipped
+      """
+    expect run_command("s list").stdout == "4096\ta\n"
+    expect run_command("s recover --dry-run").stdout
+      == "{replay}\nThis was a dry run, so nothing was written.\n"
+    expect run_command("s recover") == CommandResult { stdout: "{replay}\n" }
+    expect run_command("s recover") == CommandResult { stdout: "0 replayed, 0 skipped\n" }
+    expect run_command("s list").stdout == "4096\ta\n"
+  })
+}
+
+test "recovery refuses a journal that lacks a cancellation" with scenarios {
+  with_store(() => {
+    stage_recording([:image(entries.image_of(1))])
+    before = read_file_bytes("s/pages")
+    expect run_command("s recover") == failure(
+      4,
+      "the store is damaged: replaying the journal would overwrite the sound in page 1",
+    )
+    expect read_file_bytes("s/pages") == before
   })
 }

@@ -7,6 +7,7 @@ import ./entries
 import ./journal { Journal }
 import ./journal_file
 import ./pages { Page }
+import ./recovery
 import ./volume { Volume }
 
 // The reasons to turn a request down. None of them changes any recording.
@@ -48,11 +49,15 @@ fn lock_folder(folder: Path, wait: Duration, is_shared: Bool) -> io.Lock {
 
 // Other readers can have the store open too, but nobody can change it meanwhile.
 pub fn Store.open_to_read(folder: Path, wait: Duration) -> Store {
-  lock = lock_folder(folder, wait, is_shared: true)
+  Store.open(folder, wait, is_shared: true)
+}
+
+fn Store.open(folder: Path, wait: Duration, is_shared: Bool) -> Store {
+  lock = lock_folder(folder, wait, is_shared)
   if not journal_file.exists(folder) { fail Refusal.no_store }
 
   journal = journal_file.load(folder)
-  volume = Volume.open_to_read(folder)
+  volume = if is_shared { Volume.open_to_read(folder) } else { Volume.open_to_write(folder) }
   catalog = load_catalog(journal, volume)
   Store { lock, volume, journal, catalog }
 }
@@ -62,4 +67,10 @@ fn load_catalog(journal: Journal, volume: Volume) -> Catalog {
   for image in entries.replayed_images(journal.entries) { logged[image.page] = image.contents }
 
   Catalog.load(page => logged.get(page) else volume.read_bookkeeping(page))
+}
+
+// Replays the journal and empties it, whether or not the last change was interrupted.
+pub fn recover<E>(folder: Path, wait: Duration, report: fn(Journal) fails E) {
+  store = Store.open(folder, wait, is_shared: false)
+  _ = recovery.replay(folder, store.journal, store.catalog, store.volume, report)
 }

@@ -1,6 +1,6 @@
 // The file that holds all of a store's pages, both sound and bookkeeping.
 import io
-import ./bookkeeping { Contents }
+import ./bookkeeping { Contents, Image }
 import ./damage { Damage }
 import ./pages { Page, page_size }
 
@@ -22,7 +22,29 @@ pub fn create(folder: Path) -> Bool {
 
 pub fn Volume.open_to_read(folder: Path) -> Volume { Volume { file: io.open(path_in(folder)) } }
 
+pub fn Volume.open_to_write(folder: Path) -> Volume {
+  Volume { file: io.open_to_write(path_in(folder), create: false) }
+}
+
 pub fn Volume.read_bookkeeping(self, page: Page) -> Contents {
   sealed = @file.read_exact(page * page_size, page_size) else fail Damage.cut_short
   bookkeeping.decode(page, sealed) else fail Damage.bad_page(page)
+}
+
+pub fn Volume.write_image(self, image: Image) {
+  @file.write_at(image.page * page_size, image.sealed())
+}
+
+// Cuts off what an unfinished change added. If that change's sync failed, those pages might never
+// be saved, even if they were written again.
+pub fn Volume.trim(self, page_count: Page) {
+  size = @file.size()
+  if size < page_count * page_size { fail Damage.cut_short }
+  if size > page_count * page_size { @file.resize(page_count * page_size) }
+}
+
+pub fn Volume.sync(self) {
+  claim if succeeds { io.File.sync returned _ }
+
+  @file.sync()
 }

@@ -1,0 +1,65 @@
+// Writes the journal's images to the volume, and empties the journal.
+import ./catalog { Catalog }
+import ./damage { Damage }
+import ./entries
+import ./journal { Journal }
+import ./journal_file
+import ./volume { Volume }
+
+// `catalog` is the store's state as of the journal's last commit. Returns the new journal. If this
+// is interrupted, running it again has the same effect.
+//
+// It calls `report` before it empties the journal, so that a kill can repeat a report but can't
+// lose it.
+pub fn replay<E>(
+  folder: Path,
+  journal: Journal,
+  catalog: Catalog,
+  volume: Volume,
+  report: fn(Journal) fails E,
+) -> Journal {
+  // No bookkeeping page is written over a committed recording.
+  claim before Volume.write_image(_, image) { not catalog.holds_sound(image.page) }
+
+  // Every page is written from an entry that committed and wasn't cancelled, and each of those is.
+  claim before Volume.write_image(_, image) { entries.replayed_images(journal.entries).has(image) }
+  claim if succeeds {
+    every image in entries.replayed_images(journal.entries) {
+      Volume.write_image(_, image) returned _
+    }
+  }
+
+  // Nothing is built on a commit until it's safely on disk.
+  claim before Volume.write_image(_, _) {
+    if journal.has_doubtful_commit() { journal_file.save(_, journal) returned _ }
+  }
+
+  claim if succeeds {
+    result.is_settled() and last journal_file.save(_, result) returned _
+  }
+
+  // The journal isn't emptied until the volume has been synced after its last write.
+  claim before Journal.emptied(_) {
+    after Volume.write_image(_, _) returned _ { Volume.sync returned _ }
+  }
+
+  // Cancellations should make this impossible, so it's only a last defense.
+  images = entries.replayed_images(journal.entries)
+  for image in images {
+    if catalog.has_sound_at(image.page) { fail Damage.image_over_sound(image.page) }
+  }
+
+  volume.trim(journal.page_count())
+
+  // Syncing the old file wouldn't do. If its last sync failed, the commit still reads back, but no
+  // later sync would save it.
+  if journal.has_doubtful_commit() { journal_file.save(folder, journal) }
+
+  for image in images { volume.write_image(image) }
+  volume.sync()
+  report(journal)
+
+  emptied = journal.emptied()
+  journal_file.save(folder, emptied)
+  emptied
+}
