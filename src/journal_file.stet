@@ -1,6 +1,9 @@
 // The journal on disk.
 import io
+import ./bookkeeping { Image }
+import ./entries { Entry }
 import ./journal { Journal }
+import ./pages { Page }
 
 fn path_in(folder: Path) -> Path { "{folder}/journal" }
 
@@ -10,3 +13,54 @@ pub fn load(folder: Path) -> Journal { Journal.parse(io.read(path_in(folder))) }
 
 // Puts a new file in the old one's place, atomically and durably.
 pub fn save(folder: Path, journal: Journal) { io.save(path_in(folder), journal.encode()) }
+
+// The journal, while one change is being added to it.
+pub type JournalFile { file: io.File, pub readonly journal: Journal }
+
+// The commit was written, but the disk didn't confirm it. Recovery will settle which it is.
+pub data CommitInDoubt { cause: io.Error }
+
+// Opening the file also syncs its name, in case the run that last replaced it was killed first.
+pub fn JournalFile.begin(folder: Path, journal: Journal, description: Str) -> JournalFile {
+  require journal.is_settled()
+
+  var log = JournalFile { file: io.open_to_write(path_in(folder)), journal }
+  log.append(:begin(description))
+  log
+}
+
+fn JournalFile.append(edit self, entry: Entry) {
+  @journal.add(entry)
+  (offset, sealed) = @journal.sealed_entry(@journal.entries.size - 1)
+  @file.write_at(offset, sealed)
+}
+
+pub fn JournalFile.commit(edit self, images: [Image], page_count: Page) {
+  // A commit is only written once all before it is on disk, and the same goes for `settled`.
+  claim before JournalFile.append(_, entry) {
+    if entry is :commit(_) | :settled {
+      after JournalFile.append(_, _) returned _ { io.File.sync returned _ }
+    }
+  }
+
+  // A change that's reported as done has had its commit synced.
+  claim if succeeds {
+    any JournalFile.append(_, entry) returned _ { entry is :commit(_) }
+      and after JournalFile.append(_, entry) returned _ {
+        entry is :settled or io.File.sync returned _
+      }
+  }
+
+  for image in images { @append(:image(image)) }
+  @file.sync()
+
+  {
+    @append(:commit(page_count))
+    @file.sync()
+  } catch cause {
+    fail CommitInDoubt { cause }
+  }
+
+  // The change is safe now. Without this mark, the next one just starts with a recovery.
+  @append(:settled) catch _ {}
+}

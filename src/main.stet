@@ -1,7 +1,11 @@
 // The command that drives a store.
 import cli
 import io
+import ./bookkeeping { Name }
+import ./change
 import ./damage { Damage }
+import ./journal_file { CommitInDoubt }
+import ./playback
 import ./report
 import ./store { Refusal, Store }
 
@@ -15,9 +19,12 @@ data Options {
 Options is cli.Cli { folder as "STORE", command as "COMMAND" }
 
 type Command =
-  | init              // make an empty store
-  | list              // print each recording's size in bytes and its name
-  | recover(Recover)  // replay the journal, and say what was replayed and what was skipped
+  | init  // make an empty store
+  // add a recording, from a file or - for standard input
+  | import(name: Name, file: cli.FileOrDash)
+  | export(name: Name)  // write a recording to standard output
+  | list                // print each recording's size in bytes and its name
+  | recover(Recover)    // replay the journal, and say what was replayed and what was skipped
 
 data Recover {
   dry_run: Bool,  // print the report, but write nothing
@@ -25,10 +32,25 @@ data Recover {
 
 fn print(text: Str) { io.write_stdout("{text}\n") }
 
+fn open_to_change(folder: Path, wait: Duration) -> Store {
+  Store.open_to_change(folder, wait, journal => {
+    io.print_error("reel: recovered from an interrupted change\n{report.describe(journal)}")
+  })
+}
+
 fn run(options: Options) {
   folder = options.folder.path()
   match options.command {
     :init => store.create(folder, options.wait)
+    :import(name, file) => {
+      var source = io.reader_or_stdin(file.path())
+      change.import_recording(open_to_change(folder, options.wait), name, edit source)
+    }
+    :export(name) => {
+      opened = Store.open_to_read(folder, options.wait)
+      recording = opened.catalog.find(name) else fail Refusal.not_found(name)
+      playback.play(opened.volume, recording, sound => io.write_stdout(sound))
+    }
     :list => {
       recordings = Store.open_to_read(folder, options.wait).catalog.recordings()
       for each in recordings.sorted_by(each => each.name[..]) { print("{each.size}\t{each.name}") }
@@ -49,6 +71,8 @@ fn main() -> u8 {
       Refusal(refusal) => io.report(1, "reel: {refusal}")
       io.Error(error) => io.report(3, "reel: {error}")
       Damage(damage) => io.report(4, "reel: the store is damaged: {damage}")
+      CommitInDoubt(doubt) =>
+        io.report(5, "reel: the change may or may not be saved: {doubt.cause}")
     }
   }
 

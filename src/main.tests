@@ -93,3 +93,61 @@ test "recovery refuses a journal that lacks a cancellation" with scenarios {
     expect read_file_bytes("s/pages") == before
   })
 }
+
+// Text in which no two pages are alike.
+fn sound(tag: Str, size: Size) -> Text {
+  var text = ""
+  while text.size < size { text.add("{tag}{text.size} ") }
+  text.truncate(size)
+  text
+}
+
+test "a recording comes back as it went in" with scenarios {
+  recorded = sound("a", each(0, 1, page_size - 1, page_size, page_size + 1, 257 * page_size + 5))
+  with_store(() => {
+    write_file("in", recorded)
+    expect run_command("s import from-file in") == CommandResult {}
+    expect run_command("s import from-input -", input: recorded) == CommandResult {}
+    expect run_command("s list").stdout
+      == "{recorded.size}\tfrom-file\n{recorded.size}\tfrom-input\n"
+    for _ in 0..2 {
+      expect run_command("s export from-file") == CommandResult { stdout: recorded }
+      expect run_command("s export from-input") == CommandResult { stdout: recorded }
+      expect run_command("s recover").exit_code == 0
+    }
+  })
+}
+
+test "sound is written once, and never to the journal" with scenarios {
+  with_store(() => {
+    _ = run_command("s import a -", input: "the shipping forecast")
+    expect read_file_bytes("s/pages")?.utf8_lossy().count("shipping") == 1
+    expect read_file_bytes("s/journal")?.contains("shipping") == false
+  })
+}
+
+test "a name has to be free to import, and known to export" with scenarios {
+  with_store(() => {
+    _ = run_command("s import a -", input: "first")
+    expect run_command("s import a -") == failure(1, "there's already a recording called a")
+    expect run_command("s export b") == failure(1, "there's no recording called b")
+    expect run_command("s import b missing") == failure(3, "\"missing\": no such file or folder")
+    expect run_command("s import {"n".repeat(256)} -").exit_code == 2
+    expect run_command("s export a").stdout == "first"
+  })
+}
+
+test "a change recovers first, and says so" with scenarios {
+  with_store(() => {
+    stage_recording([])
+    expect run_command("s import b -").stderr == """
+      reel: recovered from an interrupted change
+      import a (committed)
+        entry 2: replayed pointer page 2
+        entry 3: replayed directory page 0
+      2 replayed, 0 skipped
+
+      """
+    expect run_command("s import c -") == CommandResult {}
+  })
+}

@@ -10,8 +10,11 @@ import ./pages { Page }
 import ./recovery
 import ./volume { Volume }
 
+// A journal of a megabyte holds about 50 changes.
+const usual_journal_limit = 256
+
 // The reasons to turn a request down. None of them changes any recording.
-pub type Refusal = no_store | store_exists | busy
+pub type Refusal = no_store | store_exists | busy | name_taken(name: Text) | not_found(name: Text)
 
 pub Refusal is Shown {
   fn text(self) -> LogLine {
@@ -19,6 +22,8 @@ pub Refusal is Shown {
       :no_store => "there's no store in that folder"
       :store_exists => "that folder already has a store's files"
       :busy => "the store is busy"
+      :name_taken(name) => "there's already a recording called {name}"
+      :not_found(name) => "there's no recording called {name}"
     }
   }
 }
@@ -26,7 +31,8 @@ pub Refusal is Shown {
 // Holds the store's lock until it's dropped.
 pub type Store {
   lock: io.Lock,
-  volume: Volume,
+  pub readonly folder: Path,
+  pub readonly volume: Volume,
   pub readonly journal: Journal,
   pub readonly catalog: Catalog,
 }
@@ -52,6 +58,29 @@ pub fn Store.open_to_read(folder: Path, wait: Duration) -> Store {
   Store.open(folder, wait, is_shared: true)
 }
 
+// If the last change was interrupted, this recovers first, and calls `report`. It also replays a
+// journal that has reached `journal_limit` entries, which is routine and isn't reported.
+pub fn Store.open_to_change<E>(
+  folder: Path,
+  wait: Duration,
+  report: fn(Journal) fails E,
+  journal_limit: Size = usual_journal_limit,
+) -> Store {
+  claim if succeeds { result.journal.is_settled() }
+
+  var store = Store.open(folder, wait, is_shared: false)
+  if store.journal.is_settled() and store.journal.entries.size < journal_limit {
+    // A power cut may have kept an unfinished change's sound, and lost its entries.
+    store.volume.trim(store.journal.page_count())
+  } else {
+    store.journal = recovery.replay(folder, store.journal, store.catalog, store.volume, journal => {
+      if not journal.is_settled() { report(journal) }
+    })
+  }
+
+  store
+}
+
 fn Store.open(folder: Path, wait: Duration, is_shared: Bool) -> Store {
   lock = lock_folder(folder, wait, is_shared)
   if not journal_file.exists(folder) { fail Refusal.no_store }
@@ -59,7 +88,7 @@ fn Store.open(folder: Path, wait: Duration, is_shared: Bool) -> Store {
   journal = journal_file.load(folder)
   volume = if is_shared { Volume.open_to_read(folder) } else { Volume.open_to_write(folder) }
   catalog = load_catalog(journal, volume)
-  Store { lock, volume, journal, catalog }
+  Store { lock, folder, volume, journal, catalog }
 }
 
 fn load_catalog(journal: Journal, volume: Volume) -> Catalog {

@@ -2,7 +2,7 @@
 import io
 import ./bookkeeping { Contents, Image }
 import ./damage { Damage }
-import ./pages { Page, page_size }
+import ./pages { Extent, Page, page_size }
 
 pub type Volume { file: io.File }
 
@@ -29,6 +29,24 @@ pub fn Volume.open_to_write(folder: Path) -> Volume {
 pub fn Volume.read_bookkeeping(self, page: Page) -> Contents {
   sealed = @file.read_exact(page * page_size, page_size) else fail Damage.cut_short
   bookkeeping.decode(page, sealed) else fail Damage.bad_page(page)
+}
+
+pub fn Volume.read_sound(self, offset: Int, edit into: [u8]) {
+  if @file.read_at(offset, edit into) < into.size { fail Damage.cut_short }
+}
+
+pub fn Volume.write_sound(self, extent: Extent, sound: [u8]) {
+  require sound.size <= extent.page_count() * page_size
+
+  @file.write_at(extent.start * page_size, sound)
+}
+
+// Writes zeros to the rest of the last page of sound, and to any new bookkeeping pages after it.
+// With no holes in the file, a replay needs no new space, and can be repeated after a failed sync.
+pub fn Volume.fill_to(self, page_count: Page) {
+  size = @file.size()
+  missing = page_count * page_size - size
+  if missing > 0 { @file.write_at(size, List.filled(missing, u8(0))) }
 }
 
 pub fn Volume.write_image(self, image: Image) {

@@ -1,0 +1,56 @@
+// The changes that can be made to a store. Each is one transaction, whose writes go in this order:
+//
+// 1. Sound goes straight to free pages of the volume, which is then synced.
+// 2. Images of the changed bookkeeping pages go to the journal, which is then synced.
+// 3. The commit goes to the journal, which is synced again.
+//
+// Bookkeeping pages only reach the volume when the journal is replayed.
+import io
+import ./bookkeeping { Name }
+import ./journal_file { JournalFile }
+import ./pages { page_size }
+import ./recording { Recording }
+import ./space { Space }
+import ./store { Refusal, Store }
+import ./volume { Volume }
+
+// How much sound is held in memory at once.
+const chunk_size = 256 * page_size
+
+pub fn import_recording(take store: Store, name: Name, edit source: io.Reader) {
+  if store.catalog.find(name) is not none { fail Refusal.name_taken(name) }
+  record(store, "import {name}", Recording { name }, edit source)
+}
+
+// Adds all of the source's bytes to the recording, and commits it.
+fn record(store: Store, description: Str, take recording: Recording, edit source: io.Reader) {
+  require store.journal.is_settled()
+
+  var catalog = copy store.catalog
+  var space = catalog.free_space(store.journal.page_count())
+  var log = JournalFile.begin(store.folder, store.journal, description)
+
+  copy_sound(store.volume, edit space, edit recording, edit source)
+  images = catalog.put(recording, edit space)
+  store.volume.fill_to(space.page_count)
+  store.volume.sync()
+  log.commit(images, space.page_count)
+}
+
+fn copy_sound(
+  volume: Volume,
+  edit space: Space,
+  edit recording: Recording,
+  edit source: io.Reader,
+) {
+  loop {
+    available = min(source.fill(chunk_size), chunk_size)
+    if available == 0 { return }
+
+    extent = space.allocate(available.ceil_div(page_size))
+    sound = source.buffered().first_items(extent.page_count() * page_size)
+    volume.write_sound(extent, sound)
+    recording.add_sound(extent, sound)
+    source.skip(sound.size)
+  }
+}

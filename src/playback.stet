@@ -1,0 +1,28 @@
+// Reads a recording's sound.
+import crc
+import ./damage { Damage }
+import ./pages { page_size }
+import ./recording { Recording }
+import ./volume { Volume }
+
+const buffer_size = 256 * page_size
+
+// Passes the sound to `emit` in pieces. Damage to it is only known, and reported, at the end.
+pub fn play<E>(volume: Volume, recording: Recording, emit: fn([u8]) fails E) {
+  var buffer = List.filled(min(buffer_size, recording.size), u8(0))
+  var left = recording.size, checksum: u32 = 0
+  for extent in recording.extents {
+    start = extent.start * page_size
+    end = min(extent.end * page_size, start + left)
+    for offset in start..end by buffer_size {
+      edit piece = buffer[..min(buffer_size, end - offset)]
+      volume.read_sound(offset, edit piece)
+      checksum = crc.crc32c(checksum, piece)
+      emit(piece)
+    }
+
+    left -= end - start
+  }
+
+  if checksum != recording.checksum { fail Damage.bad_sound(recording.name) }
+}
