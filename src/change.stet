@@ -22,6 +22,11 @@ pub fn import_recording(take store: Store, name: Name, edit source: io.Reader) {
   record(store, "import {name}", Recording { name }, edit source)
 }
 
+pub fn extend_recording(take store: Store, name: Name, edit source: io.Reader) {
+  recording = store.catalog.find(name) else fail Refusal.not_found(name)
+  record(store, "extend {name}", recording, edit source)
+}
+
 // Adds all of the source's bytes to the recording, and commits it.
 fn record(store: Store, description: Str, take recording: Recording, edit source: io.Reader) {
   require store.journal.is_settled()
@@ -46,6 +51,15 @@ fn copy_sound(
   loop {
     available = min(source.fill(chunk_size), chunk_size)
     if available == 0 { return }
+
+    if recording.room() > 0 {
+      last = recording.extents.last() else panic("a recording with sound has an extent")
+      sound = source.buffered().first_items(recording.room())
+      volume.top_up(last, recording.room(), sound)
+      recording.top_up(sound)
+      source.skip(sound.size)
+      continue
+    }
 
     extent = space.allocate(available.ceil_div(page_size))
     sound = source.buffered().first_items(extent.page_count() * page_size)

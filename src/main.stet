@@ -20,11 +20,12 @@ Options is cli.Cli { folder as "STORE", command as "COMMAND" }
 
 type Command =
   | init  // make an empty store
-  // add a recording, from a file or - for standard input
+  // add a recording (- is standard input)
   | import(name: Name, file: cli.FileOrDash)
+  | extend(name: Name, file: cli.FileOrDash)  // add sound to the end of a recording
   | export(name: Name)  // write a recording to standard output
-  | list                // print each recording's size in bytes and its name
-  | recover(Recover)    // replay the journal, and say what was replayed and what was skipped
+  | list  // print each recording's size in bytes and its name
+  | recover(Recover)  // replay the journal, and say what was replayed and what was skipped
 
 data Recover {
   dry_run: Bool,  // print the report, but write nothing
@@ -45,6 +46,10 @@ fn run(options: Options) {
     :import(name, file) => {
       var source = io.reader_or_stdin(file.path())
       change.import_recording(open_to_change(folder, options.wait), name, edit source)
+    }
+    :extend(name, file) => {
+      var source = io.reader_or_stdin(file.path())
+      change.extend_recording(open_to_change(folder, options.wait), name, edit source)
     }
     :export(name) => {
       opened = Store.open_to_read(folder, options.wait)

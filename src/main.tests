@@ -151,3 +151,21 @@ test "a change recovers first, and says so" with scenarios {
     expect run_command("s import c -") == CommandResult {}
   })
 }
+
+test "an extension carries on where the recording ended, around its neighbor" with scenarios {
+  first = sound("a", each(0, 10, page_size))
+  second = sound("b", each(0, 10, page_size - 10, 2 * page_size))
+  with_store(() => {
+    _ = run_command("s import a -", input: first)
+    _ = run_command("s import neighbor -", input: "quiet")
+    expect run_command("s extend a -", input: second) == CommandResult {}
+    expect run_command("s export a") == CommandResult { stdout: first + second }
+    expect run_command("s export neighbor") == CommandResult { stdout: "quiet" }
+  })
+}
+
+test "only a recording that exists can be extended" with scenarios {
+  with_store(() => {
+    expect run_command("s extend a -") == failure(1, "there's no recording called a")
+  })
+}

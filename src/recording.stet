@@ -53,13 +53,27 @@ pub fn Recording.pointer_images(self) -> List<Image> {
 pub fn Recording.add_sound(edit self, extent: Extent, sound: [u8]) {
   require @size % page_size == 0, sound.size.ceil_div(page_size) == extent.page_count()
 
-  @size += sound.size
-  @checksum = crc.crc32c(@checksum, sound)
+  @count_in(sound)
   if edit @extents.last() is some(last) and last.end == extent.start {
     last = Extent { start: last.start, end: extent.end }
   } else {
     @extents.push(extent)
   }
+}
+
+// How many more bytes fit in the last page of sound.
+pub fn Recording.room(self) -> Size { @size.round_up(page_size) - @size }
+
+// Notes that `sound` was written to the room in the last page.
+pub fn Recording.top_up(edit self, sound: [u8]) {
+  require sound.size <= @room()
+
+  @count_in(sound)
+}
+
+fn Recording.count_in(edit self, sound: [u8]) {
+  @size += sound.size
+  @checksum = crc.crc32c(@checksum, sound)
 }
 
 pub fn Recording.allocate_pointer_pages(edit self, edit space: Space) {

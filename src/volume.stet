@@ -41,6 +41,13 @@ pub fn Volume.write_sound(self, extent: Extent, sound: [u8]) {
   @file.write_at(extent.start * page_size, sound)
 }
 
+// Writes into the last `room` bytes of the extent, and leaves the sound before them alone.
+pub fn Volume.top_up(self, extent: Extent, room: Size, sound: [u8]) {
+  require sound.size <= room < page_size
+
+  @file.write_at(extent.end * page_size - room, sound)
+}
+
 // Writes zeros to the rest of the last page of sound, and to any new bookkeeping pages after it.
 // With no holes in the file, a replay needs no new space, and can be repeated after a failed sync.
 pub fn Volume.fill_to(self, page_count: Page) {
