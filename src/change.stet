@@ -1,6 +1,7 @@
 // The changes that can be made to a store. Each is one transaction, whose writes go in this order:
 //
-// 1. Sound goes straight to free pages of the volume, which is then synced.
+// 1. Sound goes straight to free pages of the volume, which is then synced. If the journal has an
+//    image of one of those pages, a cancellation is logged first.
 // 2. Images of the changed bookkeeping pages go to the journal, which is then synced.
 // 3. The commit goes to the journal, which is synced again.
 //
@@ -27,6 +28,14 @@ pub fn extend_recording(take store: Store, name: Name, edit source: io.Reader) {
   record(store, "extend {name}", recording, edit source)
 }
 
+// The pages that this frees are left as they are, and only a later change can take them.
+pub fn delete_recording(take store: Store, name: Name) {
+  var catalog = copy store.catalog
+  image = catalog.remove(name) else fail Refusal.not_found(name)
+  var log = JournalFile.begin(store.folder, store.journal, "delete {name}")
+  log.commit([image], store.journal.page_count())
+}
+
 // Adds all of the source's bytes to the recording, and commits it.
 fn record(store: Store, description: Str, take recording: Recording, edit source: io.Reader) {
   require store.journal.is_settled()
@@ -35,7 +44,7 @@ fn record(store: Store, description: Str, take recording: Recording, edit source
   var space = catalog.free_space(store.journal.page_count())
   var log = JournalFile.begin(store.folder, store.journal, description)
 
-  copy_sound(store.volume, edit space, edit recording, edit source)
+  copy_sound(store.volume, edit log, edit space, edit recording, edit source)
   images = catalog.put(recording, edit space)
   store.volume.fill_to(space.page_count)
   store.volume.sync()
@@ -44,6 +53,7 @@ fn record(store: Store, description: Str, take recording: Recording, edit source
 
 fn copy_sound(
   volume: Volume,
+  edit log: JournalFile,
   edit space: Space,
   edit recording: Recording,
   edit source: io.Reader,
@@ -63,6 +73,7 @@ fn copy_sound(
 
     extent = space.allocate(available.ceil_div(page_size))
     sound = source.buffered().first_items(extent.page_count() * page_size)
+    log.cancel_images(extent)
     volume.write_sound(extent, sound)
     recording.add_sound(extent, sound)
     source.skip(sound.size)

@@ -4,7 +4,7 @@
 // added after a change that was cut short, so only the journal's last change can lack its commit.
 import bytes { Bytes }
 import ./bookkeeping { Image }
-import ./pages { Page }
+import ./pages { Extent, Page }
 
 pub type Entry =
   | begin(description: Text)
@@ -99,4 +99,35 @@ pub fn replayed_images(entries: [Entry]) -> List<Image> {
   }
 
   images
+}
+
+// Whether each image of the page has a cancellation after it, even one that's yet to commit.
+pub spec fn is_shielded(entries: [Entry], page: Int) -> Bool {
+  every at in 0..entries.size {
+    if entries[at] is :image(image) and image.page == page {
+      any by in at + 1..entries.size { is_cancellation_of(entries[by], page) }
+    }
+  }
+}
+
+// Returns the pages that have to be cancelled before the extent can hold sound.
+pub fn pages_to_cancel(entries: [Entry], extent: Extent) -> List<Page> {
+  claim every page in result { extent.has(page) }
+  claim every page in extent.start..extent.end { is_shielded(entries, page) or result.has(page) }
+
+  var exposed = List<Page>()
+  for done, entry in entries {
+    invariant every page in exposed { extent.has(page) }
+    invariant every page in extent.start..extent.end {
+      is_shielded(entries[..done], page) or exposed.has(page)
+    }
+
+    match entry {
+      :image(image) => if extent.has(image.page) { exposed.push_unique(image.page) }
+      :cancel(cancelled) => exposed.retain(page => page != cancelled)
+      :begin(_) | :commit(_) | :settled => {}
+    }
+  }
+
+  exposed
 }

@@ -38,3 +38,15 @@ test "nothing is replayed before the first commit" {
   expect verdicts([]).is_empty()
   expect replayed_images([:begin("import a"), :image(image_of(0))]).is_empty()
 }
+
+test "a page is cancelled once, and again only after a newer image" {
+  extent = Extent { start: 4, end: 7 }
+  var entries: List<Entry> = [3, 4, 4, 6, 7].map(page => Entry.image(image_of(page)))
+  expect pages_to_cancel(entries, extent) == [4, 6]
+
+  entries.extend([:cancel(4), :cancel(6)])
+  expect pages_to_cancel(entries, extent).is_empty()
+
+  entries.push(:image(image_of(6)))
+  expect pages_to_cancel(entries, extent) == [6]
+}

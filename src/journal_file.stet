@@ -3,7 +3,7 @@ import io
 import ./bookkeeping { Image }
 import ./entries { Entry }
 import ./journal { Journal }
-import ./pages { Page }
+import ./pages { Extent, Page }
 
 fn path_in(folder: Path) -> Path { "{folder}/journal" }
 
@@ -33,6 +33,11 @@ fn JournalFile.append(edit self, entry: Entry) {
   @journal.add(entry)
   (offset, sealed) = @journal.sealed_entry(@journal.entries.size - 1)
   @file.write_at(offset, sealed)
+}
+
+// Logs a cancellation for each page of the extent that recovery would otherwise write to.
+pub fn JournalFile.cancel_images(edit self, extent: Extent) {
+  for page in entries.pages_to_cancel(@journal.entries, extent) { @append(:cancel(page)) }
 }
 
 pub fn JournalFile.commit(edit self, images: [Image], page_count: Page) {

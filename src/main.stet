@@ -23,6 +23,7 @@ type Command =
   // add a recording (- is standard input)
   | import(name: Name, file: cli.FileOrDash)
   | extend(name: Name, file: cli.FileOrDash)  // add sound to the end of a recording
+  | delete(name: Name)  // remove a recording, and free its pages
   | export(name: Name)  // write a recording to standard output
   | list  // print each recording's size in bytes and its name
   | recover(Recover)  // replay the journal, and say what was replayed and what was skipped
@@ -51,6 +52,7 @@ fn run(options: Options) {
       var source = io.reader_or_stdin(file.path())
       change.extend_recording(open_to_change(folder, options.wait), name, edit source)
     }
+    :delete(name) => change.delete_recording(open_to_change(folder, options.wait), name)
     :export(name) => {
       opened = Store.open_to_read(folder, options.wait)
       recording = opened.catalog.find(name) else fail Refusal.not_found(name)

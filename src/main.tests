@@ -169,3 +169,60 @@ test "only a recording that exists can be extended" with scenarios {
     expect run_command("s extend a -") == failure(1, "there's no recording called a")
   })
 }
+
+test "a deleted recording is gone, and its pages are used again" with scenarios {
+  with_store(() => {
+    _ = run_command("s import a -", input: sound("a", 3 * page_size))
+    expect run_command("s delete a") == CommandResult {}
+    expect run_command("s list") == CommandResult {}
+    expect run_command("s delete a") == failure(1, "there's no recording called a")
+
+    _ = run_command("s import b -", input: sound("b", 3 * page_size))
+    expect read_file_bytes("s/pages")?.size == 5 * page_size
+  })
+}
+
+test "sound in a freed pointer page survives a replay" with scenarios {
+  recorded = sound("b", 2 * page_size)
+  with_store(() => {
+    _ = run_command("s import a -", input: "jingle")
+    _ = run_command("s delete a")
+    _ = run_command("s import b -", input: recorded)
+    expect run_command("s recover").stdout == """
+      import a (committed)
+        entry 2: skipped pointer page 2, cancelled by entry 11
+        entry 3: replayed directory page 0
+      delete a (committed)
+        entry 7: replayed directory page 0
+      import b (committed)
+        entry 11: honored the cancellation of page 2
+        entry 12: replayed pointer page 3
+        entry 13: replayed directory page 0
+      4 replayed, 1 skipped
+
+      """
+    expect run_command("s export b") == CommandResult { stdout: recorded }
+  })
+}
+
+test "sound in a freed directory page survives a replay" with scenarios {
+  with_store(() => {
+    for number in 0..13 { _ = run_command("s import empty{number} -") }
+    _ = run_command("s delete empty12")
+    _ = run_command("s import a -", input: "jingle")
+    expect run_command("s recover").stdout.contains("skipped directory page 1, cancelled by")
+    expect run_command("s export a") == CommandResult { stdout: "jingle" }
+  })
+}
+
+test "a cancelled page can hold pointers again" with scenarios {
+  with_store(() => {
+    _ = run_command("s import a -", input: "jingle")
+    _ = run_command("s delete a")
+    _ = run_command("s import b -", input: sound("b", 2 * page_size))
+    _ = run_command("s delete b")
+    _ = run_command("s import c -", input: "news")
+    expect run_command("s recover").stdout.contains("entry 21: replayed pointer page 2")
+    expect run_command("s export c") == CommandResult { stdout: "news" }
+  })
+}
