@@ -112,6 +112,12 @@ pub fn Catalog.free_space(self, page_count: Page) -> Space {
 
 // Adds the recording, or replaces the one of its name, which it has to be an extension of.
 pub fn Catalog.put(edit self, take recording: Recording, edit space: Space) -> List<Image> {
+  claim every image in result {
+    (old space).is_free(image.page)
+      or (old self).holds_bookkeeping(image.page)
+      or (old recording).pointer_pages.has(image.page)
+  }
+
   recording.allocate_pointer_pages(edit space)
   var images = recording.pointer_images()
 

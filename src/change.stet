@@ -8,6 +8,7 @@
 // Bookkeeping pages only reach the volume when the journal is replayed.
 import io
 import ./bookkeeping { Name }
+import ./entries { is_shielded }
 import ./journal_file { JournalFile }
 import ./pages { page_size }
 import ./recording { Recording }
@@ -39,6 +40,29 @@ pub fn delete_recording(take store: Store, name: Name) {
 // Adds all of the source's bytes to the recording, and commits it.
 fn record(store: Store, description: Str, take recording: Recording, edit source: io.Reader) {
   require store.journal.is_settled()
+  proved require every page in recording.pointer_pages { store.catalog.holds_bookkeeping(page) }
+
+  // New sound only goes to pages that the store's last commit leaves unused.
+  claim before Volume.write_sound(_, extent, _) {
+    every page in extent.start..extent.end {
+      not store.catalog.holds_sound(page) and not store.catalog.holds_bookkeeping(page)
+    }
+  }
+
+  // The sound is on disk before its commit.
+  claim before JournalFile.commit(_, _, _) {
+    (after Volume.write_sound(_, _, _) returned _ { Volume.sync returned _ })
+      and (after Volume.top_up(_, _, _, _) returned _ { Volume.sync returned _ })
+  }
+
+  // The commit leaves recovery nothing to write over the new sound.
+  claim before JournalFile.commit(log, images, _) {
+    every Volume.write_sound(_, extent, _) returned _ {
+      every page in extent.start..extent.end {
+        is_shielded(log.journal.entries, page) and not images.any(image => image.page == page)
+      }
+    }
+  }
 
   var catalog = copy store.catalog
   var space = catalog.free_space(store.journal.page_count())
@@ -58,6 +82,25 @@ fn copy_sound(
   edit recording: Recording,
   edit source: io.Reader,
 ) {
+  claim before Volume.write_sound(_, extent, _) {
+    every page in extent.start..extent.end { (old space).is_free(page) }
+  }
+
+  claim every page: Int {
+    if space.is_free(page) { (old space).is_free(page) }
+  }
+
+  claim recording.pointer_pages == old recording.pointer_pages
+  claim if succeeds {
+    every Volume.write_sound(_, extent, _) returned _ {
+      every page in extent.start..extent.end {
+        is_shielded(log.journal.entries, page)
+          and (old space).is_free(page)
+          and not space.is_free(page)
+      }
+    }
+  }
+
   loop {
     available = min(source.fill(chunk_size), chunk_size)
     if available == 0 { return }

@@ -131,3 +131,10 @@ pub fn pages_to_cancel(entries: [Entry], extent: Extent) -> List<Page> {
 
   exposed
 }
+
+// Whether recovery writes nothing to the page.
+pub spec fn is_spared(entries: [Entry], page: Int) -> Bool {
+  every at in 0..entries.size {
+    if entries[at] is :image(image) and image.page == page { not is_applied(entries, at) }
+  }
+}

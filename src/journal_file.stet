@@ -1,7 +1,7 @@
 // The journal on disk.
 import io
 import ./bookkeeping { Image }
-import ./entries { Entry }
+import ./entries { Entry, is_shielded }
 import ./journal { Journal }
 import ./pages { Extent, Page }
 
@@ -30,6 +30,8 @@ pub fn JournalFile.begin(folder: Path, journal: Journal, description: Str) -> Jo
 }
 
 fn JournalFile.append(edit self, entry: Entry) {
+  claim @journal.entries == old @journal.entries + [entry]
+
   @journal.add(entry)
   (offset, sealed) = @journal.sealed_entry(@journal.entries.size - 1)
   @file.write_at(offset, sealed)
@@ -37,7 +39,24 @@ fn JournalFile.append(edit self, entry: Entry) {
 
 // Logs a cancellation for each page of the extent that recovery would otherwise write to.
 pub fn JournalFile.cancel_images(edit self, extent: Extent) {
-  for page in entries.pages_to_cancel(@journal.entries, extent) { @append(:cancel(page)) }
+  claim if succeeds {
+    every page: Int {
+      if extent.has(page) or is_shielded(old @journal.entries, page) {
+        is_shielded(@journal.entries, page)
+      }
+    }
+  }
+
+  exposed = entries.pages_to_cancel(@journal.entries, extent)
+  for done, cancelled in exposed {
+    invariant every page: Int {
+      if exposed[..done].any(each => each == page) or is_shielded(old @journal.entries, page) {
+        is_shielded(@journal.entries, page)
+      }
+    }
+
+    @append(:cancel(cancelled))
+  }
 }
 
 pub fn JournalFile.commit(edit self, images: [Image], page_count: Page) {
@@ -56,7 +75,25 @@ pub fn JournalFile.commit(edit self, images: [Image], page_count: Page) {
       }
   }
 
-  for image in images { @append(:image(image)) }
+  // Recovery will write nothing to a page that was shielded, unless this change has an image of it.
+  claim if succeeds {
+    every page: Int {
+      if is_shielded(old @journal.entries, page) and not images.any(image => image.page == page) {
+        is_shielded(@journal.entries, page) and entries.is_spared(@journal.entries, page)
+      }
+    }
+  }
+
+  for image in images {
+    invariant every page: Int {
+      if is_shielded(old @journal.entries, page) and not images.any(each => each.page == page) {
+        is_shielded(@journal.entries, page)
+      }
+    }
+
+    @append(:image(image))
+  }
+
   @file.sync()
 
   {

@@ -42,6 +42,8 @@ pub fn Recording.listing(self) -> Listing {
 }
 
 pub fn Recording.pointer_images(self) -> List<Image> {
+  claim every image in result { @pointer_pages.has(image.page) }
+
   List.filled_by(@pointer_pages.size, at => {
     extents = copy @extents[at * extents_per_page..].first_items(extents_per_page)
     pointers = PointerPage { extents, next: @pointer_pages.get(at + 1) }
@@ -77,6 +79,11 @@ fn Recording.count_in(edit self, sound: [u8]) {
 }
 
 pub fn Recording.allocate_pointer_pages(edit self, edit space: Space) {
+  claim every page in @pointer_pages { (old @pointer_pages).has(page) or (old space).is_free(page) }
+  claim every page: Int {
+    if space.is_free(page) { (old space).is_free(page) }
+  }
+
   while @pointer_pages.size * extents_per_page < @extents.size {
     @pointer_pages.push(space.allocate(1).start)
   }
