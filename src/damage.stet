@@ -9,6 +9,7 @@ pub type Damage =
   | listed_twice(name: Text)
   | overlap
   | cut_short
+  | bad_recordings(count: Int)
   | bad_sound(name: Text)
   | image_over_sound(Page)
 
@@ -22,6 +23,7 @@ pub Damage is Shown {
       :listed_twice(name) => "the directory lists {name} twice"
       :overlap => "a page has two owners, or is past the end of the store"
       :cut_short => "the file of pages is too short"
+      :bad_recordings(count) => "the check failed for {count} of its recordings"
       :bad_sound(name) => "the sound of {name} doesn't match its checksum"
       :image_over_sound(page) => "replaying the journal would overwrite the sound in page {page}"
     }

@@ -26,6 +26,7 @@ type Command =
   | delete(name: Name)  // remove a recording, and free its pages
   | export(name: Name)  // write a recording to standard output
   | list  // print each recording's size in bytes and its name
+  | check  // read everything, and report any damage
   | recover(Recover)  // replay the journal, and say what was replayed and what was skipped
 
 data Recover {
@@ -38,6 +39,26 @@ fn open_to_change(folder: Path, wait: Duration) -> Store {
   Store.open_to_change(folder, wait, journal => {
     io.print_error("reel: recovered from an interrupted change\n{report.describe(journal)}")
   })
+}
+
+// Goes on past a damaged recording, so that the user learns which ones are still good.
+fn check(take opened: Store) {
+  opened.check_bookkeeping()
+
+  var damaged_count = 0
+  for recording in opened.recordings_by_name() {
+    verdict = {
+      playback.play(opened.volume, recording, _ => {})
+      "ok"
+    } catch Damage(_) {
+      damaged_count += 1
+      "damaged"
+    }
+
+    print("{verdict}\t{recording.name}")
+  }
+
+  if damaged_count > 0 { fail Damage.bad_recordings(damaged_count) }
 }
 
 fn run(options: Options) {
@@ -59,9 +80,10 @@ fn run(options: Options) {
       playback.play(opened.volume, recording, sound => io.write_stdout(sound))
     }
     :list => {
-      recordings = Store.open_to_read(folder, options.wait).catalog.recordings()
-      for each in recordings.sorted_by(each => each.name[..]) { print("{each.size}\t{each.name}") }
+      recordings = Store.open_to_read(folder, options.wait).recordings_by_name()
+      for each in recordings { print("{each.size}\t{each.name}") }
     }
+    :check => check(Store.open_to_read(folder, options.wait))
     :recover(recover) => if recover.dry_run {
       opened = Store.open_to_read(folder, options.wait)
       print("{report.describe(opened.journal)}\nThis was a dry run, so nothing was written.")

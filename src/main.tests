@@ -91,6 +91,7 @@ test "recovery refuses a journal that lacks a cancellation" with scenarios {
       "the store is damaged: replaying the journal would overwrite the sound in page 1",
     )
     expect read_file_bytes("s/pages") == before
+    expect run_command("s check").exit_code == 4
   })
 }
 
@@ -224,5 +225,63 @@ test "a cancelled page can hold pointers again" with scenarios {
     _ = run_command("s import c -", input: "news")
     expect run_command("s recover").stdout.contains("entry 21: replayed pointer page 2")
     expect run_command("s export c") == CommandResult { stdout: "news" }
+  })
+}
+
+fn flip_bit(path: Str, at: Int) {
+  var contents = read_file_bytes(path) else panic("the file exists")
+  contents[at] ^= 1
+  write_file(path, contents)
+}
+
+test "damaged sound is reported, and the other recordings are still good" with scenarios {
+  with_store(() => {
+    _ = run_command("s import a -", input: "jingle")
+    _ = run_command("s import b -", input: "news")
+    expect run_command("s check") == CommandResult { stdout: "ok\ta\nok\tb\n" }
+
+    flip_bit("s/pages", page_size)
+    expect run_command("s check") == CommandResult {
+      ..failure(4, "the store is damaged: the check failed for 1 of its recordings"),
+      stdout: "damaged\ta\nok\tb\n",
+    }
+
+    expect run_command("s export a").exit_code == 4
+    expect run_command("s export b") == CommandResult { stdout: "news" }
+  })
+}
+
+test "a damaged cancellation stops every command, and nothing is written" with scenarios {
+  command = each("list", "check", "export b", "recover", "import c -", "extend b -", "delete b")
+  with_store(() => {
+    _ = run_command("s import a -", input: "jingle")
+    _ = run_command("s delete a")
+    _ = run_command("s import b -", input: sound("b", 2 * page_size))
+    flip_bit("s/journal", 11 * page_size)
+
+    before = (read_file_bytes("s/pages"), read_file_bytes("s/journal"))
+    expect run_command("s {command}")
+      == failure(4, "the store is damaged: journal entry 11 isn't valid")
+    expect (read_file_bytes("s/pages"), read_file_bytes("s/journal")) == before
+  })
+}
+
+test "a damaged pointer page is reported" with scenarios {
+  with_store(() => {
+    _ = run_command("s import a -", input: "jingle")
+    _ = run_command("s recover")
+    flip_bit("s/pages", 2 * page_size + 7)
+    expect run_command("s list")
+      == failure(4, "the store is damaged: bookkeeping page 2 isn't valid")
+  })
+}
+
+test "a volume that has lost its end isn't changed" with scenarios {
+  with_store(() => {
+    blank = read_file_bytes("s/pages") else panic("the store exists")
+    _ = run_command("s import a -", input: "jingle")
+    write_file("s/pages", blank)
+    expect run_command(each("s export a", "s import b -", "s recover"))
+      == failure(4, "the store is damaged: the file of pages is too short")
   })
 }

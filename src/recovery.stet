@@ -1,4 +1,5 @@
 // Writes the journal's images to the volume, and empties the journal.
+import ./bookkeeping { Image }
 import ./catalog { Catalog }
 import ./damage { Damage }
 import ./entries
@@ -43,12 +44,7 @@ pub fn replay<E>(
     after Volume.write_image(_, _) returned _ { Volume.sync returned _ }
   }
 
-  // Cancellations should make this impossible, so it's only a last defense.
-  images = entries.replayed_images(journal.entries)
-  for image in images {
-    if catalog.has_sound_at(image.page) { fail Damage.image_over_sound(image.page) }
-  }
-
+  images = images_to_write(journal, catalog)
   volume.trim(journal.page_count())
 
   // Syncing the old file wouldn't do. If its last sync failed, the commit still reads back, but no
@@ -62,4 +58,15 @@ pub fn replay<E>(
   emptied = journal.emptied()
   journal_file.save(folder, emptied)
   emptied
+}
+
+// Fails if one would overwrite sound. Cancellations should make that impossible, so this is only a
+// last defense.
+pub fn images_to_write(journal: Journal, catalog: Catalog) -> List<Image> {
+  images = entries.replayed_images(journal.entries)
+  for image in images {
+    if catalog.has_sound_at(image.page) { fail Damage.image_over_sound(image.page) }
+  }
+
+  images
 }

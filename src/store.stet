@@ -7,6 +7,7 @@ import ./entries
 import ./journal { Journal }
 import ./journal_file
 import ./pages { Page }
+import ./recording { Recording }
 import ./recovery
 import ./volume { Volume }
 
@@ -96,6 +97,16 @@ fn load_catalog(journal: Journal, volume: Volume) -> Catalog {
   for image in entries.replayed_images(journal.entries) { logged[image.page] = image.contents }
 
   Catalog.load(page => logged.get(page) else volume.read_bookkeeping(page))
+}
+
+pub fn Store.recordings_by_name(self) -> List<Recording> {
+  @catalog.recordings().sorted_by(recording => recording.name[..])
+}
+
+// Looks for the damage that opening the store doesn't notice, and that would stop a change.
+pub fn Store.check_bookkeeping(self) {
+  _ = @catalog.free_space(@journal.page_count())
+  _ = recovery.images_to_write(@journal, @catalog)
 }
 
 // Replays the journal and empties it, whether or not the last change was interrupted.
