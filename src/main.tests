@@ -1,5 +1,8 @@
 // These tests run the real main on a simulated machine.
-import server/scenarios { CommandResult, read_file_bytes, remove_file, run_command, write_file }
+import server/scenarios {
+  CommandResult, check_all_or_nothing, check_concurrent, main_host, power_loss, start_command, wait,
+  read_file_bytes, remove_file, run_command, write_file,
+}
 import ./bookkeeping { DirectoryPage, Image, Listing, PointerPage }
 import ./entries { Entry }
 import ./journal { journal_of }
@@ -283,5 +286,74 @@ test "a volume that has lost its end isn't changed" with scenarios {
     write_file("s/pages", blank)
     expect run_command(each("s export a", "s import b -", "s recover"))
       == failure(4, "the store is damaged: the file of pages is too short")
+  })
+}
+
+// Leaves the recording `kept`, and a gap whose last page has an image in the journal. The file `in`
+// is long enough to fill that gap and grow the store.
+fn prepare_gap() {
+  _ = run_command("s import old -", input: "jingle")
+  _ = run_command("s import kept -", input: "news")
+  expect run_command("s delete old") == CommandResult {}
+  write_file("in", sound("new", 3 * page_size))
+}
+
+table Writer | arguments: Str {
+  import     | "s import new in"
+  extend     | "s extend kept in"
+  delete     | "s delete kept"
+  recover    | "s recover"
+}
+
+const reads: List<Text> = ["s list", "s check", "s export kept", "s export new"]
+
+// The files' bytes depend on whether there was a recovery, so only the recordings are compared.
+const store_files: List<Text> = ["s/pages", "s/journal"]
+
+test "whatever fails, a change happens whole or not at all" with scenarios {
+  writer = each(Writer.all)
+  with_store(() => {
+    prepare_gap()
+    check_all_or_nothing(writer.arguments, reads: reads, ignored_files: store_files)
+  })
+}
+
+test "whatever fails, init makes a whole store or none" with scenarios {
+  with_store(() => check_all_or_nothing("other init", reads: ["other list"]))
+}
+
+test "two commands at once act as if one ran after the other" with scenarios {
+  commands = Writer.all.map(writer => writer.arguments) + ["s export kept"]
+  (first, second) = (each(commands), each(commands))
+  with_store(() => {
+    prepare_gap()
+    check_concurrent(first, second, reads: reads, busy: ["the store is busy"])
+  })
+}
+
+test "a command gives up if the store stays busy" with scenarios {
+  with_store(() => {
+    recorder = start_command("s import live -")
+    wait(1s)
+    expect run_command("s --wait 2s list") == failure(1, "the store is busy")
+    recorder.close_input()
+    expect run_command("s list") == CommandResult { stdout: "0\tlive\n" }
+  })
+}
+
+test "wherever a deletion is killed, its pages aren't reused until it's safe" with scenarios {
+  with_store(() => {
+    _ = run_command("s import a -", input: "jingle")
+    _ = simulate(only: [:crash, :error], () => run_command("s delete a"))
+
+    // This writes sound and doesn't commit. Syncing only the volume is the worst case.
+    recorder = start_command("s import b -")
+    recorder.type_text(sound("b", 256 * page_size))
+    wait(1s)
+    main_host().run_function(() => io.sync("s/pages") catch e { panic("{e}") })
+    power_loss()
+
+    expect run_command("s recover").exit_code == 0
+    expect run_command("s check") is CommandResult { exit_code: 0, stdout: "" | "ok\ta\n", .. }
   })
 }
