@@ -68,7 +68,12 @@ fn record(store: Store, description: Str, take recording: Recording, edit source
   var space = catalog.free_space(store.journal.page_count())
   var log = JournalFile.begin(store.folder, store.journal, description)
 
-  copy_sound(store.volume, edit log, edit space, edit recording, edit source)
+  copy_sound(store.volume, edit log, edit space, edit recording, edit source) catch e {
+    // It may have filled the disk. If this fails too, the next change gives the space back.
+    store.volume.trim(store.journal.page_count()) catch _ {}
+    fail e
+  }
+
   images = catalog.put(recording, edit space)
   store.volume.fill_to(space.page_count)
   store.volume.sync()

@@ -1,7 +1,7 @@
 // These tests run the real main on a simulated machine.
 import server/scenarios {
-  CommandResult, check_all_or_nothing, check_concurrent, main_host, power_loss, start_command, wait,
-  read_file_bytes, remove_file, run_command, write_file,
+  CommandResult, check_all_or_nothing, check_concurrent, main_host, power_loss, set_disk_fault,
+  start_command, wait, read_file_bytes, remove_file, run_command, write_file,
 }
 import ./bookkeeping { DirectoryPage, Image, Listing, PointerPage }
 import ./entries { Entry }
@@ -355,5 +355,27 @@ test "wherever a deletion is killed, its pages aren't reused until it's safe" wi
 
     expect run_command("s recover").exit_code == 0
     expect run_command("s check") is CommandResult { exit_code: 0, stdout: "" | "ok\ta\n", .. }
+  })
+}
+
+test "a recording that fills the disk gives the space back" with scenarios {
+  with_store(() => {
+    write_file("in", sound("a", 100 * page_size))
+    main_host().edit_disk((edit disk) => { disk.free_bytes = 50 * page_size })
+    refused = run_command("s import a in")
+    expect refused.exit_code == 3 and refused.stderr.contains("full")
+    expect read_file_bytes("s/pages")?.size == page_size
+
+    expect run_command("s import b -", input: "news").exit_code == 0
+    expect run_command("s list").stdout == "4\tb\n"
+  })
+}
+
+test "a commit that the disk doesn't confirm has its own exit code" with scenarios {
+  with_store(() => {
+    _ = run_command("s import a -", input: "jingle")
+    set_disk_fault(:error_after(2))  // The folder's sync and the images' sync succeed.
+    doubtful = run_command("s delete a")
+    expect doubtful.exit_code == 5 and doubtful.stderr.contains("may or may not be saved")
   })
 }
