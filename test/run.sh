@@ -20,3 +20,12 @@ expect_exit 0 store init
 expect_exit 1 store init
 expect_exit 0 store list
 expect_exit 2 store rewind
+
+echo jingle > jingle
+expect_exit 0 store import jingle jingle
+expect_exit 3 store import other missing
+expect_exit 0 store export jingle
+cmp jingle out
+
+printf 'J' | dd of=store/pages bs=4096 seek=1 conv=notrunc 2> /dev/null
+expect_exit 4 store check
