@@ -166,3 +166,22 @@ test "an import that failed doesn't spoil the next one" {
     (:recover, :disk_error(each(0..12))),
   ])
 }
+
+// If the replay is cut short and the commit is lost too, the directory would list a recording whose
+// pointer page was never written.
+test "a commit that's in doubt is saved before it's replayed" {
+  run_history([
+    (:import(:a, :short), :disk_error(each(5..11))),
+    (:recover, :power_cut(each(0..10), u8(each(0..8)))),
+  ])
+}
+
+// If the old journal came back, it would lose the import, and have no cancellation for its pages.
+test "an emptied journal is saved before it's added to" {
+  run_history([
+    (:import(:a, :short), :no_fault),
+    (:delete(:a), :no_fault),
+    (:recover, :disk_error(each(0..12))),
+    (:import(:b, :long), :power_cut(23, 0)),
+  ])
+}
