@@ -19,15 +19,14 @@ data Options {
 Options is cli.Cli { folder as "STORE", command as "COMMAND" }
 
 type Command =
-  | init  // make an empty store
-  // add a recording (- is standard input)
-  | import(name: Name, file: cli.FileOrDash)
+  | init                                      // make an empty store
+  | import(name: Name, file: cli.FileOrDash)  // add a recording (- is standard input)
   | extend(name: Name, file: cli.FileOrDash)  // add sound to the end of a recording
-  | delete(name: Name)  // remove a recording, and free its pages
-  | export(name: Name)  // write a recording to standard output
-  | list  // print each recording's size in bytes and its name
-  | check  // read everything, and report any damage
-  | recover(Recover)  // replay the journal, and say what was replayed and what was skipped
+  | delete(name: Name)                        // remove a recording, and free its pages
+  | export(name: Name)                        // write a recording to standard output
+  | list                                      // print each recording's size in bytes and its name
+  | check                                     // read everything, and report any damage
+  | recover(Recover)                          // replay the journal, and report on its entries
 
 data Recover {
   dry_run: Bool,  // print the report, but write nothing
