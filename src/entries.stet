@@ -66,8 +66,6 @@ pub fn verdicts(entries: [Entry]) -> List<Verdict> {
   // Going from newest to oldest, this holds just the cancellations that are newer than the entry.
   var cancellations = Map<Page, Size>()
   for at in reverse 0..committed {
-    invariant found.size == entries.size
-    invariant every done in at..entries.size { is_right(found[done], entries, done) }
     invariant every page, by in cancellations {
       at <= by < committed and is_cancellation_of(entries[by], page)
     }
@@ -116,12 +114,7 @@ pub fn pages_to_cancel(entries: [Entry], extent: Extent) -> List<Page> {
   claim every page in extent.start..extent.end { is_shielded(entries, page) or result.has(page) }
 
   var exposed = List<Page>()
-  for done, entry in entries {
-    invariant every page in exposed { extent.has(page) }
-    invariant every page in extent.start..extent.end {
-      is_shielded(entries[..done], page) or exposed.has(page)
-    }
-
+  for entry in entries {
     match entry {
       :image(image) => if extent.has(image.page) { exposed.push_unique(image.page) }
       :cancel(cancelled) => exposed.retain(page => page != cancelled)

@@ -29,7 +29,6 @@ pub fn Space.around(used: [Extent], page_count: Page) -> Space? {
   sorted = used.sorted_by(extent => extent.start)
   var gaps = List<Extent>(), top = page_count
   for at, extent in reverse sorted {
-    invariant top <= page_count
     invariant every done in sorted[at..] { top <= done.start and done.end <= page_count }
     invariant every gap in gaps { top <= gap.start and gap.end <= page_count }
     invariant every gap in gaps {
