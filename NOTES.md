@@ -3,6 +3,7 @@
 ## Open questions
 - SPEC.md doesn't say when a cancellation is logged. Here it's part of the change that reuses the page, and not of the deletion that freed it. So a page that's never reused is never cancelled.
 - SPEC.md doesn't say who starts recovery. Here it's `recover`, or the next command that changes the store. Commands that only read see the recovered state, but write nothing and report nothing.
+- SPEC.md doesn't say whether playback has to go on during an import. Here it waits, since a change has the store to itself.
 
 ## Rules that must always hold
 1. Recovery never writes an old bookkeeping page over a committed recording.
@@ -11,4 +12,17 @@
 4. A change happens whole or not at all, and one that was reported as done survives a kill or a power cut.
 5. Sound is written once. It never goes through the journal.
 6. After a kill, the report says truly which entries were replayed and which were skipped.
-7. Damage is reported. It's never passed off as sound, or as an older state of the store.
+7. Damage that fails a checksum is reported, and isn't passed off as sound or as an older state of the store.
+
+## Other rules
+- A name is 1 to 255 bytes of UTF-8 with no control characters, so that it fits in a directory page and on a line. Names are compared and sorted by their bytes.
+- A recording may be empty. Importing a name that's taken is refused.
+- The lowest free pages are used first. A deletion doesn't shrink the file of pages, or erase the sound in it.
+- The journal outlives each command. The first change that finds 256 entries or more in it replays and empties it, without a report.
+- A change that fails partway counts as interrupted, so the next one reports a recovery.
+- A report leaves out the entries that only mark a change's start and end, so its numbers have gaps. A kill during recovery can make it appear twice.
+- Until recovery, a reader may see a change whose commit a power cut would still undo. Such a change was never reported as done.
+- `export` only finds damaged sound once it has written all of it, and then exits with 4.
+- Damaged bookkeeping, or a damaged journal entry with a commit or a settled mark after it, stops every command. Nothing repairs it.
+- A journal that something else has cut short looks like one that a crash cut short.
+- `init` refuses a folder that has a journal, or a file of pages that isn't blank.
