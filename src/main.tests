@@ -311,6 +311,7 @@ const reads: List<Text> = ["s list", "s check", "s export kept", "s export new"]
 const store_files: List<Text> = ["s/pages", "s/journal"]
 
 test "whatever fails, a change happens whole or not at all" with scenarios {
+  set_time_limit(120s)
   writer = each(Writer.all)
   with_store(() => {
     prepare_gap()
