@@ -46,14 +46,17 @@ The exit code is 1 for a refusal, 2 for a bad command line, 3 if reading or writ
 
 ## How it works
 
-A store is two files of 4 KB pages, `pages` and `journal`. A change:
+A store is two files of 4 KB pages, `pages` and `journal`, and a blank one, `confirmed`. A change:
 
 1. takes pages that the last commit left free, and logs a cancellation for any that the journal has an image of;
 2. writes its sound, and syncs it;
 3. logs images of the bookkeeping pages that it changed, and syncs them;
-4. logs its commit, syncs that, and marks the journal as settled.
+4. logs its commit, and syncs that;
+5. sets the length of `confirmed` to the commit's number, syncs that, and marks the journal as settled.
 
-If that mark is missing, the next change recovers before it takes any page. If the journal ends in a commit, recovery first saves a new copy of it, since that commit may never have reached the disk. Start reading at src/change.stet, src/entries.stet and src/recovery.stet.
+A crash can tear the journal's end, and damage there looks just the same. `confirmed` tells them apart: a journal that can't be read as far as that number is damaged.
+
+If the settled mark is missing, the next change recovers before it takes any page. If the journal ends in a commit, recovery first saves a new copy of it, since that commit may never have reached the disk. Start reading at src/change.stet, src/entries.stet and src/recovery.stet.
 
 Every command reads all of the bookkeeping, which took 10 ms for 5,000 recordings in the system's cache. An 8 GB recording goes in or out in under 15 MB of memory.
 
@@ -71,6 +74,6 @@ These are about the journal and the directory as they were read, and about the o
 - Recordings read back exactly, and each change is whole or absent after kills, power cuts, torn writes and disk errors, including several in a row and during recovery.
 - Sound never enters the journal, and the report matches the journal.
 - Commands that run at once act as if they took turns.
-- Damage to sound, bookkeeping or a synced journal entry is reported.
+- Damage to sound, bookkeeping, or the journal as far as its last confirmed commit, is reported.
 
 All of this assumes that a sync which succeeds has saved the bytes, and that a torn write harms no bytes outside it. An extension relies on the second, since it fills the recording's last page in place.

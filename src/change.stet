@@ -3,7 +3,7 @@
 // 1. Sound goes straight to free pages of the volume, which is then synced. If the journal has an
 //    image of one of those pages, a cancellation is logged first.
 // 2. Images of the changed bookkeeping pages go to the journal, which is then synced.
-// 3. The commit goes to the journal, which is synced again.
+// 3. The commit goes to the journal, which is synced again, and then the commit is confirmed.
 //
 // Bookkeeping pages only reach the volume when the journal is replayed.
 import io

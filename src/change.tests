@@ -185,3 +185,31 @@ test "an emptied journal is saved before it's added to" {
     (:import(:b, :long), :power_cut(23, 0)),
   ])
 }
+
+// Flips a bit in each page from `first` to the one before `end`.
+fn garble(file: Str, first: Size, end: Size) {
+  for page in first..min(end, Fs.files[file].size / page_size) {
+    Fs.files[file][page * page_size] ^= 1
+  }
+}
+
+type Short = List<Action> where it.size <= 8
+type FewPages = Int where 0 <= it < 12
+
+test "damaged pages are reported, or change nothing that's read" (
+  actions: Short,
+  in_journal: FewPages,
+  in_volume: FewPages,
+  from_end: FewPages,
+) {
+  store.create("s", 0s)
+  for step, action in actions { _ = attempt(action, step, :no_fault) }
+  recorded = observe()
+
+  for (file, count) in [("s/journal", in_journal), ("s/pages", in_volume)] {
+    first = max(Fs.files[file].size / page_size - from_end, 0)
+    garble(file, first, first + count)
+  }
+
+  expect (observe() catch damage.Damage(_) { recorded }) == recorded
+}

@@ -23,7 +23,11 @@ pub type Journal {
 // The journal of a new store.
 pub fn Journal.new() -> Journal { Journal {} }
 
-pub fn Journal.parse(file: [u8]) -> Journal {
+// `confirmed` is the number of an entry that's known to have reached the disk.
+pub fn Journal.parse(file: [u8], confirmed: Size = 0) -> Journal {
+  // Whatever the bytes are, the journal never ends before that entry.
+  claim if succeeds { confirmed < result.number_at(result.entries.size) }
+
   payload = pages.unseal(header_address, file.first_items(page_size)) else fail Damage.bad_header
   header = bytes.try_decode<Header>(payload) else fail Damage.bad_header
   if header.first_number > (1 << 56) - file.size { fail Damage.bad_header }
@@ -49,6 +53,8 @@ pub fn Journal.parse(file: [u8]) -> Journal {
     }
   }
 
+  first_missing = journal.number_at(journal.entries.size)
+  if first_missing <= confirmed { fail Damage.bad_entry(first_missing) }
   journal
 }
 

@@ -51,6 +51,18 @@ test "a gap before a commit is damage, and not the end of the journal" {
   expect Journal.parse(garbled(9, number)) fails Damage.bad_entry(number)
 }
 
+test "a confirmed commit can't be part of a torn end, however much of the journal is lost" {
+  number = each(1..9)
+  kept = journal_of(two_changes()).encode()[..number * page_size]
+  lost = List.filled(each(0, 1, (10 - number) * page_size), u8(each(0, 0xff)))
+  expect Journal.parse(kept + lost, confirmed: 8) fails Damage.bad_entry(number)
+}
+
+test "what comes after the confirmed commit may be torn" {
+  expect Journal.parse(garbled(9, 9), confirmed: 8).entries == two_changes()[..8]
+  expect Journal.parse(garbled(8, 8), confirmed: 3).entries == two_changes()[..7]
+}
+
 test "a bad header is damage" {
   expect Journal.parse(each(garbled(9, 0), [])) fails Damage.bad_header
 }

@@ -1,4 +1,8 @@
 // The journal on disk.
+//
+// By its bytes alone, a damaged end of the journal can't be told from one that a crash tore. So an
+// empty file beside it is stretched to the number of each commit, once that commit is on disk. A
+// length has no bytes to be torn or damaged.
 import io
 import ./bookkeeping { Image }
 import ./entries { Entry, is_shielded }
@@ -7,24 +11,37 @@ import ./pages { Extent, Page }
 
 fn path_in(folder: Path) -> Path { "{folder}/journal" }
 
+fn confirmed_path_in(folder: Path) -> Path { "{folder}/confirmed" }
+
+// A confirmation may be left from an earlier store in this folder.
+pub fn create(folder: Path) {
+  io.save(confirmed_path_in(folder), [])
+  save(folder, Journal.new())
+}
+
 pub fn exists(folder: Path) -> Bool { io.exists(path_in(folder)) }
 
-pub fn load(folder: Path) -> Journal { Journal.parse(io.read(path_in(folder))) }
+// A store that's older than confirmations has none until its next change.
+pub fn load(folder: Path) -> Journal {
+  confirmed = io.stat(confirmed_path_in(folder))?.size else 0
+  Journal.parse(io.read(path_in(folder)), confirmed)
+}
 
 // Puts a new file in the old one's place, atomically and durably.
 pub fn save(folder: Path, journal: Journal) { io.save(path_in(folder), journal.encode()) }
 
 // The journal, while one change is being added to it.
-pub type JournalFile { file: io.File, pub readonly journal: Journal }
+pub type JournalFile { file: io.File, confirmed: io.File, pub readonly journal: Journal }
 
 // The commit was written, but the disk didn't confirm it. Recovery will settle which it is.
 pub data CommitInDoubt { cause: io.Error }
 
-// Opening the file also syncs its name, in case the run that last replaced it was killed first.
+// Opening the journal also syncs both files' names, in case the run that made one was killed first.
 pub fn JournalFile.begin(folder: Path, journal: Journal, description: Str) -> JournalFile {
   require journal.is_settled()
 
-  var log = JournalFile { file: io.open_to_write(path_in(folder)), journal }
+  confirmed = io.open_to_write(confirmed_path_in(folder), durable: false)
+  var log = JournalFile { file: io.open_to_write(path_in(folder)), confirmed, journal }
   log.append(:begin(description))
   log
 }
@@ -59,11 +76,15 @@ pub fn JournalFile.cancel_images(edit self, extent: Extent) {
   }
 }
 
+spec fn is_synced(name: Str) -> Bool {
+  any io.File.sync(file) returned _ { file.name == name }
+}
+
 pub fn JournalFile.commit(edit self, images: [Image], page_count: Page) {
   // A commit is only written once all before it is on disk, and the same goes for `settled`.
   claim before JournalFile.append(_, entry) {
     if entry is :commit(_) | :settled {
-      after JournalFile.append(_, _) returned _ { io.File.sync returned _ }
+      after JournalFile.append(_, _) returned _ { is_synced(old @file.name) }
     }
   }
 
@@ -71,8 +92,22 @@ pub fn JournalFile.commit(edit self, images: [Image], page_count: Page) {
   claim if succeeds {
     any JournalFile.append(_, entry) returned _ { entry is :commit(_) }
       and after JournalFile.append(_, entry) returned _ {
-        entry is :settled or io.File.sync returned _
+        entry is :settled or is_synced(old @file.name)
       }
+  }
+
+  // Only a commit that's on disk is confirmed, or a crash would pass for damage.
+  claim before io.File.resize(file, number) {
+    file.name == old @confirmed.name
+      and number == (old @journal).number_at(old @journal.entries.size) + images.size
+      and (any JournalFile.append(_, entry) returned _ { entry is :commit(_) })
+      and after JournalFile.append(_, _) returned _ { is_synced(old @file.name) }
+  }
+
+  // A change that's reported as done has had its confirmation synced too.
+  claim if succeeds {
+    io.File.resize returned _
+      and after io.File.resize(_, _) returned _ { is_synced(old @confirmed.name) }
   }
 
   // Recovery will write nothing to a page that was shielded, unless this change has an image of it.
@@ -99,6 +134,8 @@ pub fn JournalFile.commit(edit self, images: [Image], page_count: Page) {
   {
     @append(:commit(page_count))
     @file.sync()
+    @confirmed.resize(@journal.number_at(@journal.entries.size - 1))
+    @confirmed.sync()
   } catch cause {
     fail CommitInDoubt { cause }
   }

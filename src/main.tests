@@ -50,6 +50,16 @@ test "init finishes a store that was half made" with scenarios {
   })
 }
 
+test "init forgets what an earlier store confirmed" with scenarios {
+  with_store(() => {
+    _ = run_command("s import a -", input: "jingle")
+    remove_file("s/journal")
+    remove_file("s/pages")
+    expect run_command("s init") == CommandResult {}
+    expect run_command("s list") == CommandResult {}
+  })
+}
+
 // Gives the store a recording in page 1, whose bookkeeping is only in the journal, as a kill just
 // after its commit would. `earlier` are entries that come before that bookkeeping.
 fn stage_recording(earlier: List<Entry>) {
@@ -269,6 +279,53 @@ test "a damaged cancellation stops every command, and nothing is written" with s
   })
 }
 
+test "damage across the last commit and its mark isn't taken for a crash" with scenarios {
+  command = each("list", "check", "export a", "recover", "import c -", "extend a -", "delete a")
+  with_store(() => {
+    _ = run_command("s import a -", input: "jingle")
+    _ = run_command("s import b -", input: "news")
+    flip_bit("s/journal", 10 * page_size - 1)
+    flip_bit("s/journal", 10 * page_size)
+
+    before = (read_file_bytes("s/pages"), read_file_bytes("s/journal"))
+    expect run_command("s {command}")
+      == failure(4, "the store is damaged: journal entry 9 isn't valid")
+    expect (read_file_bytes("s/pages"), read_file_bytes("s/journal")) == before
+  })
+}
+
+test "a damaged commit is reported even if a power cut took its mark" with scenarios {
+  with_store(() => {
+    _ = run_command("s import a -", input: "jingle")
+    main_host().edit_disk((edit disk) => disk.restart(0))
+    expect read_file_bytes("s/journal")?.size == 5 * page_size
+
+    flip_bit("s/journal", 4 * page_size)
+    expect run_command("s list") == failure(4, "the store is damaged: journal entry 4 isn't valid")
+  })
+}
+
+test "an older copy of the journal is damage" with scenarios {
+  with_store(() => {
+    _ = run_command("s import a -", input: "jingle")
+    older = read_file_bytes("s/journal") else panic("the store exists")
+    _ = run_command("s recover")
+    _ = run_command("s import b -", input: "news")
+    write_file("s/journal", older)
+    expect run_command("s list") == failure(4, "the store is damaged: journal entry 6 isn't valid")
+  })
+}
+
+test "a store from before confirmations opens, and gets one with its next change" with scenarios {
+  with_store(() => {
+    _ = run_command("s import a -", input: "jingle")
+    remove_file("s/confirmed")
+    expect run_command("s list") == CommandResult { stdout: "6\ta\n" }
+    expect run_command("s delete a") == CommandResult {}
+    expect read_file_bytes("s/confirmed")?.size == 8
+  })
+}
+
 test "a damaged pointer page is reported" with scenarios {
   with_store(() => {
     _ = run_command("s import a -", input: "jingle")
@@ -308,7 +365,7 @@ table Writer | arguments: Str {
 const reads: List<Text> = ["s list", "s check", "s export kept", "s export new"]
 
 // The files' bytes depend on whether there was a recovery, so only the recordings are compared.
-const store_files: List<Text> = ["s/pages", "s/journal"]
+const store_files: List<Text> = ["s/pages", "s/journal", "s/confirmed"]
 
 test "whatever fails, a change happens whole or not at all" with scenarios {
   set_time_limit(120s)
@@ -375,7 +432,7 @@ test "a recording that fills the disk gives the space back" with scenarios {
 test "a commit that the disk doesn't confirm has its own exit code" with scenarios {
   with_store(() => {
     _ = run_command("s import a -", input: "jingle")
-    set_disk_fault(:error_after(2))  // The folder's sync and the images' sync succeed.
+    set_disk_fault(:error_after(each(2, 3)))  // The commit's sync fails, or its confirmation's.
     doubtful = run_command("s delete a")
     expect doubtful.exit_code == 5 and doubtful.stderr.contains("may or may not be saved")
   })

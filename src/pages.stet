@@ -1,4 +1,4 @@
-// Both of the store's files are rows of pages. A page that doesn't hold sound is sealed with a
+// The volume and the journal are rows of pages. A page that doesn't hold sound is sealed with a
 // checksum, so that one that's torn, stale or misplaced is never believed.
 import crc
 

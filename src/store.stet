@@ -1,5 +1,5 @@
-// A store is a folder with two files, the volume and the journal. Its state is what the volume
-// would hold if the journal were replayed, and it can be read without doing that.
+// A store is a folder with a volume and a journal. Its state is what the volume would hold if the
+// journal were replayed, and it can be read without doing that.
 import io
 import ./bookkeeping { Contents }
 import ./catalog { Catalog }
@@ -43,7 +43,7 @@ pub fn create(folder: Path, wait: Duration) {
   io.make_folders(folder)
   _lock = lock_folder(folder, wait, is_shared: false)
   if journal_file.exists(folder) or not volume.create(folder) { fail Refusal.store_exists }
-  journal_file.save(folder, Journal.new())
+  journal_file.create(folder)
 }
 
 fn lock_folder(folder: Path, wait: Duration, is_shared: Bool) -> io.Lock {

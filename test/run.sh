@@ -29,3 +29,9 @@ cmp jingle out
 
 printf 'J' | dd of=store/pages bs=4096 seek=1 conv=notrunc 2> /dev/null
 expect_exit 4 store check
+
+# Damage to the journal's last two pages isn't taken for a crash.
+expect_exit 0 store import promo jingle
+last_page=$(($(wc -c < store/journal) - 4096))
+printf 'XX' | dd of=store/journal bs=1 seek=$((last_page - 1)) conv=notrunc 2> /dev/null
+expect_exit 4 store list
