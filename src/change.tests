@@ -1,7 +1,9 @@
 // Runs generated histories of changes and faults against a model, which is a Map of recordings.
 import system { FakeDisk }
+import ./bookkeeping { extents_per_page, listings_per_page }
 import ./damage
 import ./journal_file { CommitInDoubt }
+import ./pages { Extent }
 import ./playback
 
 with Fs, Disk, FileInfo, FileControl = FakeDisk.new()
@@ -13,21 +15,23 @@ table Length | size: Size {
   short      | 100
   page       | 4096
   long       | 9000
-  longest    | 20_000
+  longer     | 20_000
+  chunks     | chunk_size + 5000
 }
 
 type Action = import(Title, Length) | extend(Title, Length) | delete(Title) | recover
 
 // How many writes and syncs go through before a fault.
-type Delay = Int where 0 <= it < 24
-type Fault = no_fault | disk_error(Delay) | power_cut(Delay, seed: u8)
+const max_delay = 32
+type Delay = Int where 0 <= it < max_delay
+type Fault = no_fault | disk_error(Delay) | kill(Delay) | power_cut(Delay, seed: u8)
 
 type Model = Map<Text, List<u8>>
 
 // No two steps record the same page.
 fn sound_for(step: Int, length: Length) -> List<u8> {
   var sound = List.filled(length.size, u8.wrap(step + 1))
-  for at in 0..sound.size by 97 { sound[at] = u8.wrap(at) }
+  for at in 0..sound.size by 97 { sound[at] = u8.wrap(at + at / page_size) }
   sound
 }
 
@@ -86,11 +90,12 @@ fn observe() -> Model {
 
 type Outcome = done | refused | failed | in_doubt
 
-fn attempt(action: Action, step: Int, fault: Fault) -> Outcome {
+// The fault comes `head_start` writes later than its delay says.
+fn attempt(action: Action, step: Int, fault: Fault, head_start: Size = 0) -> Outcome {
   match fault {
     :no_fault => {}
-    :disk_error(delay) => Disk.failing_changes = [delay]
-    :power_cut(delay, _) => Disk.power_loss_after = delay
+    :disk_error(delay) => Disk.failing_changes = [head_start + delay]
+    :kill(delay) | :power_cut(delay, _) => Disk.power_loss_after = head_start + delay
   }
 
   outcome = {
@@ -106,26 +111,98 @@ fn attempt(action: Action, step: Int, fault: Fault) -> Outcome {
   }
 
   Disk.failing_changes = []
+  if fault is :kill(_) { Disk.kill_process() }
   if fault is :power_cut(_, seed) { Disk.restart(seed) }
   Disk.power_loss_after = -1
   outcome
 }
 
-fn run_history(history: [(Action, Fault)]) {
-  Disk.garbles_torn_writes = true
+// The stores that a history starts from. The later ones would take many steps to reach.
+type Start =
+  | blank
+  | full_directory  // The next import needs a second directory page.
+  | lone_listing    // `a` is alone on the second of three directory pages.
+  | scattered       // `a` fills a pointer page, and so would the gaps between its pages.
+
+fn import_filler(number: Int) {
+  Fs.files["in"] = []
+  var source = io.reader("in")
+  import_recording(open_store(), "filler {number}", edit source)
+}
+
+// Gives `a` every other page.
+fn import_scattered(sound: [u8]) {
+  opened = open_store()
+  var recording = Recording { name: "a" }, volume = copy Fs.files["s/pages"]
+  volume.grow_by(page_size, 0)
+  for page in sound.chunks(page_size) {
+    volume.grow_by(page_size, 0)
+    recording.add_sound(Extent.of_page(volume.size / page_size), page)
+    volume.extend(page)
+  }
+
+  page_count = volume.size.ceil_div(page_size)
+  var catalog = copy opened.catalog
+  var space = Space.around(recording.extents + [Extent.of_page(0)], page_count) else panic("apart")
+  images = catalog.put(recording, edit space)
+  opened.volume.write_sound(Extent { start: 0, end: page_count }, volume)
+  opened.volume.fill_to(page_count)
+  opened.volume.sync()
+
+  var log = JournalFile.begin("s", opened.journal, "import a")
+  log.commit(images, page_count)
+}
+
+fn prepare(start: Start) -> Model {
   store.create("s", 0s)
+  var model = Model()
+  match start {
+    :blank => {}
+    :full_directory => for number in 0..listings_per_page {
+      import_filler(number)
+      model["filler {number}"] = []
+    }
+    :lone_listing => {
+      for number in 0..2 * listings_per_page {
+        if number == listings_per_page { perform(:import(:a, :short), -1) }
+        import_filler(number)
+        model["filler {number}"] = []
+      }
+
+      for number in listings_per_page..2 * listings_per_page - 1 {
+        delete_recording(open_store(), "filler {number}")
+        _ = model.swap_remove("filler {number}")
+      }
+
+      model["a"] = sound_for(-1, :short)
+    }
+    :scattered => {
+      model["a"] = copy sound_for(-1, :chunks)[..extents_per_page * page_size - 50]
+      import_scattered(model["a"])
+    }
+  }
+
+  model
+}
+
+fn run_history(history: [(Action, Fault)], start: Start = :blank, head_start: Size = 0) {
+  Disk.garbles_torn_writes = true
+  var seen = prepare(start)
 
   // The states that a power cut may leave. There are only several after a commit that's in doubt.
-  var possible: List<Model> = [Model()], seen = Model()
+  var possible: List<Model> = [seen]
   for step, (action, fault) in history {
     wanted = after(seen, action, step)
-    match attempt(action, step, fault) {
+    match attempt(action, step, fault, head_start) {
       :done => possible = [wanted else panic("it should have been refused")]
       :refused => {
         expect wanted is none
         possible = [seen]
       }
-      :in_doubt => possible = [seen, wanted else panic("it should have been refused")]
+      :in_doubt => {
+        expect fault is not :no_fault
+        possible = [seen, wanted else panic("it should have been refused")]
+      }
       :failed => expect fault is not :no_fault
     }
 
@@ -148,20 +225,78 @@ test "whatever fails, and however often, each change is whole and lasts" (
   run_history(history)
 }
 
+type Few = List<(Action, Fault)> where it.size <= 6
+
+test "that goes for a store with several directory or pointer pages too" (
+  start: Start,
+  history: Few,
+) {
+  run_history(history, start)
+}
+
+// Histories that add and drop a directory or a pointer page, and then record over the freed pages.
+// `shapes` has the numbers of directory pages and of pointer pages after each action.
+data Story { start: Start, actions: List<Action>, shapes: List<(Size, Size)>, head_start: Size = 0 }
+
+const stories: List<Story> = [
+  Story {
+    start: :full_directory,
+    actions: [:import(:a, :short), :delete(:a), :import(:b, :long), :recover],
+    shapes: [(2, 1), (1, 0), (2, 1), (2, 1)],
+  },
+  Story {
+    start: :lone_listing,
+    actions: [:delete(:a), :import(:b, :long), :recover],
+    shapes: [(2, 0), (2, 1), (2, 1)],
+  },
+  Story {
+    start: :scattered,
+    actions: [:extend(:a, :long), :extend(:a, :long), :delete(:a), :import(:b, :longer), :recover],
+    shapes: [(1, 2), (1, 2), (1, 0), (1, 1), (1, 1)],
+  },
+  Story { start: :scattered, actions: [:extend(:a, :long), :recover], shapes: [(1, 2), (1, 2)] },
+  Story { start: :scattered, actions: [:import(:b, :chunks)], shapes: [(1, 3)], head_start: 190 },
+]
+
+test "each story has the pages that it's about, and faults reach its last writes" {
+  story = each(stories)
+  _ = prepare(story.start)
+  for step, action in story.actions {
+    earlier = Disk.changes_tried
+    perform(action, step)
+    expect story.head_start < Disk.changes_tried - earlier <= story.head_start + max_delay
+
+    opened = Store.open_to_read("s", 0s)
+    pointer_count = opened.catalog.recordings().sum(recording => recording.pointer_pages.size)
+    expect (opened.catalog.shelves.size, pointer_count) == story.shapes[step]
+  }
+}
+
+// The action that meets the fault is then tried again, so that the story goes on.
+test "a fault at any write of a story leaves each change whole" {
+  set_time_limit(120s)
+  story = each(stories)
+  (step, delay) = (each(0..story.actions.size), each(0..max_delay))
+  fault = each<Fault>(:disk_error(delay), :kill(delay), :power_cut(delay, u8(each(0, 1, 2))))
+  var history = story.actions.map(action => (action, Fault.no_fault))
+  history.insert(step, (story.actions[step], fault))
+  run_history(history, story.start, story.head_start)
+}
+
 // The import may overwrite the deleted recording's pages, and then lose its own commit. The
 // deletion has to be on disk by then, even though the run that made it couldn't say so.
 test "a deletion that's in doubt is saved before its pages are reused" {
   run_history([
     (:import(:a, :long), :no_fault),
-    (:delete(:a), :disk_error(each(3..9))),
-    (:import(:b, :longest), :power_cut(each(0..24), each(0, 1, 2))),
+    (:delete(:a), :disk_error(each(3..10))),
+    (:import(:b, :longer), :power_cut(each(0..max_delay), each(0, 1, 2))),
   ])
 }
 
 // A failed sync can spoil a new page of the file for good, unless that page is cut off.
 test "an import that failed doesn't spoil the next one" {
   run_history([
-    (:import(:a, :long), :disk_error(each(0..12))),
+    (:import(:a, :long), :disk_error(each(0..14))),
     (:import(:b, :long), :no_fault),
     (:recover, :disk_error(each(0..12))),
   ])
@@ -171,7 +306,7 @@ test "an import that failed doesn't spoil the next one" {
 // pointer page was never written.
 test "a commit that's in doubt is saved before it's replayed" {
   run_history([
-    (:import(:a, :short), :disk_error(each(5..11))),
+    (:import(:a, :short), :disk_error(each(5..14))),
     (:recover, :power_cut(each(0..10), u8(each(0..8)))),
   ])
 }
@@ -182,7 +317,7 @@ test "an emptied journal is saved before it's added to" {
     (:import(:a, :short), :no_fault),
     (:delete(:a), :no_fault),
     (:recover, :disk_error(each(0..12))),
-    (:import(:b, :long), :power_cut(23, 0)),
+    (:import(:b, :long), :power_cut(each(23..max_delay), 0)),
   ])
 }
 
