@@ -1,10 +1,12 @@
 // Runs generated histories of changes and faults against a model, which is a Map of recordings.
+import bytes
 import system { FakeDisk }
 import ./bookkeeping { extents_per_page, listings_per_page }
 import ./damage
 import ./journal_file { CommitInDoubt }
 import ./pages { Extent }
 import ./playback
+import ./report
 
 with Fs, Disk, FileInfo, FileControl = FakeDisk.new()
 
@@ -347,4 +349,64 @@ test "damaged pages are reported, or change nothing that's read" (
   }
 
   expect (observe() catch damage.Damage(_) { recorded }) == recorded
+}
+
+// The entry with this number, read from the journal's bytes by position alone.
+fn logged_at(file: [u8], first_number: Size, number: Size) -> entries.Entry? {
+  start = (number - first_number + 1) * page_size
+  bytes.try_decode<entries.Entry>(try pages.unseal(number, file[start..].first_items(page_size)))
+}
+
+test "after a kill or a power cut, the report matches what recovery did" (
+  actions: Short,
+  last: Action,
+  delay: Delay,
+  seed: u8?,
+) {
+  Disk.garbles_torn_writes = true
+  store.create("s", 0s)
+  for step, action in actions { _ = attempt(action, step, :no_fault) }
+  (before, first_own) = (observe(), journal_file.load("s").emptied().number_at(0))
+  _ = attempt(last, actions.size, if seed is some(n) { :power_cut(delay, n) } else { :kill(delay) })
+
+  (file, first_number) = (copy Fs.files["s/journal"], journal_file.load("s").number_at(0))
+  var text = "", writes = List<(Int, List<u8>)>()
+  earlier_writes = Disk.write_at.calls.size
+  store.recover("s", 0s, journal => {
+    text = report.describe(journal)
+    for call in Disk.write_at.calls[earlier_writes..] {
+      is_new_copy_of_journal = call.args.data.starts_with(file[..page_size])
+      if not is_new_copy_of_journal { writes.push((call.args.at, call.args.data)) }
+    }
+  })
+
+  // The entries that it calls replayed are the pages that were written.
+  var replayed = List<(Int, List<u8>)>(), mentioned = List<Int>()
+  for line in text.lines() {
+    (digits, some(rest)) = (line.strip_prefix("  entry ") else continue).cut(':') else continue
+    number = digits.to_int() else panic("an entry has a number")
+    mentioned.push(number)
+    if rest.starts_with(" replayed") {
+      some(:image(image)) = logged_at(file, first_number, number) else panic("it's no image")
+      expect rest.ends_with(" page {image.page}")
+      replayed.push((image.page * page_size, image.sealed()))
+    }
+  }
+
+  expect writes == replayed
+  expect text.ends_with("{writes.size} replayed, {text.count(": skipped")} skipped")
+
+  // No image, cancellation or unreadable page is left out.
+  for number in first_number..first_number + file.size.ceil_div(page_size) - 1 {
+    if logged_at(file, first_number, number) is none | some(:image(_) | :cancel(_)) {
+      expect mentioned.count(each => each == number) == 1
+    }
+  }
+
+  // A change that it says never committed has had no effect, and one that committed has.
+  if text.contains("(never committed)") {
+    expect observe() == before
+  } else if text.contains("entry {first_own + 1}: ") and not text.contains("torn end") {
+    expect observe() == after(before, last, actions.size)
+  }
 }

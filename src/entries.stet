@@ -18,7 +18,7 @@ pub Entry is Bytes { is_saved = true }
 // What recovery does with an entry. `by` is the position of a cancellation.
 pub type Verdict = applied | cancelled(by: Size) | uncommitted
 
-spec fn is_committed(entries: [Entry], at: Int) -> Bool {
+pub spec fn is_committed(entries: [Entry], at: Int) -> Bool {
   any later in 0..entries.size { later >= at and entries[later] is :commit(_) }
 }
 
@@ -27,14 +27,14 @@ spec fn is_cancellation_of(entry: Entry, page: Int) -> Bool {
 }
 
 // Whether the entry at `by` is a committed cancellation that's newer than the image at `at`.
-spec fn suppresses(entries: [Entry], by: Int, at: Int) -> Bool {
+pub spec fn suppresses(entries: [Entry], by: Int, at: Int) -> Bool {
   0 <= at < by < entries.size
     and entries[at] is :image(image)
     and is_cancellation_of(entries[by], image.page)
     and is_committed(entries, by)
 }
 
-spec fn is_applied(entries: [Entry], at: Int) -> Bool {
+pub spec fn is_applied(entries: [Entry], at: Int) -> Bool {
   is_committed(entries, at) and every by in 0..entries.size { not suppresses(entries, by, at) }
 }
 

@@ -44,6 +44,13 @@ pub fn replay<E>(
     after Volume.write_image(_, _) returned _ { Volume.sync returned _ }
   }
 
+  // The report is of the journal that was replayed. It comes after the last write, and before that
+  // journal is replaced.
+  claim before give_report(reported, _) { reported == journal }
+  claim before Volume.write_image(_, _) { give_report never called }
+  claim before journal_file.save(_, saved) { saved == journal or give_report returned _ }
+  claim if succeeds { give_report returned _ }
+
   images = images_to_write(journal, catalog)
   volume.trim(journal.page_count())
 
@@ -53,12 +60,15 @@ pub fn replay<E>(
 
   for image in images { volume.write_image(image) }
   volume.sync()
-  report(journal)
+  give_report(journal, report)
 
   emptied = journal.emptied()
   journal_file.save(folder, emptied)
   emptied
 }
+
+// A claim can name this call, and not a parameter's.
+fn give_report<E>(journal: Journal, report: fn(Journal) fails E) { report(journal) }
 
 // Fails if one would overwrite sound. Cancellations should make that impossible, so this is only a
 // last defense.
