@@ -11,16 +11,64 @@ pub data Shelf { page: Page, recordings: List<Recording> }
 
 // The shelves are in the order of the directory's chain, so the first is the root.
 pub type Catalog { pub readonly shelves: List<Shelf> }
+  claim has_no_name_twice(@shelves)
+
+spec fn has_no_name_twice(shelves: [Shelf]) -> Bool {
+  every at, shelf in shelves {
+    every slot, recording in shelf.recordings {
+      every other_at, other_shelf in shelves {
+        every other_slot, other in other_shelf.recordings {
+          if other.name == recording.name { other_at == at and other_slot == slot }
+        }
+      }
+    }
+  }
+}
+
+pub spec fn Catalog.has(self, recording: Recording) -> Bool {
+  any shelf in @shelves {
+    any each in shelf.recordings { each == recording }
+  }
+}
+
+pub spec fn Catalog.has_name(self, name: Str) -> Bool {
+  any shelf in @shelves {
+    any each in shelf.recordings { each.name == name }
+  }
+}
+
+pub spec fn Catalog.has_extension_of(self, earlier: Recording) -> Bool {
+  any shelf in @shelves {
+    any each in shelf.recordings { each.extends(earlier) }
+  }
+}
 
 pub fn Catalog.load<E>(read_page: fn(Page) -> Contents fails E | Damage) -> Catalog {
   var shelves = List<Shelf>(), names = Set<Text>(), visited = Set<Page>()
   var next: Page? = root_page
   while next is some(page) {
+    invariant has_no_name_twice(shelves)
+    invariant every shelf in shelves {
+      every each in shelf.recordings { names.has(each.name) }
+    }
+
     visit(edit visited, page)
     :directory(directory) = read_page(page) else fail Damage.bad_page(page)
 
     var recordings = List<Recording>()
     for listing in directory.listings {
+      invariant every shelf in shelves {
+        every each in shelf.recordings { names.has(each.name) }
+      }
+
+      invariant every slot, each in recordings {
+        names.has(each.name)
+          and (every earlier in 0..slot { recordings[earlier].name != each.name })
+          and every shelf in shelves {
+            every other in shelf.recordings { other.name != each.name }
+          }
+      }
+
       if not names.add(listing.name) { fail Damage.listed_twice(listing.name) }
       recordings.push(Recording.load(listing, pointer_page => {
         visit(edit visited, pointer_page)
@@ -42,11 +90,21 @@ fn visit(edit visited: Set<Page>, page: Page) {
 }
 
 pub fn Catalog.find(self, name: Str) -> Recording? {
+  claim if result is some(found) { @has(found) and found.name == name } else { not @has_name(name) }
+
   (shelf, slot) = try @place_of(name)
   @shelves[shelf].recordings[slot]
 }
 
 fn Catalog.place_of(self, name: Str) -> (Size, Size)? {
+  claim if result is some((at, slot)) {
+    at < @shelves.size
+      and slot < @shelves[at].recordings.size
+      and @shelves[at].recordings[slot].name == name
+  } else {
+    not @has_name(name)
+  }
+
   for at, shelf in @shelves {
     if shelf.recordings.find_where(each => each.name == name) is some(slot) { return (at, slot) }
   }
@@ -112,13 +170,16 @@ pub fn Catalog.free_space(self, page_count: Page) -> Space {
 
 // Adds the recording, or replaces the one of its name, which it has to be an extension of.
 pub fn Catalog.put(edit self, take recording: Recording, edit space: Space) -> List<Image> {
+  claim every each: Recording {
+    @has(each) == if each.name == recording.name { each == recording } else { (old self).has(each) }
+  }
+
   claim every image in result {
     (old space).is_free(image.page)
       or (old self).holds_bookkeeping(image.page)
       or (old recording).pointer_pages.has(image.page)
   }
 
-  recording.allocate_pointer_pages(edit space)
   var images = recording.pointer_images()
 
   if @place_of(recording.name) is some((at, slot)) {
@@ -140,6 +201,9 @@ pub fn Catalog.put(edit self, take recording: Recording, edit space: Space) -> L
 // Returns none if there's no such recording. A directory page that's left empty is dropped from the
 // chain, unless it's the root.
 pub fn Catalog.remove(edit self, name: Str) -> Image? {
+  claim (result is not none) == (old self).has_name(name)
+  claim every each: Recording { @has(each) == ((old self).has(each) and each.name != name) }
+
   (at, slot) = try @place_of(name)
   _ = @shelves[at].recordings.remove(slot)
   if at == 0 or not @shelves[at].recordings.is_empty() { return @image_of(at) }

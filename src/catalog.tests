@@ -23,6 +23,7 @@ fn Book.grow(edit self, name: Str) -> List<Page> {
   var space = catalog.free_space(@page_count)
   var recording = catalog.find(name) else Recording { name }
   recording.add_sound(space.allocate(1), List.filled(pages.page_size, u8(1)))
+  recording.allocate_pointer_pages(edit space)
   images = catalog.put(recording, edit space)
 
   @apply(images)

@@ -7,10 +7,11 @@
 //
 // Bookkeeping pages only reach the volume when the journal is replayed.
 import io
-import ./bookkeeping { Name }
+import ./bookkeeping { Image, Name }
+import ./catalog { Catalog }
 import ./entries { is_shielded }
 import ./journal_file { JournalFile }
-import ./pages { page_size }
+import ./pages { Page, page_size }
 import ./recording { Recording }
 import ./space { Space }
 import ./store { Refusal, Store }
@@ -20,21 +21,53 @@ import ./volume { Volume }
 const chunk_size = 256 * page_size
 
 pub fn import_recording(take store: Store, name: Name, edit source: io.Reader) {
+  claim if store.catalog.has_name(name) { commit never called }
+  claim before commit(_, _, changed, catalog, _, _) { changed == name and catalog.has_name(name) }
+
   if store.catalog.find(name) is not none { fail Refusal.name_taken(name) }
   record(store, "import {name}", Recording { name }, edit source)
 }
 
 pub fn extend_recording(take store: Store, name: Name, edit source: io.Reader) {
+  // The sound that the recording had stays where it was, at its start.
+  claim before commit(_, _, changed, catalog, _, _) {
+    changed == name and any was: Recording {
+      was.name == name and store.catalog.has(was) and catalog.has_extension_of(was)
+    }
+  }
+
   recording = store.catalog.find(name) else fail Refusal.not_found(name)
   record(store, "extend {name}", recording, edit source)
 }
 
 // The pages that this frees are left as they are, and only a later change can take them.
 pub fn delete_recording(take store: Store, name: Name) {
+  claim before commit(_, _, changed, catalog, _, _) {
+    changed == name and not catalog.has_name(name)
+  }
+
   var catalog = copy store.catalog
   image = catalog.remove(name) else fail Refusal.not_found(name)
   var log = JournalFile.begin(store.folder, store.journal, "delete {name}")
-  log.commit([image], store.journal.page_count())
+  commit(store, edit log, name, catalog, [image], store.journal.page_count())
+}
+
+// Every change ends here, so one that's added later has to prove the same. It's a change to the
+// recording called `_name`, and `_catalog` is what the store should hold afterward.
+fn commit(
+  _store: Store,
+  edit log: JournalFile,
+  _name: Str,
+  _catalog: Catalog,
+  images: [Image],
+  page_count: Page,
+) {
+  // The other recordings keep their names, sizes, checksums and pages.
+  proved require every other: Recording {
+    if other.name != _name { _catalog.has(other) == _store.catalog.has(other) }
+  }
+
+  log.commit(images, page_count)
 }
 
 // Adds all of the source's bytes to the recording, and commits it.
@@ -74,10 +107,11 @@ fn record(store: Store, description: Str, take recording: Recording, edit source
     fail e
   }
 
+  recording.allocate_pointer_pages(edit space)
   images = catalog.put(recording, edit space)
   store.volume.fill_to(space.page_count)
   store.volume.sync()
-  log.commit(images, space.page_count)
+  commit(store, edit log, recording.name, catalog, images, space.page_count)
 }
 
 fn copy_sound(
@@ -96,6 +130,7 @@ fn copy_sound(
   }
 
   claim recording.pointer_pages == old recording.pointer_pages
+  claim recording.extends(old recording)
   claim if succeeds {
     every Volume.write_sound(_, extent, _) returned _ {
       every page in extent.start..extent.end {

@@ -146,6 +146,7 @@ fn import_scattered(sound: [u8]) {
   page_count = volume.size.ceil_div(page_size)
   var catalog = copy opened.catalog
   var space = Space.around(recording.extents + [Extent.of_page(0)], page_count) else panic("apart")
+  recording.allocate_pointer_pages(edit space)
   images = catalog.put(recording, edit space)
   opened.volume.write_sound(Extent { start: 0, end: page_count }, volume)
   opened.volume.fill_to(page_count)

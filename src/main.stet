@@ -4,10 +4,13 @@ import io
 import ./bookkeeping { Name }
 import ./change
 import ./damage { Damage }
-import ./journal_file { CommitInDoubt }
+import ./journal_file { CommitInDoubt, JournalFile }
 import ./playback
 import ./report
 import ./store { Refusal, Store }
+
+// Nothing commits without meeting the conditions of `change.commit`.
+claim never uses JournalFile.commit except [change.commit]
 
 // Keeps recordings in the folder STORE.
 data Options {

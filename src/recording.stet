@@ -14,11 +14,28 @@ pub data Recording {
   pointer_pages: List<Page> = [],
 }
 
+// Whether this is `earlier`, with nothing changed but what's been added at its end.
+pub spec fn Recording.extends(self, earlier: Recording) -> Bool {
+  @name == earlier.name
+    and @size >= earlier.size
+    and earlier.pointer_pages.is_prefix_of(@pointer_pages)
+    and @extents.size >= earlier.extents.size
+    and every at, extent in earlier.extents {
+      if at == earlier.extents.size - 1 {
+        @extents[at].start == extent.start and @extents[at].end >= extent.end
+      } else {
+        @extents[at] == extent
+      }
+    }
+}
+
 // Follows a listing's chain of pointer pages.
 pub fn Recording.load<E>(
   listing: Listing,
   read_page: fn(Page) -> PointerPage fails E | Damage,
 ) -> Recording {
+  claim if succeeds { result.name == listing.name }
+
   var recording = Recording { name: listing.name, size: listing.size, checksum: listing.checksum }
   var next = listing.pointers, pages_left = listing.size.ceil_div(page_size)
   while next is some(page) {
@@ -79,6 +96,7 @@ fn Recording.count_in(edit self, sound: [u8]) {
 }
 
 pub fn Recording.allocate_pointer_pages(edit self, edit space: Space) {
+  claim @extends(old self)
   claim every page in @pointer_pages { (old @pointer_pages).has(page) or (old space).is_free(page) }
   claim every page: Int {
     if space.is_free(page) { (old space).is_free(page) }
