@@ -132,6 +132,43 @@ pub spec fn Catalog.holds_bookkeeping(self, page: Int) -> Bool {
   }
 }
 
+pub spec fn Catalog.holds(self, page: Int) -> Bool {
+  @holds_sound(page) or @holds_bookkeeping(page)
+}
+
+pub spec fn Catalog.ends_before(self, page_count: Int) -> Bool {
+  every page: Int {
+    if @holds(page) { page < page_count }
+  }
+}
+
+pub spec fn Catalog.is_outside(self, space: Space) -> Bool {
+  every page: Int {
+    if @holds(page) { not space.is_free(page) }
+  }
+}
+
+// Whether the directory starts at the root, and no page has two uses.
+pub spec fn Catalog.is_tidy(self) -> Bool {
+  @shelves.size > 0
+    and @shelves[0].page == root_page
+    and (every later, shelf in @shelves {
+      every at in 0..later { @shelves[at].page != shelf.page }
+    })
+    and every recording: Recording {
+      if @has(recording) { recording.is_tidy() and @has_room_for(recording) }
+    }
+}
+
+// Whether the recording shares no page with the directory, or with a recording of another name.
+pub spec fn Catalog.has_room_for(self, recording: Recording) -> Bool {
+  (every shelf in @shelves { not recording.holds(shelf.page) }) and every other: Recording {
+    if @has(other) and other.name != recording.name {
+      every page: Int { not (recording.holds(page) and other.holds(page)) }
+    }
+  }
+}
+
 pub fn Catalog.has_sound_at(self, page: Page) -> Bool {
   claim result == @holds_sound(page)
 
@@ -174,6 +211,15 @@ pub fn Catalog.put(edit self, take recording: Recording, edit space: Space) -> L
     @has(each) == if each.name == recording.name { each == recording } else { (old self).has(each) }
   }
 
+  claim if (old self).is_tidy()
+      and recording.is_tidy()
+      and (old self).has_room_for(recording)
+      and (old self).is_outside(old space)
+      and recording.is_outside(old space) {
+    @is_tidy() and @is_outside(space)
+  }
+
+  claim every image in result { @holds_bookkeeping(image.page) }
   claim every image in result {
     (old space).is_free(image.page)
       or (old self).holds_bookkeeping(image.page)
@@ -203,6 +249,12 @@ pub fn Catalog.put(edit self, take recording: Recording, edit space: Space) -> L
 pub fn Catalog.remove(edit self, name: Str) -> Image? {
   claim (result is not none) == (old self).has_name(name)
   claim every each: Recording { @has(each) == ((old self).has(each) and each.name != name) }
+  claim if (old self).is_tidy() { @is_tidy() }
+  claim every page: Int {
+    if @holds(page) { (old self).holds(page) }
+  }
+
+  claim if result is some(image) { @holds_bookkeeping(image.page) }
 
   (at, slot) = try @place_of(name)
   _ = @shelves[at].recordings.remove(slot)

@@ -67,13 +67,17 @@ fn commit(
     if other.name != _name { _catalog.has(other) == _store.catalog.has(other) }
   }
 
+  // No page has two uses, or is past the end of the store.
+  proved require if _store.is_tidy() { _catalog.is_tidy() and _catalog.ends_before(page_count) }
+
   log.commit(images, page_count)
 }
 
 // Adds all of the source's bytes to the recording, and commits it.
 fn record(store: Store, description: Str, take recording: Recording, edit source: io.Reader) {
   require store.journal.is_settled()
-  proved require every page in recording.pointer_pages { store.catalog.holds_bookkeeping(page) }
+  proved require store.catalog.has(recording)
+    or (recording.size == 0 and recording.extents.is_empty() and recording.pointer_pages.is_empty())
 
   // New sound only goes to pages that the store's last commit leaves unused.
   claim before Volume.write_sound(_, extent, _) {
@@ -131,6 +135,16 @@ fn copy_sound(
 
   claim recording.pointer_pages == old recording.pointer_pages
   claim recording.extends(old recording)
+  claim every page: Int {
+    if recording.holds_sound(page) {
+      (old recording).holds_sound(page) or (old space).is_free(page)
+    }
+  }
+
+  claim if (old recording).is_tidy() and (old recording).is_outside(old space) {
+    recording.is_tidy() and recording.is_outside(space)
+  }
+
   claim if succeeds {
     every Volume.write_sound(_, extent, _) returned _ {
       every page in extent.start..extent.end {

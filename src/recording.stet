@@ -14,6 +14,35 @@ pub data Recording {
   pointer_pages: List<Page> = [],
 }
 
+pub spec fn Recording.holds_sound(self, page: Int) -> Bool {
+  any extent in @extents { extent.start <= page < extent.end }
+}
+
+pub spec fn Recording.holds_pointers(self, page: Int) -> Bool {
+  any own in @pointer_pages { own == page }
+}
+
+pub spec fn Recording.holds(self, page: Int) -> Bool { @holds_sound(page) or @holds_pointers(page) }
+
+// Whether it uses no page twice, and has just enough pages for its size.
+pub spec fn Recording.is_tidy(self) -> Bool {
+  (every later, extent in @extents {
+    every at in 0..later {
+      @extents[at].end <= extent.start or extent.end <= @extents[at].start
+    }
+  })
+    and (every later, page in @pointer_pages {
+      not @holds_sound(page) and every at in 0..later { @pointer_pages[at] != page }
+    })
+    and @extents.sum(extent => extent.end - extent.start) == @size.ceil_div(page_size)
+}
+
+pub spec fn Recording.is_outside(self, space: Space) -> Bool {
+  every page: Int {
+    if @holds(page) { not space.is_free(page) }
+  }
+}
+
 // Whether this is `earlier`, with nothing changed but what's been added at its end.
 pub spec fn Recording.extends(self, earlier: Recording) -> Bool {
   @name == earlier.name
@@ -71,6 +100,21 @@ pub fn Recording.pointer_images(self) -> List<Image> {
 // Notes that `sound` was written to `extent`, which is new to this recording.
 pub fn Recording.add_sound(edit self, extent: Extent, sound: [u8]) {
   require @size % page_size == 0, sound.size.ceil_div(page_size) == extent.page_count()
+  claim @extends(old self) and @pointer_pages == old @pointer_pages
+  claim every page: Int {
+    @holds_sound(page) == ((old self).holds_sound(page) or extent.has(page))
+  }
+
+  claim if (old self).is_tidy()
+      and every page in extent.start..extent.end { not (old self).holds(page) } {
+    @is_tidy()
+  }
+
+  // If two extents overlap, both have the later of their first pages.
+  prove every own in @extents {
+    first = max(own.start, extent.start)
+    own.end <= extent.start or extent.end <= own.start or (extent.has(first) and @holds(first))
+  }
 
   @count_in(sound)
   if edit @extents.last() is some(last) and last.end == extent.start {
@@ -86,6 +130,8 @@ pub fn Recording.room(self) -> Size { @size.round_up(page_size) - @size }
 // Notes that `sound` was written to the room in the last page.
 pub fn Recording.top_up(edit self, sound: [u8]) {
   require sound.size <= @room()
+  claim @extends(old self) and @extents == old @extents and @pointer_pages == old @pointer_pages
+  claim if (old self).is_tidy() { @is_tidy() }
 
   @count_in(sound)
 }
@@ -100,6 +146,11 @@ pub fn Recording.allocate_pointer_pages(edit self, edit space: Space) {
   claim every page in @pointer_pages { (old @pointer_pages).has(page) or (old space).is_free(page) }
   claim every page: Int {
     if space.is_free(page) { (old space).is_free(page) }
+  }
+
+  claim @extents == old @extents
+  claim if (old self).is_tidy() and (old self).is_outside(old space) {
+    @is_tidy() and @is_outside(space)
   }
 
   while @pointer_pages.size * extents_per_page < @extents.size {

@@ -38,6 +38,10 @@ pub type Store {
   pub readonly catalog: Catalog,
 }
 
+pub spec fn Store.is_tidy(self) -> Bool {
+  @catalog.is_tidy() and @catalog.ends_before(@journal.page_count())
+}
+
 // The journal comes last, since it's what makes the folder a store.
 pub fn create(folder: Path, wait: Duration) {
   io.make_folders(folder)
