@@ -169,6 +169,18 @@ pub spec fn Catalog.has_room_for(self, recording: Recording) -> Bool {
   }
 }
 
+pub proof fn sound_is_not_bookkeeping(catalog: Catalog) {
+  claim if catalog.is_tidy() {
+    every page: Int {
+      not (catalog.holds_sound(page) and catalog.holds_bookkeeping(page))
+    }
+  }
+
+  prove every shelf in catalog.shelves {
+    every each in shelf.recordings { catalog.has(each) }
+  }
+}
+
 pub fn Catalog.has_sound_at(self, page: Page) -> Bool {
   claim result == @holds_sound(page)
 

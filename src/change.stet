@@ -10,11 +10,11 @@ import io
 import ./bookkeeping { Image, Name }
 import ./catalog { Catalog }
 import ./entries { is_shielded }
-import ./journal_file { JournalFile }
+import ./journal_file { CommitInDoubt, JournalFile }
 import ./pages { Page, page_size }
 import ./recording { Recording }
 import ./space { Space }
-import ./store { Refusal, Store }
+import ./store { Refusal, Store, is_safe_state }
 import ./volume { Volume }
 
 // How much sound is held in memory at once.
@@ -68,8 +68,23 @@ fn commit(
   }
 
   // No page has two uses, or is past the end of the store.
-  proved require if _store.is_tidy() { _catalog.is_tidy() and _catalog.ends_before(page_count) }
+  proved require if _store.is_safe() { _catalog.is_tidy() and _catalog.ends_before(page_count) }
 
+  // Every older image of a page of sound has been cancelled, and no new one is of such a page.
+  proved require if _store.is_safe() {
+    every page: Int {
+      if _catalog.holds_sound(page) { is_shielded(log.journal.entries, page) }
+    }
+  }
+
+  proved require every image in images { _catalog.holds_bookkeeping(image.page) }
+
+  // So recovery still has nothing to write over any recording, however old.
+  claim if _store.is_safe() and (succeeds or fails CommitInDoubt { .. }) {
+    is_safe_state(log.journal, _catalog)
+  }
+
+  proof catalog.sound_is_not_bookkeeping(_catalog)
   log.commit(images, page_count)
 }
 
@@ -105,6 +120,10 @@ fn record(store: Store, description: Str, take recording: Recording, edit source
   var space = catalog.free_space(store.journal.page_count())
   var log = JournalFile.begin(store.folder, store.journal, description)
 
+  prove catalog.is_outside(space)
+  prove recording.is_outside(space)
+  prove if store.is_safe() { recording.is_tidy() and catalog.has_room_for(recording) }
+
   copy_sound(store.volume, edit log, edit space, edit recording, edit source) catch e {
     // It may have filled the disk. If this fails too, the next change gives the space back.
     store.volume.trim(store.journal.page_count()) catch _ {}
@@ -112,6 +131,9 @@ fn record(store: Store, description: Str, take recording: Recording, edit source
   }
 
   recording.allocate_pointer_pages(edit space)
+  prove catalog.is_outside(space)
+  prove if store.is_safe() { recording.is_tidy() and recording.is_outside(space) }
+  prove if store.is_safe() { catalog.has_room_for(recording) }
   images = catalog.put(recording, edit space)
   store.volume.fill_to(space.page_count)
   store.volume.sync()
@@ -135,6 +157,15 @@ fn copy_sound(
 
   claim recording.pointer_pages == old recording.pointer_pages
   claim recording.extends(old recording)
+  claim if succeeds {
+    every page: Int {
+      if is_shielded(old log.journal.entries, page)
+          or (recording.holds_sound(page) and not (old recording).holds_sound(page)) {
+        is_shielded(log.journal.entries, page)
+      }
+    }
+  }
+
   claim every page: Int {
     if recording.holds_sound(page) {
       (old recording).holds_sound(page) or (old space).is_free(page)

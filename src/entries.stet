@@ -131,3 +131,11 @@ pub spec fn is_spared(entries: [Entry], page: Int) -> Bool {
     if entries[at] is :image(image) and image.page == page { not is_applied(entries, at) }
   }
 }
+
+// A change that's cut short before its commit, or a settled mark, makes no difference to a replay.
+pub proof fn only_commits_count(entries: [Entry], more: [Entry]) {
+  require every entry in more { entry is not :commit(_) }
+  claim every at in 0..entries.size + more.size {
+    is_applied(entries + more, at) == (at < entries.size and is_applied(entries, at))
+  }
+}

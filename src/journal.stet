@@ -19,6 +19,12 @@ pub type Journal {
   pub readonly entries: List<Entry> = [],
   pub readonly torn_count: Size = 0,
 }
+  // A change only begins once the one before it has committed and settled. So the first commit
+  // after an entry is its own change's.
+  claim every at, entry in @entries {
+    (entry is :begin(_)) == (at == 0 or @entries[at - 1] is :settled)
+      and (entry is :settled) == (at > 0 and @entries[at - 1] is :commit(_))
+  }
 
 // The journal of a new store.
 pub fn Journal.new() -> Journal { Journal {} }
@@ -81,6 +87,14 @@ pub fn Journal.accepts(self, entry: Entry) -> Bool {
 
 // The size of the store, as of the last commit.
 pub fn Journal.page_count(self) -> Page {
+  claim every at, entry in @entries {
+    if entry is :commit(page_count) and not entries.is_committed(@entries, at + 1) {
+      result == page_count
+    }
+  }
+
+  claim if not entries.is_committed(@entries, 0) { result == @header.page_count }
+
   for entry in reverse @entries {
     if entry is :commit(page_count) { return page_count }
   }
@@ -91,6 +105,7 @@ pub fn Journal.page_count(self) -> Page {
 // The journal that follows this one, once this one has been replayed.
 pub fn Journal.emptied(self) -> Journal {
   claim result.entries.is_empty() and result.is_settled()
+  claim result.page_count() == @page_count()
 
   Journal { header: Header { first_number: @next_number(), page_count: @page_count() } }
 }

@@ -39,6 +39,15 @@ pub data CommitInDoubt { cause: io.Error }
 // Opening the journal also syncs both files' names, in case the run that made one was killed first.
 pub fn JournalFile.begin(folder: Path, journal: Journal, description: Str) -> JournalFile {
   require journal.is_settled()
+  claim if succeeds {
+    result.journal.entries == journal.entries + [:begin(description)]
+  }
+
+  claim if succeeds {
+    every page: Int {
+      if entries.is_spared(journal.entries, page) { is_shielded(result.journal.entries, page) }
+    }
+  }
 
   confirmed = io.open_to_write(confirmed_path_in(folder), durable: false)
   var log = JournalFile { file: io.open_to_write(path_in(folder)), confirmed, journal }
@@ -111,13 +120,15 @@ pub fn JournalFile.commit(edit self, images: [Image], page_count: Page) {
   }
 
   // Recovery will write nothing to a page that was shielded, unless this change has an image of it.
-  claim if succeeds {
+  claim if succeeds or fails CommitInDoubt { .. } {
     every page: Int {
       if is_shielded(old @journal.entries, page) and not images.any(image => image.page == page) {
         is_shielded(@journal.entries, page) and entries.is_spared(@journal.entries, page)
       }
     }
   }
+
+  claim if succeeds or fails CommitInDoubt { .. } { @journal.page_count() == page_count }
 
   for image in images {
     invariant every page: Int {

@@ -36,6 +36,10 @@ pub fn replay<E>(
   }
 
   claim if succeeds {
+    result.entries.is_empty() and result.page_count() == journal.page_count()
+  }
+
+  claim if succeeds {
     result.is_settled() and last journal_file.save(_, result) returned _
   }
 
@@ -70,9 +74,18 @@ pub fn replay<E>(
 // A claim can name this call, and not a parameter's.
 fn give_report<E>(journal: Journal, report: fn(Journal) fails E) { report(journal) }
 
-// Fails if one would overwrite sound. Cancellations should make that impossible, so this is only a
-// last defense.
+// Whether replaying the journal leaves all of the catalog's sound alone.
+pub spec fn spares_sound(journal: Journal, catalog: Catalog) -> Bool {
+  every page: Int {
+    if catalog.holds_sound(page) { entries.is_spared(journal.entries, page) }
+  }
+}
+
+// Fails if one would overwrite sound. No change leaves such a journal, so this is only a last
+// defense against files that were misread or tampered with.
 pub fn images_to_write(journal: Journal, catalog: Catalog) -> List<Image> {
+  claim if spares_sound(journal, catalog) { succeeds }
+
   images = entries.replayed_images(journal.entries)
   for image in images {
     if catalog.has_sound_at(image.page) { fail Damage.image_over_sound(image.page) }

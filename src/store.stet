@@ -38,8 +38,20 @@ pub type Store {
   pub readonly catalog: Catalog,
 }
 
-pub spec fn Store.is_tidy(self) -> Bool {
-  @catalog.is_tidy() and @catalog.ends_before(@journal.page_count())
+// What's true of a new store, and stays true through every change and every recovery. No page has
+// two uses or is past the end, and a replay would write nothing over sound.
+pub spec fn is_safe_state(journal: Journal, catalog: Catalog) -> Bool {
+  catalog.is_tidy()
+    and catalog.ends_before(journal.page_count())
+    and recovery.spares_sound(journal, catalog)
+}
+
+pub spec fn Store.is_safe(self) -> Bool { is_safe_state(@journal, @catalog) }
+
+pub proof fn a_new_store_is_safe(catalog: Catalog) {
+  require catalog.shelves.size == 1
+  require catalog.shelves[0].page == bookkeeping.root_page, catalog.shelves[0].recordings.is_empty()
+  claim is_safe_state(Journal.new(), catalog)
 }
 
 // The journal comes last, since it's what makes the folder a store.
@@ -72,6 +84,11 @@ pub fn Store.open_to_change<E>(
   journal_limit: Size = usual_journal_limit,
 ) -> Store {
   claim if succeeds { result.journal.is_settled() }
+  claim if succeeds {
+    any Store.open(_, _, _) returned found {
+      result.catalog == found.catalog and (not found.is_safe() or result.is_safe())
+    }
+  }
 
   var store = Store.open(folder, wait, is_shared: false)
   if store.journal.is_settled() and store.journal.entries.size < journal_limit {
