@@ -156,7 +156,9 @@ pub spec fn Catalog.is_tidy(self) -> Bool {
       every at in 0..later { @shelves[at].page != shelf.page }
     })
     and every recording: Recording {
-      if @has(recording) { recording.is_tidy() and @has_room_for(recording) }
+      if @has(recording) {
+        recording.is_tidy() and recording.has_its_pointer_pages() and @has_room_for(recording)
+      }
     }
 }
 
@@ -165,6 +167,40 @@ pub spec fn Catalog.has_room_for(self, recording: Recording) -> Bool {
   (every shelf in @shelves { not recording.holds(shelf.page) }) and every other: Recording {
     if @has(other) and other.name != recording.name {
       every page: Int { not (recording.holds(page) and other.holds(page)) }
+    }
+  }
+}
+
+// Whether the bookkeeping page should hold these contents.
+pub spec fn Catalog.fits(self, page: Int, contents: Contents) -> Bool {
+  (every at, shelf in @shelves {
+    if shelf.page == page { @fits_directory(at, contents) }
+  })
+    and every recording: Recording {
+      every at, own in recording.pointer_pages {
+        if own == page and @has(recording) { recording.fits(at, contents) }
+      }
+    }
+}
+
+spec fn Catalog.fits_directory(self, at: Int, contents: Contents) -> Bool {
+  0 <= at < @shelves.size
+    and contents is :directory(directory)
+    and directory.next == @shelves.get(at + 1)?.page
+    and directory.listings.size == @shelves[at].recordings.size
+    and every slot, recording in @shelves[at].recordings {
+      recording.is_listed_as(directory.listings[slot])
+    }
+}
+
+// Whether writing the images over `earlier`'s pages gives this catalog's. Each image is right, and
+// each page that has none was right already.
+pub spec fn Catalog.comes_from(self, earlier: Catalog, images: [Image]) -> Bool {
+  (every image in images { @fits(image.page, image.contents) }) and every page: Int {
+    if @holds_bookkeeping(page) and every image in images { image.page != page } {
+      earlier.holds_bookkeeping(page) and every contents: Contents {
+        if earlier.fits(page, contents) { @fits(page, contents) }
+      }
     }
   }
 }
@@ -218,33 +254,61 @@ pub fn Catalog.free_space(self, page_count: Page) -> Space {
 }
 
 // Adds the recording, or replaces the one of its name, which it has to be an extension of.
-pub fn Catalog.put(edit self, take recording: Recording, edit space: Space) -> List<Image> {
+pub fn Catalog.put(edit self, recording: Recording, edit space: Space) -> List<Image> {
   claim every each: Recording {
     @has(each) == if each.name == recording.name { each == recording } else { (old self).has(each) }
   }
 
-  claim if (old self).is_tidy()
-      and recording.is_tidy()
-      and (old self).has_room_for(recording)
-      and (old self).is_outside(old space)
-      and recording.is_outside(old space) {
-    @is_tidy() and @is_outside(space)
-  }
+  spec is_ready = (old self).is_tidy()
+    and (old self).is_outside(old space)
+    and (old self).has_room_for(recording)
+    and recording.is_tidy()
+    and recording.has_its_pointer_pages()
+    and recording.is_outside(old space)
+  claim if is_ready { @is_tidy() and @is_outside(space) }
+  claim if is_ready { @comes_from(old self, result) }
 
   claim every image in result { @holds_bookkeeping(image.page) }
   claim every image in result {
     (old space).is_free(image.page)
       or (old self).holds_bookkeeping(image.page)
-      or (old recording).pointer_pages.has(image.page)
+      or recording.pointer_pages.has(image.page)
   }
 
   var images = recording.pointer_images()
 
   if @place_of(recording.name) is some((at, slot)) {
+    spec earlier = @shelves[at].recordings[slot]
+    prove (old self).has(earlier)
     unchanged = @shelves[at].recordings[slot].pointer_images()
     images.retain(image => not unchanged.has(image))
     @shelves[at].recordings[slot] = recording
     images.push(@image_of(at))
+
+    // A pointer page that gets no image is one that the earlier recording had, with the same
+    // contents.
+    prove every place, page in recording.pointer_pages {
+      if is_ready and every image in images { image.page != page } {
+        any earlier_place, same in earlier.pointer_pages {
+          same == page and every contents: Contents {
+            if earlier.fits(earlier_place, contents) { recording.fits(place, contents) }
+          }
+        }
+      }
+    }
+
+    prove every other in 0..@shelves.size {
+      every contents: Contents {
+        if other != at and (old self).fits_directory(other, contents) {
+          @fits_directory(other, contents)
+        }
+      }
+    }
+
+    prove if is_ready { @is_tidy() }
+    prove every image in images {
+      if is_ready { @fits(image.page, image.contents) }
+    }
   } else if @shelves.find_where(shelf => shelf.recordings.size < listings_per_page) is some(at) {
     @shelves[at].recordings.push(recording)
     images.push(@image_of(at))
@@ -262,6 +326,7 @@ pub fn Catalog.remove(edit self, name: Str) -> Image? {
   claim (result is not none) == (old self).has_name(name)
   claim every each: Recording { @has(each) == ((old self).has(each) and each.name != name) }
   claim if (old self).is_tidy() { @is_tidy() }
+  claim if (old self).is_tidy() and result is some(image) { @comes_from(old self, [image]) }
   claim every page: Int {
     if @holds(page) { (old self).holds(page) }
   }
@@ -277,6 +342,8 @@ pub fn Catalog.remove(edit self, name: Str) -> Image? {
 }
 
 fn Catalog.image_of(self, at: Int) -> Image {
+  claim @fits_directory(at, result.contents) and result.page == @shelves[at].page
+
   directory = DirectoryPage {
     listings: @shelves[at].recordings.map(recording => recording.listing()),
     next: @shelves.get(at + 1)?.page,

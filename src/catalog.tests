@@ -47,6 +47,27 @@ test "the directory grows by a page, and drops one that's empty" {
   expect book.catalog().shelves.map(shelf => shelf.recordings.size) == [0, 1]
 }
 
+type Take = Int where 0 <= it < 40
+type Edit = grow(Take) | delete_run(from: Take, count: Take)
+
+// The claims say what each page should hold. This checks that loading reads them that way.
+test "the logged images load as the catalog that made them" (edits: List<Edit>) {
+  var book = Book.new(), sizes = Map<bookkeeping.Name, Int>()
+  for step in List.filled_by(30, number => Edit.grow(number)) + edits {
+    match step {
+      :grow(number) => {
+        _ = book.grow("take {number}")
+        sizes.get_or_insert("take {number}", 0) += pages.page_size
+      }
+      :delete_run(from, count) => for number in from..from + count {
+        if sizes.swap_remove("take {number}") is not none { book.delete("take {number}") }
+      }
+    }
+  }
+
+  expect Map.of(book.catalog().recordings(), each => (each.name, Int(each.size))) == sizes
+}
+
 test "an extension changes only the last pointer page and the directory" {
   var book = Book.new()
   for _ in 0..201 { _ = (book.grow("a"), book.grow("b")) }

@@ -70,6 +70,9 @@ fn commit(
   // No page has two uses, or is past the end of the store.
   proved require if _store.is_safe() { _catalog.is_tidy() and _catalog.ends_before(page_count) }
 
+  // The images turn the store's bookkeeping pages into the new catalog's.
+  proved require if _store.is_safe() { _catalog.comes_from(_store.catalog, images) }
+
   // Every older image of a page of sound has been cancelled, and no new one is of such a page.
   proved require if _store.is_safe() {
     every page: Int {

@@ -1,6 +1,6 @@
 // Where one recording's sound is, and the pointer pages that say so.
 import crc
-import ./bookkeeping { Image, Listing, Name, PointerPage, extents_per_page }
+import ./bookkeeping { Contents, Image, Listing, Name, PointerPage, extents_per_page }
 import ./damage { Damage }
 import ./pages { Extent, Page, page_size }
 import ./space { Space }
@@ -41,6 +41,27 @@ pub spec fn Recording.is_outside(self, space: Space) -> Bool {
   every page: Int {
     if @holds(page) { not space.is_free(page) }
   }
+}
+
+pub spec fn Recording.is_listed_as(self, listing: Listing) -> Bool {
+  listing.name == @name
+    and listing.size == @size
+    and listing.checksum == @checksum
+    and listing.pointers == @pointer_pages.first()
+}
+
+// Whether the pointer pages hold all of the extents, with none to spare.
+pub spec fn Recording.has_its_pointer_pages(self) -> Bool {
+  @pointer_pages.size == @extents.size.ceil_div(extents_per_page)
+}
+
+// Whether the pointer page at this place in the chain should hold these contents.
+pub spec fn Recording.fits(self, at: Int, contents: Contents) -> Bool {
+  first = at * extents_per_page
+  0 <= first < @extents.size
+    and contents is :pointers(pointers)
+    and pointers.extents == @extents[first..min(first + extents_per_page, @extents.size)]
+    and pointers.next == @pointer_pages.get(at + 1)
 }
 
 // Whether this is `earlier`, with nothing changed but what's been added at its end.
@@ -89,6 +110,10 @@ pub fn Recording.listing(self) -> Listing {
 
 pub fn Recording.pointer_images(self) -> List<Image> {
   claim every image in result { @pointer_pages.has(image.page) }
+  claim result.size == @pointer_pages.size
+  claim every at, image in result {
+    image.page == @pointer_pages[at] and (not @has_its_pointer_pages() or @fits(at, image.contents))
+  }
 
   List.filled_by(@pointer_pages.size, at => {
     extents = copy @extents[at * extents_per_page..].first_items(extents_per_page)
@@ -146,6 +171,10 @@ pub fn Recording.allocate_pointer_pages(edit self, edit space: Space) {
   claim every page in @pointer_pages { (old @pointer_pages).has(page) or (old space).is_free(page) }
   claim every page: Int {
     if space.is_free(page) { (old space).is_free(page) }
+  }
+
+  claim if old @pointer_pages.size <= @extents.size.ceil_div(extents_per_page) {
+    @has_its_pointer_pages()
   }
 
   claim @extents == old @extents
