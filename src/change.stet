@@ -7,14 +7,15 @@
 //
 // Bookkeeping pages only reach the volume when the journal is replayed.
 import io
-import ./bookkeeping { Image, Name }
+import ./bookkeeping { Contents, Image, Name }
 import ./catalog { Catalog }
 import ./entries { is_shielded }
 import ./journal_file { CommitInDoubt, JournalFile }
 import ./pages { Page, page_size }
 import ./recording { Recording }
+import ./safety { replays_to }
 import ./space { Space }
-import ./store { Refusal, Store, is_safe_state }
+import ./store { Refusal, Store }
 import ./volume { Volume }
 
 // How much sound is held in memory at once.
@@ -62,6 +63,8 @@ fn commit(
   images: [Image],
   page_count: Page,
 ) {
+  proved require _store.journal.is_settled()
+
   // The other recordings keep their names, sizes, checksums and pages.
   proved require every other: Recording {
     if other.name != _name { _catalog.has(other) == _store.catalog.has(other) }
@@ -82,9 +85,35 @@ fn commit(
 
   proved require every image in images { _catalog.holds_bookkeeping(image.page) }
 
+  // So far it has only logged its start, and cancellations of pages that no bookkeeping is in.
+  proved require entries.has_begun(_store.journal.entries, log.journal.entries)
+  proved require every page: Int {
+    if entries.cancels(log.journal.entries, _store.journal.entries.size, page) {
+      not _store.catalog.holds_bookkeeping(page)
+    }
+  }
+
   // So recovery still has nothing to write over any recording, however old.
   claim if _store.is_safe() and (succeeds or fails CommitInDoubt { .. }) {
-    is_safe_state(log.journal, _catalog)
+    safety.is_safe(log.journal, _catalog)
+  }
+
+  // And a replay now gives the new catalog, if it gave the old one before.
+  claim if _store.is_safe() and (succeeds or fails CommitInDoubt { .. }) {
+    every on_disk: Map<Page, Contents> {
+      if replays_to(_store.journal, on_disk, _store.catalog) {
+        replays_to(log.journal, on_disk, _catalog)
+      }
+    }
+  } by {
+    safety.a_commit_replays_to_its_catalog(
+      _store.journal,
+      _store.catalog,
+      old log.journal.entries,
+      images,
+      log.journal,
+      _catalog,
+    )
   }
 
   proof catalog.sound_is_not_bookkeeping(_catalog)
@@ -125,6 +154,12 @@ fn record(store: Store, description: Str, take recording: Recording, edit source
 
   prove catalog.is_outside(space)
   prove recording.is_outside(space)
+  prove every page: Int {
+    if store.is_safe() and (catalog.holds_sound(page) or recording.holds_sound(page)) {
+      is_shielded(log.journal.entries, page)
+    }
+  }
+
   prove if store.is_safe() { recording.is_tidy() and catalog.has_room_for(recording) }
 
   copy_sound(store.volume, edit log, edit space, edit recording, edit source) catch e {
@@ -140,6 +175,12 @@ fn record(store: Store, description: Str, take recording: Recording, edit source
   images = catalog.put(recording, edit space)
   store.volume.fill_to(space.page_count)
   store.volume.sync()
+  prove every page: Int {
+    if catalog.holds_sound(page) {
+      store.catalog.holds_sound(page) or recording.holds_sound(page)
+    }
+  }
+
   commit(store, edit log, recording.name, catalog, images, space.page_count)
 }
 
@@ -159,6 +200,13 @@ fn copy_sound(
   }
 
   claim recording.pointer_pages == old recording.pointer_pages
+  claim entries.has_begun(old log.journal.entries, log.journal.entries)
+  claim every page: Int {
+    if entries.cancels(log.journal.entries, old log.journal.entries.size, page) {
+      (old space).is_free(page)
+    }
+  }
+
   claim recording.extends(old recording)
   claim if succeeds {
     every page: Int {

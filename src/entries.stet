@@ -132,10 +132,70 @@ pub spec fn is_spared(entries: [Entry], page: Int) -> Bool {
   }
 }
 
+// Whether the entry at `at` is the last image that recovery writes to the page.
+pub spec fn is_last_write(entries: [Entry], at: Int, page: Int) -> Bool {
+  writes_to(entries, at, page)
+    and every later in at + 1..entries.size { not writes_to(entries, later, page) }
+}
+
+pub spec fn writes_to(entries: [Entry], at: Int, page: Int) -> Bool {
+  0 <= at < entries.size
+    and entries[at] is :image(image)
+    and image.page == page
+    and is_applied(entries, at)
+}
+
+// Whether `after` is `before`, then these images, their commit, and perhaps its settled mark.
+pub spec fn commits(before: [Entry], images: [Image], after: [Entry]) -> Bool {
+  end = before.size + images.size
+  before.is_prefix_of(after)
+    and (after.size == end + 1 or (after.size == end + 2 and after[end + 1] is :settled))
+    and (every at in before.size..end { after[at] == :image(images[at - before.size]) })
+    and after[end] is :commit(_)
+}
+
+// Whether `now` is `earlier` and the start of a change, which has logged no image so far.
+pub spec fn has_begun(earlier: [Entry], now: [Entry]) -> Bool {
+  earlier.is_prefix_of(now)
+    and every at in earlier.size..now.size { now[at] is :begin(_) | :cancel(_) }
+}
+
+pub spec fn cancels(entries: [Entry], from: Int, page: Int) -> Bool {
+  any at in 0..entries.size { at >= from and is_cancellation_of(entries[at], page) }
+}
+
 // A change that's cut short before its commit, or a settled mark, makes no difference to a replay.
 pub proof fn only_commits_count(entries: [Entry], more: [Entry]) {
   require every entry in more { entry is not :commit(_) }
   claim every at in 0..entries.size + more.size {
     is_applied(entries + more, at) == (at < entries.size and is_applied(entries, at))
   }
+}
+
+// After a commit, a page's last write is one of the change's images if it has any. Otherwise it's
+// the same as before, unless the change cancelled that page.
+pub proof fn a_commit_keeps_other_writes(
+  earlier: [Entry],
+  begun: [Entry],
+  images: [Image],
+  after: [Entry],
+) {
+  require has_begun(earlier, begun), commits(begun, images, after)
+  require every at, entry in earlier { entry is :settled or is_committed(earlier, at) }
+  claim every at in 0..images.size { writes_to(after, begun.size + at, images[at].page) }
+  claim every page: Page {
+    if not cancels(begun, earlier.size, page) and every image in images { image.page != page } {
+      every at in 0..after.size { writes_to(after, at, page) == writes_to(earlier, at, page) }
+    }
+  }
+
+  claim every page: Page {
+    if images.any(image => image.page == page) {
+      every at in 0..after.size {
+        if is_last_write(after, at, page) { begun.size <= at < begun.size + images.size }
+      }
+    }
+  }
+
+  prove every at in 0..begun.size + images.size { is_committed(after, at) }
 }

@@ -73,6 +73,11 @@ pub fn JournalFile.cancel_images(edit self, extent: Extent) {
     }
   }
 
+  claim entries.has_begun(old @journal.entries, @journal.entries)
+  claim every page: Int {
+    if entries.cancels(@journal.entries, old @journal.entries.size, page) { extent.has(page) }
+  }
+
   exposed = entries.pages_to_cancel(@journal.entries, extent)
   for done, cancelled in exposed {
     invariant every page: Int {
@@ -128,7 +133,10 @@ pub fn JournalFile.commit(edit self, images: [Image], page_count: Page) {
     }
   }
 
-  claim if succeeds or fails CommitInDoubt { .. } { @journal.page_count() == page_count }
+  claim if succeeds or fails CommitInDoubt { .. } {
+    entries.commits(old @journal.entries, images, @journal.entries)
+      and @journal.page_count() == page_count
+  }
 
   for image in images {
     invariant every page: Int {

@@ -5,6 +5,7 @@ import ./damage { Damage }
 import ./entries
 import ./journal { Journal }
 import ./journal_file
+import ./safety
 import ./volume { Volume }
 
 // `catalog` is the store's state as of the journal's last commit. Returns the new journal. If this
@@ -28,6 +29,11 @@ pub fn replay<E>(
     every image in entries.replayed_images(journal.entries) {
       Volume.write_image(_, image) returned _
     }
+  }
+
+  // They're written oldest first, so a page ends up with its newest image.
+  claim before Volume.write_image(_, image) {
+    entries.replayed_images(journal.entries).get(Volume.write_image.calls.size) == image
   }
 
   // Nothing is built on a commit until it's safely on disk.
@@ -74,17 +80,14 @@ pub fn replay<E>(
 // A claim can name this call, and not a parameter's.
 fn give_report<E>(journal: Journal, report: fn(Journal) fails E) { report(journal) }
 
-// Whether replaying the journal leaves all of the catalog's sound alone.
-pub spec fn spares_sound(journal: Journal, catalog: Catalog) -> Bool {
-  every page: Int {
-    if catalog.holds_sound(page) { entries.is_spared(journal.entries, page) }
-  }
-}
-
 // Fails if one would overwrite sound. No change leaves such a journal, so this is only a last
 // defense against files that were misread or tampered with.
 pub fn images_to_write(journal: Journal, catalog: Catalog) -> List<Image> {
-  claim if spares_sound(journal, catalog) { succeeds }
+  claim if safety.spares_sound(journal, catalog) { succeeds }
+  claim if succeeds {
+    result == entries.replayed_images(journal.entries)
+      and every image in result { not catalog.holds_sound(image.page) }
+  }
 
   images = entries.replayed_images(journal.entries)
   for image in images {

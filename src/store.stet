@@ -9,6 +9,7 @@ import ./journal_file
 import ./pages { Page }
 import ./recording { Recording }
 import ./recovery
+import ./safety
 import ./volume { Volume }
 
 // A journal of a megabyte holds about 50 changes.
@@ -38,21 +39,7 @@ pub type Store {
   pub readonly catalog: Catalog,
 }
 
-// What's true of a new store, and stays true through every change and every recovery. No page has
-// two uses or is past the end, and a replay would write nothing over sound.
-pub spec fn is_safe_state(journal: Journal, catalog: Catalog) -> Bool {
-  catalog.is_tidy()
-    and catalog.ends_before(journal.page_count())
-    and recovery.spares_sound(journal, catalog)
-}
-
-pub spec fn Store.is_safe(self) -> Bool { is_safe_state(@journal, @catalog) }
-
-pub proof fn a_new_store_is_safe(catalog: Catalog) {
-  require catalog.shelves.size == 1
-  require catalog.shelves[0].page == bookkeeping.root_page, catalog.shelves[0].recordings.is_empty()
-  claim is_safe_state(Journal.new(), catalog)
-}
+pub spec fn Store.is_safe(self) -> Bool { safety.is_safe(@journal, @catalog) }
 
 // The journal comes last, since it's what makes the folder a store.
 pub fn create(folder: Path, wait: Duration) {
