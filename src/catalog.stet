@@ -2,7 +2,7 @@
 // pages that have changed, for the journal.
 import ./bookkeeping { Contents, DirectoryPage, Image, listings_per_page, root_page }
 import ./damage { Damage }
-import ./pages { Extent, Page }
+import ./pages { Extent, Page, page_size }
 import ./recording { Recording }
 import ./space { Space }
 
@@ -136,6 +136,13 @@ pub spec fn Catalog.holds(self, page: Int) -> Bool {
   @holds_sound(page) or @holds_bookkeeping(page)
 }
 
+// Whether this byte of the volume is bookkeeping, or part of a recording's sound.
+pub spec fn Catalog.holds_byte(self, offset: Int) -> Bool {
+  @holds_bookkeeping(offset / page_size) or any shelf in @shelves {
+    any recording in shelf.recordings { recording.holds_byte(offset) }
+  }
+}
+
 pub spec fn Catalog.ends_before(self, page_count: Int) -> Bool {
   every page: Int {
     if @holds(page) { page < page_count }
@@ -214,6 +221,29 @@ pub proof fn sound_is_not_bookkeeping(catalog: Catalog) {
 
   prove every shelf in catalog.shelves {
     every each in shelf.recordings { catalog.has(each) }
+  }
+}
+
+pub proof fn unused_bytes(catalog: Catalog, recording: Recording) {
+  // A byte is only used if its page is.
+  claim every byte: Int {
+    if catalog.holds_byte(byte) { catalog.holds(byte / page_size) }
+  }
+
+  // Nothing else uses the end of a recording's last page.
+  claim every byte: Int {
+    if catalog.is_tidy() and catalog.has(recording) and recording.holds_sound(byte / page_size) {
+      recording.holds_byte(byte) or not catalog.holds_byte(byte)
+    }
+  }
+
+  sound_is_not_bookkeeping(catalog)
+  prove every shelf in catalog.shelves {
+    every each in shelf.recordings {
+      catalog.has(each) and every byte: Int {
+        if each.holds_byte(byte) { each.holds_sound(byte / page_size) }
+      }
+    }
   }
 }
 

@@ -8,7 +8,7 @@
 // Bookkeeping pages only reach the volume when the journal is replayed.
 import io
 import ./bookkeeping { Contents, Image, Name }
-import ./catalog { Catalog }
+import ./catalog { Catalog, sound_is_not_bookkeeping, unused_bytes }
 import ./entries { is_shielded }
 import ./journal_file { CommitInDoubt, JournalFile }
 import ./pages { Page, page_size }
@@ -116,7 +116,7 @@ fn commit(
     )
   }
 
-  proof catalog.sound_is_not_bookkeeping(_catalog)
+  proof sound_is_not_bookkeeping(_catalog)
   log.commit(images, page_count)
 }
 
@@ -131,6 +131,20 @@ fn record(store: Store, description: Str, take recording: Recording, edit source
     every page in extent.start..extent.end {
       not store.catalog.holds_sound(page) and not store.catalog.holds_bookkeeping(page)
     }
+  }
+
+  // No write harms a byte that the last commit uses. That goes for the filling of a recording's
+  // last page and the zeros after it too, unless something else has cut the file short.
+  claim before Volume.write(_, offset, bytes) {
+    if store.is_safe()
+        and every io.File.size(_) returned size { size >= store.journal.page_count() * page_size } {
+      every byte in offset..offset + bytes.size { not store.catalog.holds_byte(byte) }
+    }
+  }
+
+  // Nor does giving space back, which is never done once the change may have committed.
+  claim before Volume.trim(_, page_count) {
+    commit never called and (not store.is_safe() or store.catalog.ends_before(page_count))
   }
 
   // The sound is on disk before its commit.
@@ -162,6 +176,7 @@ fn record(store: Store, description: Str, take recording: Recording, edit source
 
   prove if store.is_safe() { recording.is_tidy() and catalog.has_room_for(recording) }
 
+  proof unused_bytes(catalog, recording)
   copy_sound(store.volume, edit log, edit space, edit recording, edit source) catch e {
     // It may have filled the disk. If this fails too, the next change gives the space back.
     store.volume.trim(store.journal.page_count()) catch _ {}
@@ -193,6 +208,17 @@ fn copy_sound(
 ) {
   claim before Volume.write_sound(_, extent, _) {
     every page in extent.start..extent.end { (old space).is_free(page) }
+  }
+
+  // It writes only to free pages, and to the unused end of the recording's last page.
+  claim before Volume.write(_, offset, bytes) {
+    if (old recording).is_tidy() {
+      every byte in offset..offset + bytes.size {
+        (old space).is_free(byte / page_size)
+          or ((old recording).holds_sound(byte / page_size)
+            and not (old recording).holds_byte(byte))
+      }
+    }
   }
 
   claim every page: Int {
@@ -238,6 +264,12 @@ fn copy_sound(
   }
 
   loop {
+    invariant if recording.extents.last() is some(last) {
+      (old space).is_free(last.end - 1)
+        or (recording.extents == old recording.extents
+          and recording.room() <= (old recording).room())
+    }
+
     available = min(source.fill(chunk_size), chunk_size)
     if available == 0 { return }
 

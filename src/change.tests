@@ -324,6 +324,17 @@ test "an emptied journal is saved before it's added to" {
   ])
 }
 
+test "each byte of sound is written once, however it's split up" {
+  _ = prepare(each(Start.blank, :scattered))
+  perform(:import(:b, :short), 0)
+  earlier = Disk.write_at.calls.size
+  perform(:extend(:b, :chunks), 1)
+
+  // No bookkeeping page has as many of this step's byte as the shortest piece of sound does.
+  counts = Disk.write_at.calls[earlier..].map(call => call.args.data.count(byte => byte == 2))
+  expect counts.filter(count => count > 500).sum() == sound_for(1, :chunks).count(byte => byte == 2)
+}
+
 // Flips a bit in each page from `first` to the one before `end`.
 fn garble(file: Str, first: Size, end: Size) {
   for page in first..min(end, Fs.files[file].size / page_size) {

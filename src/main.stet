@@ -6,11 +6,32 @@ import ./change
 import ./damage { Damage }
 import ./journal_file { CommitInDoubt, JournalFile }
 import ./playback
+import ./recovery
 import ./report
 import ./store { Refusal, Store }
+import ./volume { Volume }
 
 // Nothing commits without meeting the conditions of `change.commit`.
 claim never uses JournalFile.commit except [change.commit]
+
+// Nothing writes to the volume or shortens it but the functions whose claims say where they may.
+claim never uses Volume.write except [change.record, Volume.write_image]
+claim never uses Volume.write_image except [recovery.replay]
+claim never uses Volume.trim except [change.record, recovery.replay, Store.open_to_change]
+
+claim never uses files except [
+  files.read,
+  store.create,
+  store.lock_folder,
+  Volume.open_to_write,
+  Volume.write,
+  Volume.trim,
+  Volume.sync,
+  journal_file.save,
+  JournalFile.begin,
+  JournalFile.append,
+  JournalFile.commit,
+]
 
 // Keeps recordings in the folder STORE.
 data Options {

@@ -9,9 +9,21 @@ const buffer_size = 256 * page_size
 
 // Passes the sound to `emit` in pieces. Damage to it is only known, and reported, at the end.
 pub fn play<E>(volume: Volume, recording: Recording, emit: fn([u8]) fails E) {
+  // It only reads the bytes that changes are proved to leave alone.
+  claim before Volume.read_sound(_, offset, piece) {
+    if recording.is_tidy() {
+      every byte in offset..offset + piece.size { recording.holds_byte(byte) }
+    }
+  }
+
   var buffer = List.filled(min(buffer_size, recording.size), u8(0))
   var left = recording.size, checksum: u32 = 0
-  for extent in recording.extents {
+  for done, extent in recording.extents {
+    invariant left == max(
+      recording.size - page_size * recording.extents[..done].sum(each => each.end - each.start),
+      0,
+    )
+
     start = extent.start * page_size
     end = min(extent.end * page_size, start + left)
     for offset in start..end by buffer_size {

@@ -18,6 +18,15 @@ pub spec fn Recording.holds_sound(self, page: Int) -> Bool {
   any extent in @extents { extent.start <= page < extent.end }
 }
 
+// Whether this byte of the volume is part of its sound. The end of its last page may not be.
+pub spec fn Recording.holds_byte(self, offset: Int) -> Bool {
+  unused = (page_size - @size % page_size) % page_size
+  any at, extent in @extents {
+    end = extent.end * page_size - if at == @extents.size - 1 { unused } else { 0 }
+    extent.start * page_size <= offset < end
+  }
+}
+
 pub spec fn Recording.holds_pointers(self, page: Int) -> Bool {
   any own in @pointer_pages { own == page }
 }

@@ -23,6 +23,9 @@ pub fn replay<E>(
   // No bookkeeping page is written over a committed recording.
   claim before Volume.write_image(_, image) { not catalog.holds_sound(image.page) }
 
+  // Trimming cuts off nothing that's committed.
+  claim before Volume.trim(_, page_count) { page_count == journal.page_count() }
+
   // Every page is written from an entry that committed and wasn't cancelled, and each of those is.
   claim before Volume.write_image(_, image) { entries.replayed_images(journal.entries).has(image) }
   claim if succeeds {

@@ -77,6 +77,11 @@ pub fn Store.open_to_change<E>(
     }
   }
 
+  // Trimming cuts off nothing that's committed.
+  claim before Volume.trim(_, page_count) {
+    any Store.open(_, _, _) returned found { page_count == found.journal.page_count() }
+  }
+
   var store = Store.open(folder, wait, is_shared: false)
   if store.journal.is_settled() and store.journal.entries.size < journal_limit {
     // A power cut may have kept an unfinished change's sound, and lost its entries.

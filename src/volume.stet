@@ -35,34 +35,50 @@ pub fn Volume.read_sound(self, offset: Int, edit into: [u8]) {
   if @file.read_at(offset, edit into) < into.size { fail Damage.cut_short }
 }
 
+// Every write to the volume goes through here, so that claims can tell it from one to the journal.
+fn Volume.write(self, offset: Int, bytes: [u8]) {
+  claim before io.File.write_at(_, at, data) { at == offset and data == bytes }
+
+  @file.write_at(offset, bytes)
+}
+
 pub fn Volume.write_sound(self, extent: Extent, sound: [u8]) {
   require sound.size <= extent.page_count() * page_size
 
-  @file.write_at(extent.start * page_size, sound)
+  @write(extent.start * page_size, sound)
 }
 
 // Writes into the last `room` bytes of the extent, and leaves the sound before them alone.
 pub fn Volume.top_up(self, extent: Extent, room: Size, sound: [u8]) {
   require sound.size <= room < page_size
 
-  @file.write_at(extent.end * page_size - room, sound)
+  @write(extent.end * page_size - room, sound)
 }
 
 // Writes zeros to the rest of the last page of sound, and to any new bookkeeping pages after it.
 // With no holes in the file, a replay needs no new space, and can be repeated after a failed sync.
 pub fn Volume.fill_to(self, page_count: Page) {
+  // It only adds to the file, so it can't overwrite anything.
+  claim before Volume.write(_, offset, _) { last io.File.size returned size and offset == size }
+
   size = @file.size()
   missing = page_count * page_size - size
-  if missing > 0 { @file.write_at(size, List.filled(missing, u8(0))) }
+  if missing > 0 { @write(size, List.filled(missing, u8(0))) }
 }
 
 pub fn Volume.write_image(self, image: Image) {
-  @file.write_at(image.page * page_size, image.sealed())
+  claim before Volume.write(_, offset, bytes) {
+    offset == image.page * page_size and bytes.size == page_size
+  }
+
+  @write(image.page * page_size, image.sealed())
 }
 
 // Cuts off what an unfinished change added. If that change's sync failed, those pages might never
 // be saved, even if they were written again.
 pub fn Volume.trim(self, page_count: Page) {
+  claim before io.File.resize(_, size) { size == page_count * page_size }
+
   size = @file.size()
   if size < page_count * page_size { fail Damage.cut_short }
   if size > page_count * page_size { @file.resize(page_count * page_size) }
