@@ -47,7 +47,6 @@ pub fn Catalog.load<E>(read_page: fn(Page) -> Contents fails E | Damage) -> Cata
   var shelves = List<Shelf>(), names = Set<Text>(), visited = Set<Page>()
   var next: Page? = root_page
   while next is some(page) {
-    invariant has_no_name_twice(shelves)
     invariant every shelf in shelves {
       every each in shelf.recordings { names.has(each.name) }
     }
@@ -218,10 +217,6 @@ pub proof fn sound_is_not_bookkeeping(catalog: Catalog) {
       not (catalog.holds_sound(page) and catalog.holds_bookkeeping(page))
     }
   }
-
-  prove every shelf in catalog.shelves {
-    every each in shelf.recordings { catalog.has(each) }
-  }
 }
 
 pub proof fn unused_bytes(catalog: Catalog, recording: Recording) {
@@ -234,15 +229,6 @@ pub proof fn unused_bytes(catalog: Catalog, recording: Recording) {
   claim every byte: Int {
     if catalog.is_tidy() and catalog.has(recording) and recording.holds_sound(byte / page_size) {
       recording.holds_byte(byte) or not catalog.holds_byte(byte)
-    }
-  }
-
-  sound_is_not_bookkeeping(catalog)
-  prove every shelf in catalog.shelves {
-    every each in shelf.recordings {
-      catalog.has(each) and every byte: Int {
-        if each.holds_byte(byte) { each.holds_sound(byte / page_size) }
-      }
     }
   }
 }

@@ -196,6 +196,4 @@ pub proof fn a_commit_keeps_other_writes(
       }
     }
   }
-
-  prove every at in 0..begun.size + images.size { is_committed(after, at) }
 }

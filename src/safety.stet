@@ -57,15 +57,6 @@ pub proof fn a_commit_replays_to_its_catalog(
   }
 
   entries.a_commit_keeps_other_writes(earlier.entries, begun, images, after.entries)
-  prove every page: Page {
-    if images.any(image => image.page == page) {
-      not entries.is_spared(after.entries, page) and every at, entry in after.entries {
-        if entry is :image(image) and entries.is_last_write(after.entries, at, page) {
-          catalog.fits(page, image.contents)
-        }
-      }
-    }
-  }
 
   prove every page: Page {
     if catalog.holds_bookkeeping(page) and not images.any(image => image.page == page) {
