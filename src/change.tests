@@ -422,3 +422,31 @@ test "after a kill or a power cut, the report matches what recovery did" (
     expect observe() == after(before, last, actions.size)
   }
 }
+
+fn count_reports(journal_limit: Size) -> Int {
+  var count = 0
+  _ = Store.open_to_change("s", 0s, _ => { count += 1 }, journal_limit)
+  count
+}
+
+test "the next change reports a kill once, if that left anything in the journal" {
+  store.create("s", 0s)
+  perform(:import(:a, :short), 0)
+  size_before = Fs.files["s/journal"].size
+  _ = attempt(:import(:b, :long), 1, :kill(each(0..max_delay)))
+
+  // A whole import adds its start, two images, its commit and its settled mark.
+  added = (Fs.files["s/journal"].size - size_before) / page_size
+  expect count_reports(journal_limit: 256) == if added is 0 | 5 { 0 } else { 1 }
+  expect count_reports(journal_limit: 256) == 0
+}
+
+test "a torn end alone is reported, and a routine replay isn't" {
+  is_torn = each(false, true)
+  store.create("s", 0s)
+  perform(:import(:a, :short), 0)
+  if is_torn { Fs.files["s/journal"].extend("torn") }
+
+  expect count_reports(journal_limit: 5) == if is_torn { 1 } else { 0 }
+  expect Fs.files["s/journal"].size == page_size
+}
