@@ -147,10 +147,11 @@ fn record(store: Store, description: Str, take recording: Recording, edit source
     commit never called and (not store.is_safe() or store.catalog.ends_before(page_count))
   }
 
-  // The sound is on disk before its commit.
+  // The sound is on disk before its commit, and so are the zeros after it.
   claim before JournalFile.commit(_, _, _) {
     (after Volume.write_sound(_, _, _) returned _ { Volume.sync returned _ })
       and (after Volume.top_up(_, _, _, _) returned _ { Volume.sync returned _ })
+      and (after Volume.fill_to(_, _) returned _ { Volume.sync returned _ })
   }
 
   // The commit leaves recovery nothing to write over the new sound.
@@ -166,6 +167,7 @@ fn record(store: Store, description: Str, take recording: Recording, edit source
   var space = catalog.free_space(store.journal.page_count())
   var log = JournalFile.begin(store.folder, store.journal, description)
 
+  // Neither the catalog nor the recording has a free page, and their sound is shielded already.
   prove catalog.is_outside(space)
   prove recording.is_outside(space)
   prove every page: Int {
@@ -184,9 +186,12 @@ fn record(store: Store, description: Str, take recording: Recording, edit source
   }
 
   recording.allocate_pointer_pages(edit space)
+
+  // The recording's new pages were all free, so it still shares none.
   prove catalog.is_outside(space)
   prove if store.is_safe() { recording.is_tidy() and recording.is_outside(space) }
   prove if store.is_safe() { catalog.has_room_for(recording) }
+
   images = catalog.put(recording, edit space)
   store.volume.fill_to(space.page_count)
   store.volume.sync()
