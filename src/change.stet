@@ -22,6 +22,7 @@ import ./volume { Volume }
 const chunk_size = 256 * page_size
 
 pub fn import_recording(take store: Store, name: Name, edit source: io.Reader) {
+  claim if succeeds { commit returned _ }
   claim if store.catalog.has_name(name) { commit never called }
   claim before commit(_, _, changed, catalog, _, _) { changed == name and catalog.has_name(name) }
 
@@ -30,6 +31,8 @@ pub fn import_recording(take store: Store, name: Name, edit source: io.Reader) {
 }
 
 pub fn extend_recording(take store: Store, name: Name, edit source: io.Reader) {
+  claim if succeeds { commit returned _ }
+
   // The sound that the recording had stays where it was, at its start.
   claim before commit(_, _, changed, catalog, _, _) {
     changed == name and any was: Recording {
@@ -43,6 +46,7 @@ pub fn extend_recording(take store: Store, name: Name, edit source: io.Reader) {
 
 // The pages that this frees are left as they are, and only a later change can take them.
 pub fn delete_recording(take store: Store, name: Name) {
+  claim if succeeds { commit returned _ }
   claim before commit(_, _, changed, catalog, _, _) {
     changed == name and not catalog.has_name(name)
   }
@@ -93,7 +97,9 @@ fn commit(
     }
   }
 
-  // So recovery still has nothing to write over any recording, however old.
+  claim if succeeds { JournalFile.commit returned _ }
+
+  // Recovery still has nothing to write over any recording, however old.
   claim if _store.is_safe() and (succeeds or fails CommitInDoubt { .. }) {
     safety.is_safe(log.journal, _catalog)
   }

@@ -68,8 +68,12 @@ test "a bad header is damage" {
 }
 
 test "a change that starts inside another is damage" {
-  journal = Journal { entries: [:begin("import a"), :cancel(2), :begin("import b"), :commit(3)] }
-  expect Journal.parse(journal.encode()) fails Damage.bad_entry(3)
+  var file = Journal.new().encode()
+  for at, entry in [Entry.begin("import a"), :cancel(2), :begin("import b"), :commit(3)] {
+    file.extend(pages.seal(at + 1, bytes.encode(entry)))
+  }
+
+  expect Journal.parse(file) fails Damage.bad_entry(3)
 }
 
 test "entries that are left from before the journal was emptied don't count" {
