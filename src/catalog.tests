@@ -88,3 +88,18 @@ test "a name that's listed twice is damage" {
   book.images[root_page] = :directory(DirectoryPage { listings: [listing, listing], next: none })
   expect book.catalog() fails Damage.listed_twice("a")
 }
+
+test "a page of the wrong kind is damage" {
+  var book = Book.new()
+  _ = book.grow("a")
+  (page, other) = each((root_page, 2), (2, root_page))
+  book.images[page] = book.images[other]
+  expect book.catalog() fails Damage.bad_page(page)
+}
+
+test "no space is given out while a page has two owners" {
+  var book = Book.new()
+  _ = (book.grow("a"), book.grow("b"))
+  book.images[4] = book.images[2]
+  expect book.catalog().free_space(book.page_count) fails Damage.overlap
+}

@@ -38,3 +38,12 @@ test "pointers that don't match the size are damage" {
   listing = Listing { ..recording.listing(), size: each(page_size, 2 * page_size + 1) }
   expect load_from(recording.pointer_images(), listing) fails Damage.wrong_length("a")
 }
+
+test "a pointer page that isn't full, and isn't the last, is damage" {
+  recording = scattered(201)
+  var images = recording.pointer_images()
+  short = PointerPage { extents: copy recording.extents[..199], next: images[1].page }
+  images[0].contents = :pointers(short)
+  page = images[0].page
+  expect load_from(images, recording.listing()) fails Damage.bad_page(page)
+}
