@@ -4,6 +4,7 @@
 - SPEC.md doesn't say when a cancellation is logged. Here it's part of the change that reuses the page, and not of the deletion that freed it. So a page that's never reused is never cancelled.
 - SPEC.md doesn't say who starts recovery. Here it's `recover`, or the next command that changes the store. Commands that only read see the recovered state, but write nothing and report nothing.
 - SPEC.md doesn't say whether playback has to go on during an import. Here it waits, since a change has the store to itself.
+- Rule 7 can't be kept from the journal's bytes alone, since damage to its end looks like a torn write. SPEC.md doesn't say what that's worth. Here each change pays one more sync, to record its commit in the file `confirmed`.
 
 ## Rules that must always hold
 1. Recovery never writes an old bookkeeping page over a committed recording.

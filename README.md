@@ -62,18 +62,28 @@ Every command reads all of the bookkeeping, which took 10 ms for 5,000 recording
 
 ## What's proved
 
-These are about the journal and the directory as they were read, and about the order of calls. Reading those files correctly, and writing to the right offset, are only tested.
+The proofs are about one command at a time: the journal and the directory as it read them, and the calls that it makes. That the journal's entries go to the right file and offset, and that the next command reads back what this one wrote, are only tested.
 
-- Recovery replays an image exactly when it committed and no newer, committed cancellation names its page.
-- New pages of sound are never ones that the last commit uses. When their own commit returns, the journal has nothing to replay over them. That later changes keep it so is tested, and checked before every replay: recovery refuses to start if it would overwrite sound.
-- A change only gets a store whose journal is settled, and an unsettled commit is saved again before it's replayed. That this keeps a deleted recording's pages safe through a power cut is tested.
-- Sound is synced before its commit is written, and so are the entries before that commit. A commit is synced before it's reported as done, and replayed pages before the journal is emptied.
+Several rest on the store being *safe* (src/safety.stet): no page has two uses or is past the end, and a replay would write nothing over sound. A new store is safe, and each commit and each recovery keeps it so. Entries with no commit after them make no difference to a replay. The conditions that every change has to meet are on `commit` in src/change.stet.
+
+- **Recovery never overwrites a recording.** In a safe store, no replay writes to a page of sound, however many changes ago it was recorded. This is also checked before every replay, for files that were misread or tampered with, and that check never refuses a safe store.
+- **Cancellations.** Recovery replays an image exactly when it committed and no newer, committed cancellation names its page. It writes those images oldest first.
+- **A change harms no committed byte.** In a safe store, neither new sound, the filling of a recording's last page nor the zeros after it touch a byte of bookkeeping, or one that playback reads. For the zeros, that assumes that nothing else has cut the file short meanwhile. Nor does trimming the file. Apart from `init` and recovery, no other code may write to the volume or shorten it.
+- **A change does what it says to the directory.** The other recordings keep their names, sizes, checksums and pages. An import adds a name that was free, a deletion removes its name, and an extension keeps the pages that the recording had, in order. That the new pages hold the input is only tested.
+- **The journal gives that directory.** In a safe store, if a replay gave the old directory and pointer pages before a commit, it gives the new ones after it. Encoding those pages, and following their chains when they're read, are only tested.
+- **Reuse.** New pages of sound are never ones that the last commit uses. A change only gets a store whose journal is settled, and an unsettled commit is saved again before it's replayed. That this keeps a deleted recording's pages safe through a power cut is tested.
+- **Syncs.** Sound is synced before its commit is written, and so are the entries before that commit. A commit is synced before it's confirmed, and both are before the change is reported as done. Replayed pages are synced before the journal is emptied.
+- **The report.** It has a true finding for every entry, and the images that it finds replayed are the ones that recovery writes, in order. Recovery asks for it after its last write, and before it empties the journal. Its wording and its totals, and when a change prints it, are only tested.
+- **A damaged journal.** Whatever its bytes are, it's refused unless it reads as far as the confirmed commit. Reading that number from `confirmed` is only tested, and so is noticing damage by a checksum.
+
+None of this says that a fair request succeeds. That's tested.
 
 ## What's only tested
 
-- Recordings read back exactly, and each change is whole or absent after kills, power cuts, torn writes and disk errors, including several in a row and during recovery.
-- Sound never enters the journal, and the report matches the journal.
+- Recordings read back exactly, and each change is whole or absent after kills, power cuts, torn writes and disk errors, including several in a row and during recovery. Those faults also meet a directory page that's added or dropped, and a second pointer page.
+- Sound is written once, and never enters the journal.
+- After a kill or a power cut, the report's text matches the writes that recovery made, and what became of the last change.
 - Commands that run at once act as if they took turns.
-- Damage to sound, bookkeeping, or the journal as far as its last confirmed commit, is reported.
+- Damage to sound, bookkeeping, or the journal as far as its last confirmed commit, is reported by a command that reads it. An unreadable end after that commit is taken for a crash. It holds no change that was reported as done, and only recovery's report mentions it.
 
-All of this assumes that a sync which succeeds has saved the bytes, and that a torn write harms no bytes outside it. An extension relies on the second, since it fills the recording's last page in place.
+All of this assumes that a sync which succeeds has saved the bytes, that a torn write harms no bytes outside it, and that a crash leaves a file that's being resized with its old length or its new one. An extension relies on the second, since it fills the recording's last page in place. A store from before `confirmed` existed gets that file's protection with its next change.
