@@ -346,6 +346,23 @@ test "a volume that has lost its end isn't changed" with scenarios {
   })
 }
 
+// A backup gets these files if it copies the journal before an import, and the pages after it.
+test "sound that's past the end of an older journal isn't cut off" with scenarios {
+  command = each("recover", "import b -", "extend a -", "delete a", "delete missing")
+  with_store(() => {
+    older = read_file_bytes("s/journal") else panic("the store exists")
+    _ = run_command("s import a -", input: "jingle")
+    _ = run_command("s recover")
+    write_file("s/journal", older)
+    write_file("s/confirmed", "")
+
+    outcome = run_command("s {command}")
+    expect run_command("s export a") == CommandResult { stdout: "jingle" }
+    expect outcome
+      == failure(4, "the store is damaged: a page has two owners, or is past the end of the store")
+  })
+}
+
 // Leaves the recording `kept`, and a gap whose last page has an image in the journal. The file `in`
 // is long enough to fill that gap and grow the store.
 fn prepare_gap() {
