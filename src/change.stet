@@ -150,7 +150,7 @@ fn record(store: Store, description: Str, take recording: Recording, edit source
 
   // Nor does giving space back, which is never done once the change may have committed.
   claim before Volume.trim(_, page_count) {
-    commit never called and (not store.is_safe() or store.catalog.ends_before(page_count))
+    commit never called and store.catalog.ends_before(page_count)
   }
 
   // The sound is on disk before its commit, and so are the zeros after it.

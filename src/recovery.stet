@@ -23,7 +23,8 @@ pub fn replay<E>(
   // No bookkeeping page is written over a committed recording.
   claim before Volume.write_image(_, image) { not catalog.holds_sound(image.page) }
 
-  // Trimming cuts off nothing that's committed.
+  // Trimming cuts off no page that's in use, and leaves the store the size that it committed.
+  claim before Volume.trim(_, page_count) { catalog.ends_before(page_count) }
   claim before Volume.trim(_, page_count) { page_count == journal.page_count() }
 
   // Every page is written from an entry that committed and wasn't cancelled, and each of those is.

@@ -77,7 +77,11 @@ pub fn Store.open_to_change<E>(
     }
   }
 
-  // Trimming cuts off nothing that's committed.
+  // Trimming cuts off no page that's in use, whatever state the files were found in.
+  claim before Volume.trim(_, page_count) {
+    any Store.open(_, _, _) returned found { found.catalog.ends_before(page_count) }
+  }
+
   claim before Volume.trim(_, page_count) {
     any Store.open(_, _, _) returned found { page_count == found.journal.page_count() }
   }
