@@ -20,6 +20,8 @@ pub fn replay<E>(
   volume: Volume,
   report: fn(Journal) fails E,
 ) -> Journal {
+  proved require catalog.ends_before(journal.page_count())
+
   // No bookkeeping page is written over a committed recording.
   claim before Volume.write_image(_, image) { not catalog.holds_sound(image.page) }
 

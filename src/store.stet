@@ -87,6 +87,7 @@ pub fn Store.open_to_change<E>(
   }
 
   var store = Store.open(folder, wait, is_shared: false)
+  store.check_bookkeeping()
   if store.journal.is_settled() and store.journal.entries.size < journal_limit {
     // A power cut may have kept an unfinished change's sound, and lost its entries.
     store.volume.trim(store.journal.page_count())
@@ -120,8 +121,11 @@ pub fn Store.recordings_by_name(self) -> List<Recording> {
   @catalog.recordings().sorted_by(recording => recording.name[..])
 }
 
-// Looks for the damage that opening the store doesn't notice, and that would stop a change.
+// Looks for the damage that opening the store doesn't notice, and that a write could make worse.
+// `list` and `export` skip this, so that sound can still be rescued from such a store.
 pub fn Store.check_bookkeeping(self) {
+  claim if succeeds { @catalog.ends_before(@journal.page_count()) }
+
   _ = @catalog.free_space(@journal.page_count())
   _ = recovery.images_to_write(@journal, @catalog)
 }
@@ -129,5 +133,6 @@ pub fn Store.check_bookkeeping(self) {
 // Replays the journal and empties it, whether or not the last change was interrupted.
 pub fn recover<E>(folder: Path, wait: Duration, report: fn(Journal) fails E) {
   store = Store.open(folder, wait, is_shared: false)
+  store.check_bookkeeping()
   _ = recovery.replay(folder, store.journal, store.catalog, store.volume, report)
 }
