@@ -346,6 +346,19 @@ test "a volume that has lost its end isn't changed" with scenarios {
   })
 }
 
+test "check and a dry run notice a lost end that holds no sound" with scenarios {
+  with_store(() => {
+    _ = run_command("s import a -", input: "jingle")
+    volume = read_file_bytes("s/pages") else panic("the store exists")
+    write_file("s/pages", volume[..2 * page_size])
+
+    too_short = failure(4, "the store is damaged: the file of pages is too short")
+    expect run_command("s check") == CommandResult { ..too_short, stdout: "ok\ta\n" }
+    expect run_command("s recover --dry-run") == too_short
+    expect run_command("s recover") == too_short
+  })
+}
+
 // A backup gets these files if it copies the journal before an import, and the pages after it.
 test "sound that's past the end of an older journal isn't cut off" with scenarios {
   command = each("recover", "import b -", "extend a -", "delete a", "delete missing")
