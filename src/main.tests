@@ -376,6 +376,67 @@ test "sound that's past the end of an older journal isn't cut off" with scenario
   })
 }
 
+table Step | arguments: Str {
+  import_a | "s import a in"
+  import_b | "s import b in"
+  extend_a | "s extend a in"
+  delete_a | "s delete a"
+  delete_b | "s delete b"
+  recover  | "s recover"
+}
+
+type Steps = List<Step> where it.size <= 6
+
+// A copy of one file, made `age` steps ago, that has lost this many half pages from its end.
+data BadCopy { age: Int, lost: Int } where 0 <= age <= 6, 0 <= lost <= 4
+
+fn read_store() -> List<List<u8>> {
+  store_files.map(path => read_file_bytes(path) else panic("the store exists"))
+}
+
+// Takes the steps, and then puts one of the copies in the place of each of the store's files.
+fn restore_badly(steps: Steps, copies: [BadCopy; 3]) {
+  var history: List<List<List<u8>>> = [read_store()]
+  for number, step in steps {
+    write_file("in", sound("{number}", (number + 1) * 3000))
+    _ = run_command(step.arguments)
+    history.push(read_store())
+  }
+
+  for at, bad in copies {
+    file = history[max(steps.size - bad.age, 0)][at]
+    write_file(store_files[at], file[..max(file.size - bad.lost * page_size / 2, 0)])
+  }
+}
+
+test "however a store was copied, check and a dry run tell what a write will do" (
+  steps: Steps,
+  copies: [BadCopy; 3],
+) with scenarios {
+  with_store(() => {
+    restore_badly(steps, copies)
+    (files, exports) = (read_store(), ["s export a", "s export b"].map(line => run_command(line)))
+    (checked, dry_run) = (run_command("s check"), run_command("s recover --dry-run"))
+
+    recovered = run_command("s recover")
+    if recovered.exit_code == 0 {
+      expect dry_run.stdout == "{recovered.stdout}This was a dry run, so nothing was written.\n"
+      expect run_command("s check") == checked
+      expect run_command("s import new -", input: "news") == CommandResult {}
+    } else {
+      expect recovered.exit_code == 4 and checked.exit_code == 4
+      expect dry_run == recovered
+      expect run_command("s import new -", input: "news") == recovered
+      expect read_store() == files
+    }
+
+    // Either way, what could be played before still can.
+    for at, line in ["s export a", "s export b"] {
+      if exports[at].exit_code == 0 { expect run_command(line) == exports[at] }
+    }
+  })
+}
+
 // Leaves the recording `kept`, and a gap whose last page has an image in the journal. The file `in`
 // is long enough to fill that gap and grow the store.
 fn prepare_gap() {
