@@ -25,7 +25,7 @@
 - Until recovery, a reader may see a change whose commit a power cut would still undo. Such a change was never reported as done.
 - `export` only finds damaged sound once it has written all of it, and then exits with 4.
 - A damaged bookkeeping page stops every command. So does a journal that's damaged or cut short before the end of its last confirmed commit, or damaged before any commit or settled mark. Nothing repairs it.
-- If the files read well but don't fit together, as when a recording is past the end that the journal gives, `recover` and every change exit with 4 and write nothing. `list` and `export` still work, so the sound can be rescued.
+- If the files read well but don't fit together, as when `pages` is shorter than the journal says or a recording is past that end, `recover`, its dry run and every change exit with 4 and write nothing. So does `check`, once it has said which recordings are good. `list` and `export` still work, so those can be rescued.
 - Other unreadable pages of the journal count as its torn end. They hold nothing that was reported as done, and only recovery's report mentions them.
 - A store without the file `confirmed` still opens, and its next change makes one. Until then, damage to its last commit can pass for a crash.
 - `init` refuses a folder that has a journal, or a file of pages that isn't blank.

@@ -64,10 +64,8 @@ fn open_to_change(folder: Path, wait: Duration) -> Store {
   })
 }
 
-// Goes on past a damaged recording, so that the user learns which ones are still good.
+// Only fails once it has tried every recording, so that the user learns which ones are still good.
 fn check(take opened: Store) {
-  opened.check_bookkeeping()
-
   var damaged_count = 0
   for recording in opened.recordings_by_name() {
     verdict = {
@@ -81,6 +79,7 @@ fn check(take opened: Store) {
     print("{verdict}\t{recording.name}")
   }
 
+  opened.check_bookkeeping()
   if damaged_count > 0 { fail Damage.bad_recordings(damaged_count) }
 }
 
@@ -109,6 +108,7 @@ fn run(options: Options) {
     :check => check(Store.open_to_read(folder, options.wait))
     :recover(recover) => if recover.dry_run {
       opened = Store.open_to_read(folder, options.wait)
+      opened.check_bookkeeping()
       print("{report.describe(opened.journal)}\nThis was a dry run, so nothing was written.")
     } else {
       store.recover(folder, options.wait, journal => print(report.describe(journal)))

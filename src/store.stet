@@ -128,6 +128,7 @@ pub fn Store.check_bookkeeping(self) {
 
   _ = @catalog.free_space(@journal.page_count())
   _ = recovery.images_to_write(@journal, @catalog)
+  @volume.check_length(@journal.page_count())
 }
 
 // Replays the journal and empties it, whether or not the last change was interrupted.

@@ -74,14 +74,17 @@ pub fn Volume.write_image(self, image: Image) {
   @write(image.page * page_size, image.sealed())
 }
 
+pub fn Volume.check_length(self, page_count: Page) {
+  if @file.size() < page_count * page_size { fail Damage.cut_short }
+}
+
 // Cuts off what an unfinished change added. If that change's sync failed, those pages might never
 // be saved, even if they were written again.
 pub fn Volume.trim(self, page_count: Page) {
   claim before io.File.resize(_, size) { size == page_count * page_size }
 
-  size = @file.size()
-  if size < page_count * page_size { fail Damage.cut_short }
-  if size > page_count * page_size { @file.resize(page_count * page_size) }
+  @check_length(page_count)
+  if @file.size() > page_count * page_size { @file.resize(page_count * page_size) }
 }
 
 pub fn Volume.sync(self) {
