@@ -42,6 +42,15 @@ test "init never overwrites a store, even one that has lost its journal" with sc
   })
 }
 
+test "init doesn't empty someone else's file called confirmed" with scenarios {
+  with_store(() => {
+    write_file("bookings/confirmed", "Monday's guests")
+    outcome = run_command("bookings init")
+    expect read_file_bytes("bookings/confirmed") == copy "Monday's guests".bytes
+    expect outcome == failure(1, "that folder already has a store's files")
+  })
+}
+
 test "init finishes a store that was half made" with scenarios {
   with_store(() => {
     remove_file("s/journal")
