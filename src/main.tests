@@ -51,6 +51,28 @@ test "init doesn't empty someone else's file called confirmed" with scenarios {
   })
 }
 
+fn names_in(folder: Path) -> List<Text> {
+  main_host().run_function(() => io.list_names(folder) catch e { panic("{e}") })
+}
+
+type NotBlank = List<u8> where it.any(byte => byte != 0)
+
+// The names come from a store that's been used, so a file that's added later is covered too.
+test "init leaves a folder alone if any file that a store needs holds something" (data: NotBlank)
+    with scenarios {
+  contents = List.filled(each(0, 20 * page_size), u8(0)) + data
+  with_store(() => {
+    _ = run_command("s import a -", input: "jingle")
+    for name in names_in("s") {
+      write_file("with-{name}/{name}", contents)
+      expect run_command("with-{name} init")
+        == failure(1, "that folder already has a store's files")
+      expect names_in("./with-{name}") == [name]
+      expect read_file_bytes("with-{name}/{name}") == contents
+    }
+  })
+}
+
 test "init finishes a store that was half made" with scenarios {
   with_store(() => {
     remove_file("s/journal")
