@@ -28,4 +28,4 @@
 - If the files read well but don't fit together, as when `pages` is shorter than the journal says or a recording is past that end, `recover`, its dry run and every change exit with 4 and write nothing. So does `check`, once it has said which recordings are good. `list` and `export` still work, so those can be rescued.
 - Other unreadable pages of the journal count as its torn end. They hold nothing that was reported as done, and only recovery's report mentions them.
 - A store without the file `confirmed` still opens, and its next change makes one. Until then, damage to its last commit can pass for a crash.
-- `init` refuses a folder that has a journal, or a file of pages that isn't blank.
+- `init` refuses a folder that has a journal, or a file called `pages` or `confirmed` that isn't blank.

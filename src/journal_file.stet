@@ -13,7 +13,20 @@ fn path_in(folder: Path) -> Path { "{folder}/journal" }
 
 fn confirmed_path_in(folder: Path) -> Path { "{folder}/confirmed" }
 
-// A confirmation may be left from an earlier store in this folder.
+// Whether `create` would overwrite nothing of value. A `confirmed` that's all zeros is only what's
+// left of an earlier store in this folder.
+pub fn can_create(folder: Path) -> Bool {
+  if exists(folder) { return false }
+  if not io.exists(confirmed_path_in(folder)) { return true }
+
+  var is_blank = true
+  io.open(confirmed_path_in(folder)).read_with(chunk => {
+    if chunk.any(byte => byte != 0) { is_blank = false }
+  })
+
+  is_blank
+}
+
 pub fn create(folder: Path) {
   io.save(confirmed_path_in(folder), [])
   save(folder, Journal.new())

@@ -45,7 +45,7 @@ pub spec fn Store.is_safe(self) -> Bool { safety.is_safe(@journal, @catalog) }
 pub fn create(folder: Path, wait: Duration) {
   io.make_folders(folder)
   _lock = lock_folder(folder, wait, is_shared: false)
-  if journal_file.exists(folder) or not volume.create(folder) { fail Refusal.store_exists }
+  if not journal_file.can_create(folder) or not volume.create(folder) { fail Refusal.store_exists }
   journal_file.create(folder)
 }
 
