@@ -41,7 +41,11 @@ pub fn load(folder: Path) -> Journal {
 }
 
 // Puts a new file in the old one's place, atomically and durably.
-pub fn save(folder: Path, journal: Journal) { io.save(path_in(folder), journal.encode()) }
+pub fn save(folder: Path, journal: Journal) {
+  claim if succeeds { io.save(durable: true) returned _ }
+
+  io.save(path_in(folder), journal.encode())
+}
 
 // The journal, while one change is being added to it.
 pub type JournalFile { file: io.File, confirmed: io.File, pub readonly journal: Journal }

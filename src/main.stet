@@ -19,6 +19,9 @@ claim never uses Volume.write except [change.record, Volume.write_image]
 claim never uses Volume.write_image except [recovery.replay]
 claim never uses Volume.trim except [change.record, recovery.replay, Store.open_to_change]
 
+// Nothing replaces the journal but `init`, and the recovery that has replayed it.
+claim never uses journal_file.save except [store.create, recovery.replay]
+
 claim never uses files except [
   files.read,
   store.create,

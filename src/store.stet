@@ -77,6 +77,13 @@ pub fn Store.open_to_change<E>(
     }
   }
 
+  // The journal is the one that was found, or what recovery made of that one.
+  claim before recovery.replay(_, journal, catalog, _, _) { was_found(journal, catalog) }
+  claim if succeeds {
+    was_found(result.journal, result.catalog)
+      or any recovery.replay(_, _, _, _, _) returned emptied { result.journal == emptied }
+  }
+
   // Trimming cuts off no page that's in use, whatever state the files were found in.
   claim before Volume.trim(_, page_count) {
     any Store.open(_, _, _) returned found { found.catalog.ends_before(page_count) }
@@ -98,6 +105,10 @@ pub fn Store.open_to_change<E>(
   }
 
   store
+}
+
+spec fn was_found(journal: Journal, catalog: Catalog) -> Bool {
+  any Store.open(_, _, _) returned found { journal == found.journal and catalog == found.catalog }
 }
 
 fn Store.open(folder: Path, wait: Duration, is_shared: Bool) -> Store {
@@ -133,6 +144,9 @@ pub fn Store.check_bookkeeping(self) {
 
 // Replays the journal and empties it, whether or not the last change was interrupted.
 pub fn recover<E>(folder: Path, wait: Duration, report: fn(Journal) fails E) {
+  claim before recovery.replay(_, journal, catalog, _, _) { was_found(journal, catalog) }
+  claim if succeeds { recovery.replay returned _ }
+
   store = Store.open(folder, wait, is_shared: false)
   store.check_bookkeeping()
   _ = recovery.replay(folder, store.journal, store.catalog, store.volume, report)
