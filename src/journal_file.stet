@@ -17,7 +17,8 @@ fn confirmed_path_in(folder: Path) -> Path { "{folder}/confirmed" }
 // left of an earlier store in this folder.
 pub fn can_create(folder: Path) -> Bool {
   if exists(folder) { return false }
-  if not io.exists(confirmed_path_in(folder)) { return true }
+  stat = io.stat(confirmed_path_in(folder)) else return true
+  if stat.kind is not :file { return false }
 
   var is_blank = true
   io.open(confirmed_path_in(folder)).read_with(chunk => {

@@ -21,6 +21,11 @@ expect_exit 1 store init
 expect_exit 0 store list
 expect_exit 2 store rewind
 
+# Reading a named pipe, to see whether it's blank, would never end.
+mkdir piped
+mkfifo piped/confirmed
+expect_exit 1 piped init
+
 echo jingle > jingle
 expect_exit 0 store import jingle jingle
 expect_exit 3 store import other missing
