@@ -40,7 +40,11 @@ The interview's sound took the jingle's pointer page, so the last command prints
 
 After a kill, the next import, extend or delete recovers by itself, and prints that report on standard error. test/kill.sh shows a real kill.
 
-A change has the store to itself until its input ends, so don't pipe an export into the same store. Other commands wait for 30 seconds, or as long as `--wait` says.
+A change has the store to itself until its input ends, so don't pipe an export into the same store. An export keeps changes out until it ends. Other commands wait for 30 seconds, or as long as `--wait` says.
+
+An import takes whatever arrives before its input ends. It can't tell that a pipe's writer died, and it reads a growing file only as far as the size that it had when the command started.
+
+A store's three files only make sense together. Copy them while no change is running, as `flock -s shows cp -a shows backup` does, and restore all three.
 
 The exit code is 1 for a refusal, 2 for a bad command line, 3 if reading or writing failed, and 4 for a damaged store. After any of those, no recording has changed. It's 5 if the disk failed during the commit. Then run `recover`, and `list` will show whether the change was saved.
 
@@ -68,11 +72,11 @@ Several rest on the store being *safe* (src/safety.stet): no page has two uses o
 
 - **Recovery never overwrites a recording.** In a safe store, no replay writes to a page of sound, however many changes ago it was recorded. This is also checked before every replay, for files that were misread or tampered with, and that check never refuses a safe store.
 - **Cancellations.** Recovery replays an image exactly when it committed and no newer, committed cancellation names its page. It writes those images oldest first.
-- **A change harms no committed byte.** In a safe store, neither new sound, the filling of a recording's last page nor the zeros after it touch a byte of bookkeeping, or one that playback reads. For the zeros, that assumes that nothing else has cut the file short meanwhile. Nor does trimming the file. Apart from `init` and recovery, no other code may write to the volume or shorten it.
+- **A change harms no committed byte.** In a safe store, neither new sound, the filling of a recording's last page nor the zeros after it touch a byte of bookkeeping, or one that playback reads. For the zeros, that assumes that nothing else has cut the file short meanwhile. Trimming the file cuts off no page that the directory uses, even in a store that isn't safe. Apart from `init` and recovery, no other code may write to the volume or shorten it.
 - **A change does what it says to the directory.** The other recordings keep their names, sizes, checksums and pages. An import adds a name that was free, a deletion removes its name, and an extension keeps the pages that the recording had, in order. That the new pages hold the input is only tested.
 - **The journal gives that directory.** In a safe store, if a replay gave the old directory and pointer pages before a commit, it gives the new ones after it. Encoding those pages, and following their chains when they're read, are only tested.
 - **Reuse.** New pages of sound are never ones that the last commit uses. A change only gets a store whose journal is settled, and an unsettled commit is saved again before it's replayed. That this keeps a deleted recording's pages safe through a power cut is tested.
-- **Syncs.** Sound is synced before its commit is written, and so are the entries before that commit. A commit is synced before it's confirmed, and both are before the change is reported as done. Replayed pages are synced before the journal is emptied.
+- **Syncs.** Sound is synced before its commit is written, and so are the entries before that commit. A commit is synced before it's confirmed, and both are before the change is reported as done. Replayed pages are synced before the journal is emptied, and apart from `init`, only recovery may replace the journal.
 - **The report.** It has a true finding for every entry, and the images that it finds replayed are the ones that recovery writes, in order. Recovery asks for it after its last write, and before it empties the journal. Its wording and its totals, and when a change prints it, are only tested.
 - **A damaged journal.** Whatever its bytes are, it's refused unless it reads as far as the confirmed commit. Reading that number from `confirmed` is only tested, and so is noticing damage by a checksum.
 
@@ -84,6 +88,8 @@ None of this says that a fair request succeeds. That's tested.
 - Sound is written once, and never enters the journal.
 - After a kill or a power cut, the report's text matches the writes that recovery made, and what became of the last change.
 - Commands that run at once act as if they took turns.
+- In a store whose files are cut short or of different ages, recovery does what its dry run said, and only refuses what `check` calls damaged. It leaves playable whatever was playable. Such a store can still pass for an older state of itself.
+- `init` refuses a folder where it would overwrite someone's data.
 - Damage to sound, bookkeeping, or the journal as far as its last confirmed commit, is reported by a command that reads it. An unreadable end after that commit is taken for a crash. It holds no change that was reported as done, and only recovery's report mentions it.
 
 All of this assumes that a sync which succeeds has saved the bytes, that a torn write harms no bytes outside it, and that a crash leaves a file that's being resized with its old length or its new one. An extension relies on the second, since it fills the recording's last page in place. A store from before `confirmed` existed gets that file's protection with its next change.
