@@ -1,16 +1,9 @@
 # Notes
 
 ## Open questions
-- SPEC.md doesn't say when a cancellation is logged. Here it's part of the change that reuses the page, and not of the deletion that freed it. So a page that's never reused is never cancelled.
-- SPEC.md doesn't say who starts recovery. Here it's `recover`, or the next command that changes the store. Commands that only read see the recovered state, but write nothing and report nothing.
-- SPEC.md doesn't say whether playback has to go on during an import. Here it waits, since a change has the store to itself. Likewise, an export that's read at the speed of playback keeps every change out until it ends.
-- Rule 7 can't be kept from the journal's bytes alone, since damage to its end looks like a torn write. SPEC.md doesn't say what that's worth. Here each change pays one more sync, to record its commit in the file `confirmed`.
 - Should a store keep disk space in reserve? Here it has none. On a full disk, a deletion can't be logged and recovery can't save a new journal, so the store can only be read until other files make room.
-- Should an extension be safe on a disk that garbles a whole sector when the power fails? Here it fills the recording's last page in place, so such a disk could damage sound that was committed. Moving that page would write up to 4 KB of sound twice, against rule 5.
 - Should one bad pointer page lock every recording away? Here it does, and there's no salvage command. The alternative is to call just its recording damaged.
 - Should a missing `confirmed` be damage? Here it's taken for a store from before that file, so losing it also loses rule 7 for the last commit. If no such store is in use, it could be refused.
-- Should files of different ages always be refused? Here an older `pages`, or an older `journal` along with its `confirmed`, can pass for an older store, and recovery then makes it one. Telling would need the journal's number in `pages`.
-- Should a change fail if it can't print its report of a recovery? Here it goes on, and the report is lost. `recover` fails, and keeps the journal.
 - Should `check` go on past a sector that the disk can't read? Here it stops with 3, and says nothing of that recording or the later ones.
 
 ## Rules that must always hold
@@ -26,13 +19,17 @@
 - A name is 1 to 255 bytes of UTF-8 with no control characters, line separators or marks that change the direction of text, so that it fits in a directory page and on a line. Names are compared and sorted by their bytes.
 - A recording may be empty. Importing a name that's taken is refused.
 - The lowest free pages are used first. A deletion doesn't shrink the file of pages, or erase the sound in it.
+- A cancellation is logged by the change that reuses the page, and not by the deletion that freed it. So a page that's never reused is never cancelled.
+- Commands that only read see the recovered state, but write nothing and report nothing.
 - The journal outlives each command. The first change that finds 256 entries or more in it replays and empties it, without a report. A kill during that replay isn't reported either, and the next change just does it again.
 - A change that fails partway counts as interrupted, so the next one reports a recovery.
 - A report leaves out the entries that only mark a change's start and end, so its numbers have gaps. A kill during recovery can make it appear twice.
+- A change that can't print its report of a recovery goes on, and the report is lost. `recover` fails, and keeps the journal.
 - Until recovery, a reader may see a change whose commit a power cut would still undo. Such a change was never reported as done.
 - `export` only finds damaged sound once it has written all of it, and then exits with 4.
 - A damaged bookkeeping page stops every command. So does a journal that's damaged or cut short before the end of its last confirmed commit, or damaged before any commit or settled mark. Nothing repairs it.
 - If the files read well but don't fit together, as when `pages` is shorter than the journal says or a recording is past that end, `recover`, its dry run and every change exit with 4 and write nothing. So does `check`, once it has said which recordings are good. `list` and `export` still work, so those can be rescued.
+- An older `pages`, or an older `journal` along with its `confirmed`, can pass for an older store, and recovery then makes it one.
 - Other unreadable pages of the journal count as its torn end. They hold nothing that was reported as done, and only recovery's report mentions them.
 - A store without the file `confirmed` still opens, and its next change makes one. Until then, damage to its last commit can pass for a crash.
 - `init` refuses a folder that has a journal, or a file called `pages` or `confirmed` that isn't blank.
