@@ -357,6 +357,26 @@ test "a store from before confirmations opens, and gets one with its next change
   })
 }
 
+fn import_three() {
+  for name in ["a", "b", "c"] {
+    expect run_command("s import {name} -", input: "this is {name}\n") == CommandResult {}
+  }
+}
+
+test "losing confirmed doesn't make a damaged commit pass for a crash" with scenarios {
+  with_store(() => {
+    import_three()
+    remove_file("s/confirmed")
+    flip_bit("s/journal", 14 * page_size)
+    flip_bit("s/journal", 15 * page_size)
+
+    before = (read_file_bytes("s/pages"), read_file_bytes("s/journal"))
+    expect run_command(each("s check", "s recover"))
+      == failure(4, "the store is damaged: the file called confirmed is missing")
+    expect (read_file_bytes("s/pages"), read_file_bytes("s/journal")) == before
+  })
+}
+
 test "a damaged pointer page is reported" with scenarios {
   with_store(() => {
     _ = run_command("s import a -", input: "jingle")
