@@ -37,6 +37,11 @@ pub fn exists(folder: Path) -> Bool { io.exists(path_in(folder)) }
 
 // A store that's older than confirmations has none until its next change.
 pub fn load(folder: Path) -> Journal {
+  // The journal is only ever judged by the length of a file that's there.
+  claim before Journal.parse(_, number) {
+    last io.stat returned found and found is some(stat) and number == stat.size
+  }
+
   confirmed = io.stat(confirmed_path_in(folder))?.size else 0
   Journal.parse(io.read(path_in(folder)), confirmed)
 }

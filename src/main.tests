@@ -488,6 +488,34 @@ test "however a store was copied, check and a dry run tell what a write will do"
   })
 }
 
+// The name and the bytes of every file in the store's folder.
+fn read_folder() -> List<(Text, List<u8>?)> {
+  names_in("s").map(name => (name, read_file_bytes("s/{name}")))
+}
+
+test "without confirmed, every command refuses the store, whatever state it's in" (
+  steps: Steps,
+  copies: [BadCopy; 3],
+  has_lost_pages: Bool,
+) with scenarios {
+  with_store(() => {
+    restore_badly(steps, copies)
+    write_file("in", "news")
+    remove_file("s/confirmed")
+    if has_lost_pages { remove_file("s/pages") }
+
+    files = read_folder()
+    readers = ["s list", "s check", "s export a", "s recover --dry-run"]
+    for line in Step.all.map(step => step.arguments) + readers {
+      expect run_command(line)
+        == failure(4, "the store is damaged: the file called confirmed is missing")
+    }
+
+    expect run_command("s init") == failure(1, "that folder already has a store's files")
+    expect read_folder() == files
+  })
+}
+
 // Leaves the recording `kept`, and a gap whose last page has an image in the journal. The file `in`
 // is long enough to fill that gap and grow the store.
 fn prepare_gap() {
