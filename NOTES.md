@@ -3,7 +3,6 @@
 ## Open questions
 - Should a store keep disk space in reserve? Here it has none. On a full disk, a deletion can't be logged and recovery can't save a new journal, so the store can only be read until other files make room.
 - Should one bad pointer page lock every recording away? Here it does, and there's no salvage command. The alternative is to call just its recording damaged.
-- Should a missing `confirmed` be damage? Here it's taken for a store from before that file, so losing it also loses rule 7 for the last commit. If no such store is in use, it could be refused.
 - Should `check` go on past a sector that the disk can't read? Here it stops with 3, and says nothing of that recording or the later ones.
 
 ## Rules that must always hold
@@ -14,6 +13,7 @@
 5. Sound is written once. It never goes through the journal.
 6. After a kill, the report says truly which entries were replayed and which were skipped.
 7. Damage that fails a checksum is reported, and isn't passed off as sound or as an older state of the store.
+8. A recording that was reported as done never vanishes unreported because `confirmed` is missing.
 
 ## Other rules
 - A name is 1 to 255 bytes of UTF-8 with no control characters, line separators or marks that change the direction of text, so that it fits in a directory page and on a line. Names are compared and sorted by their bytes.
@@ -31,5 +31,4 @@
 - If the files read well but don't fit together, as when `pages` is shorter than the journal says or a recording is past that end, `recover`, its dry run and every change exit with 4 and write nothing. So does `check`, once it has said which recordings are good. `list` and `export` still work, so those can be rescued.
 - An older `pages`, or an older `journal` along with its `confirmed`, can pass for an older store, and recovery then makes it one.
 - Other unreadable pages of the journal count as its torn end. They hold nothing that was reported as done, and only recovery's report mentions them.
-- A store without the file `confirmed` still opens, and its next change makes one. Until then, damage to its last commit can pass for a crash.
 - `init` refuses a folder that has a journal, or a file called `pages` or `confirmed` that isn't blank.

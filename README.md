@@ -48,6 +48,12 @@ A store's three files only make sense together. Copy them while no change is run
 
 The exit code is 1 for a refusal, 2 for a bad command line, 3 if reading or writing failed, and 4 for a damaged store. After any of those, no recording has changed. It's 5 if the disk failed during the commit. Then run `recover`, and `list` will show whether the change was saved.
 
+### If `confirmed` is lost
+
+Every command but `init` exits with 4, names that file, and writes nothing. `init` refuses the folder too. An empty file in its place, as `touch shows/confirmed` makes, opens the store again.
+
+The risk is that, until the next change commits, nothing says how far the journal should go. If its end is damaged or lost too, that passes for a crash: changes that were reported as done are undone, and recovery can cut off their sound for good. So copy the store first, and see that `list` shows what you expect before you recover or change it.
+
 ## How it works
 
 A store is two files of 4 KB pages, `pages` and `journal`, and a blank one, `confirmed`. A change:
@@ -78,7 +84,7 @@ Several rest on the store being *safe* (src/safety.stet): no page has two uses o
 - **Reuse.** New pages of sound are never ones that the last commit uses. A change only gets a store whose journal is settled, and an unsettled commit is saved again before it's replayed. That this keeps a deleted recording's pages safe through a power cut is tested.
 - **Syncs.** Sound is synced before its commit is written, and so are the entries before that commit. A commit is synced before it's confirmed, and both are before the change is reported as done. Replayed pages are synced before the journal is emptied, and apart from `init`, only recovery may replace the journal.
 - **The report.** It has a true finding for every entry, and the images that it finds replayed are the ones that recovery writes, in order. Recovery asks for it after its last write, and before it empties the journal. Its wording and its totals, and when a change prints it, are only tested.
-- **A damaged journal.** Whatever its bytes are, it's refused unless it reads as far as the confirmed commit. Reading that number from `confirmed` is only tested, and so is noticing damage by a checksum.
+- **A damaged journal.** Whatever its bytes are, it's refused unless it reads as far as the confirmed commit. That number is the length of a file that exists, and never a default. That the file is `confirmed` is only tested, and so is noticing damage by a checksum.
 
 None of this says that a fair request succeeds. That's tested.
 
@@ -92,4 +98,4 @@ None of this says that a fair request succeeds. That's tested.
 - `init` refuses a folder where it would overwrite someone's data.
 - Damage to sound, bookkeeping, or the journal as far as its last confirmed commit, is reported by a command that reads it. An unreadable end after that commit is taken for a crash. It holds no change that was reported as done, and only recovery's report mentions it.
 
-All of this assumes that a sync which succeeds has saved the bytes, that a torn write harms no bytes outside it, and that a crash leaves a file that's being resized with its old length or its new one. An extension relies on the second, since it fills the recording's last page in place. A store from before `confirmed` existed gets that file's protection with its next change.
+All of this assumes that a sync which succeeds has saved the bytes, that a torn write harms no bytes outside it, and that a crash leaves a file that's being resized with its old length or its new one. An extension relies on the second, since it fills the recording's last page in place.

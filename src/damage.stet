@@ -2,6 +2,7 @@
 import ./pages { Page }
 
 pub type Damage =
+  | no_confirmed
   | bad_header
   | bad_entry(number: Size)
   | bad_page(Page)
@@ -16,6 +17,7 @@ pub type Damage =
 pub Damage is Shown {
   fn text(self) -> LogLine {
     match self {
+      :no_confirmed => "the file called confirmed is missing"
       :bad_header => "the journal's header isn't valid"
       :bad_entry(number) => "journal entry {number} isn't valid"
       :bad_page(page) => "bookkeeping page {page} isn't valid"

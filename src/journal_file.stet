@@ -5,6 +5,7 @@
 // length has no bytes to be torn or damaged.
 import io
 import ./bookkeeping { Image }
+import ./damage { Damage }
 import ./entries { Entry, is_shielded }
 import ./journal { Journal }
 import ./pages { Extent, Page }
@@ -35,15 +36,14 @@ pub fn create(folder: Path) {
 
 pub fn exists(folder: Path) -> Bool { io.exists(path_in(folder)) }
 
-// A store that's older than confirmations has none until its next change.
 pub fn load(folder: Path) -> Journal {
   // The journal is only ever judged by the length of a file that's there.
   claim before Journal.parse(_, number) {
     last io.stat returned found and found is some(stat) and number == stat.size
   }
 
-  confirmed = io.stat(confirmed_path_in(folder))?.size else 0
-  Journal.parse(io.read(path_in(folder)), confirmed)
+  confirmed = io.stat(confirmed_path_in(folder)) else fail Damage.no_confirmed
+  Journal.parse(io.read(path_in(folder)), confirmed.size)
 }
 
 // Puts a new file in the old one's place, atomically and durably.
@@ -72,7 +72,7 @@ pub fn JournalFile.begin(folder: Path, journal: Journal, description: Str) -> Jo
     }
   }
 
-  confirmed = io.open_to_write(confirmed_path_in(folder), durable: false)
+  confirmed = io.open_to_write(confirmed_path_in(folder), create: false)
   var log = JournalFile { file: io.open_to_write(path_in(folder)), confirmed, journal }
   log.append(:begin(description))
   log

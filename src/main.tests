@@ -347,13 +347,25 @@ test "an older copy of the journal is damage" with scenarios {
   })
 }
 
-test "a store from before confirmations opens, and gets one with its next change" with scenarios {
+test "an empty file in the place of confirmed opens the store again" with scenarios {
   with_store(() => {
     _ = run_command("s import a -", input: "jingle")
     remove_file("s/confirmed")
+    expect run_command("s list").exit_code == 4
+
+    write_file("s/confirmed", "")
     expect run_command("s list") == CommandResult { stdout: "6\ta\n" }
     expect run_command("s delete a") == CommandResult {}
     expect read_file_bytes("s/confirmed")?.size == 8
+  })
+}
+
+test "a missing confirmed is named even if the other files are junk" with scenarios {
+  with_store(() => {
+    write_file("junk/journal", "x")
+    write_file("junk/pages", "x")
+    expect run_command("junk list")
+      == failure(4, "the store is damaged: the file called confirmed is missing")
   })
 }
 
