@@ -399,6 +399,44 @@ test "a damaged pointer page is reported" with scenarios {
   })
 }
 
+fn bad_pointers(name: Str) -> CommandResult {
+  failure(4, "the store is damaged: {name} has a bad pointer page, and has to be deleted")
+}
+
+test "a bad pointer page costs only its own recording" with scenarios {
+  with_store(() => {
+    import_three()
+    _ = run_command("s recover")
+    flip_bit("s/pages", 4 * page_size + 7)
+
+    expect run_command("s list") == CommandResult { stdout: "10\ta\n10\tb\n10\tc\n" }
+    expect run_command("s export a") == CommandResult { stdout: "this is a\n" }
+    expect run_command("s export b") == bad_pointers("b")
+    expect run_command("s check") == CommandResult {
+      ..failure(4, "the store is damaged: the check failed for 1 of its recordings"),
+      stdout: "ok\ta\ndamaged\tb\nok\tc\n",
+    }
+
+    expect run_command("s delete b") == CommandResult {}
+    expect run_command("s check") == CommandResult { stdout: "ok\ta\nok\tc\n" }
+    expect run_command("s export c") == CommandResult { stdout: "this is c\n" }
+  })
+}
+
+test "a recording whose bookkeeping is in the journal only needs its sound" with scenarios {
+  with_store(() => {
+    _ = run_command("s import b -", input: "jingle\n")
+    _ = run_command("s recover")
+    _ = run_command("s import c -", input: "news\n")
+    write_file("s/pages", (".".repeat(3 * page_size) + "news\n").pad_end(5 * page_size, '.'))
+
+    expect run_command("s export c") == CommandResult { stdout: "news\n" }
+    expect run_command("s check")
+      is CommandResult { exit_code: 4, stdout: "damaged\tb\nok\tc\n", .. }
+    expect run_command("s delete b") == CommandResult {}
+  })
+}
+
 test "a volume that has lost its end isn't changed" with scenarios {
   with_store(() => {
     blank = read_file_bytes("s/pages") else panic("the store exists")
