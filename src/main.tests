@@ -3,10 +3,11 @@ import server/scenarios {
   CommandResult, check_all_or_nothing, check_concurrent, main_host, power_loss, set_disk_fault,
   start_command, wait, read_file_bytes, remove_file, run_command, write_file,
 }
-import ./bookkeeping { DirectoryPage, Image, Listing, PointerPage }
+import ./bookkeeping { Contents, DirectoryPage, Image, Listing, PointerPage, extents_per_page }
 import ./entries { Entry }
 import ./journal { journal_of }
-import ./pages { Extent, page_size }
+import ./pages { Extent, Page, page_size }
+import ./recording { Recording }
 
 // Runs a scene on a machine that has an empty store in the folder s.
 fn with_store(scene: fn()) {
@@ -563,6 +564,131 @@ test "without confirmed, every command refuses the store, whatever state it's in
 
     expect run_command("s init") == failure(1, "that folder already has a store's files")
     expect read_folder() == files
+  })
+}
+
+// Gives the store a recording `a` in the odd pages, with its pointers in pages 2 and 4. Then come
+// `b` and `c`, with theirs in pages 8 and 12. Returns the sound of each.
+fn prepare_pointer_pages() -> Map<Text, Text> {
+  long = "so long ".repeat((extents_per_page + 1) * page_size / 8)
+  var recording = Recording { name: "a", pointer_pages: [2, 4] }
+  var volume = read_file_bytes("s/pages") else panic("the store exists")
+  for page in long.bytes.chunks(page_size) {
+    recording.add_sound(Extent.of_page(volume.size / page_size), page)
+    volume.extend(page)
+    volume.grow_by(page_size, 0)
+  }
+
+  directory = DirectoryPage { listings: [recording.listing()], next: none }
+  var logged: List<Entry> = [:begin("import a")]
+  for image in recording.pointer_images() { logged.push(:image(image)) }
+  logged.push(:image(Image { page: 0, contents: :directory(directory) }))
+  logged.push(:commit(volume.size / page_size))
+  write_file("s/pages", volume)
+  write_file("s/journal", journal_of(logged).encode())
+
+  _ = run_command("s import b -", input: "jingle")
+  _ = run_command("s import c -", input: "news")
+  expect run_command("s recover").exit_code == 0
+  Map.of_pairs([("a", long), ("b", "jingle"), ("c", "news")])
+}
+
+table Pointers | owner: Str | page: Page {
+  first_of_a   | "a"        | 2
+  second_of_a  | "a"        | 4
+  only_of_b    | "b"        | 8
+  only_of_c    | "c"        | 12
+}
+
+type InPage = Int where 0 <= it < page_size
+
+// The last three have a good checksum, and the last two lay claim to other recordings' pages.
+type Flaw = flipped_bit(InPage) | zeros | wrong_kind | too_long | leads_to(Pointers)
+
+fn spoil(page: Page, flaw: Flaw) {
+  contents: Contents = match flaw {
+    :flipped_bit(at) => return flip_bit("s/pages", page * page_size + at)
+    :zeros => return overwrite_page(page, List.filled(page_size, u8(0)))
+    :wrong_kind => bookkeeping.empty_root().contents
+    :too_long => :pointers(PointerPage { extents: [Extent { start: 0, end: 300 }], next: none })
+    :leads_to(other) => :pointers(PointerPage { extents: [Extent.of_page(10)], next: other.page })
+  }
+
+  overwrite_page(page, Image { page, contents }.sealed())
+}
+
+fn overwrite_page(page: Page, bytes: [u8]) {
+  volume = read_file_bytes("s/pages") else panic("the store exists")
+  write_file("s/pages", concat([
+    volume[..page * page_size],
+    bytes,
+    volume[(page + 1) * page_size..],
+  ]))
+}
+
+// Expects that the store has just these recordings, and that all but the `lost` ones play.
+fn expect_recordings(sounds: Map<Text, Text>, lost: [Text]) {
+  var listed = "", verdicts = ""
+  for name in sounds.keys().sorted() {
+    listed.add("{sounds[name].size}\t{name}\n")
+    verdicts.add(if lost.has(name) { "damaged\t{name}\n" } else { "ok\t{name}\n" })
+    expect run_command("s export {name}")
+      == if lost.has(name) { bad_pointers(name) } else { CommandResult { stdout: sounds[name] } }
+  }
+
+  expect run_command("s list") == CommandResult { stdout: listed }
+  checked = run_command("s check")
+  expect (checked.stdout, checked.exit_code) == (verdicts, if lost.is_empty() { 0 } else { 4 })
+}
+
+test "whichever pointer pages are bad, only their recordings are lost, and each can be deleted" (
+  flaws: Map<Pointers, Flaw>,
+  was_interrupted: Bool,
+) with scenarios {
+  set_time_limit(120s)
+  with_store(() => {
+    var sounds = prepare_pointer_pages(), lost = List<Text>()
+    expect run_command("s import d -", input: "weather") == CommandResult {}
+    sounds["d"] = "weather"
+    if was_interrupted {
+      journal = read_file_bytes("s/journal") else panic("the store exists")
+      write_file("s/journal", journal[..journal.size - page_size])
+    }
+
+    for pointers, flaw in flaws {
+      spoil(pointers.page, flaw)
+      lost.push_unique(pointers.owner)
+    }
+
+    for done, name in lost {
+      expect_recordings(sounds, lost[done..])
+      files = read_folder()
+      for line in [
+        "recover",
+        "recover --dry-run",
+        "import e -",
+        "extend {name} -",
+        "extend d -",
+        "delete d",
+      ] {
+        expect lost[done..].map(each => bad_pointers(each)).has(run_command("s {line}"))
+      }
+
+      expect read_folder() == files
+      deleted = run_command("s delete {name}")
+      expect deleted.exit_code == 0
+      expect deleted.stderr.contains("recovered") == (was_interrupted and done == 0)
+      _ = sounds.swap_remove(name)
+    }
+
+    // This takes every page that should be free, with two of them at most for its pointers.
+    size = read_file_bytes("s/pages")?.size else panic("the store exists")
+    used = 1 + sounds.keys().sum(name => if name == "a" { extents_per_page + 3 } else { 2 })
+    sounds["e"] = "e".repeat(size - (used + 2) * page_size)
+    expect run_command("s import e -", input: sounds["e"]).exit_code == 0
+    expect read_file_bytes("s/pages")?.size == size
+    expect run_command("s recover").exit_code == 0
+    expect_recordings(sounds, [])
   })
 }
 
