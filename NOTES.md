@@ -1,8 +1,8 @@
 # Notes
 
 ## Open questions
+- Is a pointer page bad if its checksum and its length are right, but it names another recording's pages? Only a stale or forged page can. Here it isn't, since the bookkeeping can't say which of the two is wrong. The files then don't fit together, so `list` and `export` work, and every change is refused.
 - Should a store keep disk space in reserve? Here it has none. On a full disk, a deletion can't be logged and recovery can't save a new journal, so the store can only be read until other files make room.
-- Should one bad pointer page lock every recording away? Here it does, and there's no salvage command. The alternative is to call just its recording damaged.
 - Should `check` go on past a sector that the disk can't read? Here it stops with 3, and says nothing of that recording or the later ones.
 
 ## Rules that must always hold
@@ -14,6 +14,7 @@
 6. After a kill, the report says truly which entries were replayed and which were skipped.
 7. Damage that fails a checksum is reported, and isn't passed off as sound or as an older state of the store.
 8. A recording that was reported as done never vanishes unreported because `confirmed` is missing.
+9. A bad pointer page costs only its own recording. No page of another recording is freed or overwritten because of it.
 
 ## Other rules
 - A name is 1 to 255 bytes of UTF-8 with no control characters, line separators or marks that change the direction of text, so that it fits in a directory page and on a line. Names are compared and sorted by their bytes.
@@ -27,8 +28,9 @@
 - A change that can't print its report of a recovery goes on, and the report is lost. `recover` fails, and keeps the journal.
 - Until recovery, a reader may see a change whose commit a power cut would still undo. Such a change was never reported as done.
 - `export` only finds damaged sound once it has written all of it, and then exits with 4.
-- A damaged bookkeeping page stops every command. So does a journal that's damaged or cut short before the end of its last confirmed commit, or damaged before any commit or settled mark. Nothing repairs it.
-- If the files read well but don't fit together, as when `pages` is shorter than the journal says or a recording is past that end, `recover`, its dry run and every change exit with 4 and write nothing. So does `check`, once it has said which recordings are good. `list` and `export` still work, so those can be rescued.
+- A pointer page that the journal has a live image of is never bad, since that image is read in its place.
+- A damaged directory page stops every command. So does a journal that's damaged or cut short before the end of its last confirmed commit, or damaged before any commit or settled mark. Nothing repairs it.
+- If the files read well but don't fit together, as when `pages` is shorter than the journal says or a recording is past that end, `recover`, its dry run and every change exit with 4 and write nothing, even the deletion of a recording with a bad pointer page. So does `check`, once it has said which recordings are good. `list` and `export` still work, so those can be rescued.
 - An older `pages`, or an older `journal` along with its `confirmed`, can pass for an older store, and recovery then makes it one.
 - Other unreadable pages of the journal count as its torn end. They hold nothing that was reported as done, and only recovery's report mentions them.
 - `init` refuses a folder that has a journal, or a file called `pages` or `confirmed` that isn't blank.

@@ -48,6 +48,12 @@ A store's three files only make sense together. Copy them while no change is run
 
 The exit code is 1 for a refusal, 2 for a bad command line, 3 if reading or writing failed, and 4 for a damaged store. After any of those, no recording has changed. It's 5 if the disk failed during the commit. Then run `recover`, and `list` will show whether the change was saved.
 
+### If a pointer page is bad
+
+Only its recording is lost. `list` still shows it, `check` calls it damaged, and exporting it writes no sound and exits with 4. The others play as usual.
+
+Nobody can tell which pages were its own, so `recover`, its dry run and every change exit with 4, name it and write nothing. The exception is deleting such a recording. Once all of them are deleted, their pages are free and the store works as before.
+
 ### If `confirmed` is lost
 
 Every command but `init` exits with 4, names that file, and writes nothing. `init` refuses the folder too. An empty file in its place, as `touch shows/confirmed` makes, opens the store again.
@@ -82,6 +88,7 @@ Several rest on the store being *safe* (src/safety.stet): no page has two uses o
 - **A change does what it says to the directory.** The other recordings keep their names, sizes, checksums and pages. An import adds a name that was free, a deletion removes its name, and an extension keeps the pages that the recording had, in order. That the new pages hold the input is only tested.
 - **The journal gives that directory.** In a safe store, if a replay gave the old directory and pointer pages before a commit, it gives the new ones after it. Encoding those pages, and following their chains when they're read, are only tested.
 - **Reuse.** New pages of sound are never ones that the last commit uses. A change only gets a store whose journal is settled, and an unsettled commit is saved again before it's replayed. That this keeps a deleted recording's pages safe through a power cut is tested.
+- **A bad pointer page.** No import or extension starts while a recording is known to have one, and none of that recording's sound is played. A store can be safe with such recordings in it, so the proofs above cover deleting them, with each one holding just its first pointer page. Noticing a bad page, and blaming the right recording, are only tested.
 - **Syncs.** Sound is synced before its commit is written, and so are the entries before that commit. A commit is synced before it's confirmed, and both are before the change is reported as done. Replayed pages are synced before the journal is emptied, and apart from `init`, only recovery may replace the journal.
 - **The report.** It has a true finding for every entry, and the images that it finds replayed are the ones that recovery writes, in order. Recovery asks for it after its last write, and before it empties the journal. Its wording and its totals, and when a change prints it, are only tested.
 - **A damaged journal.** Whatever its bytes are, it's refused unless it reads as far as the confirmed commit. That number is the length of a file that exists, and never a default. That the file is `confirmed` is only tested, and so is noticing damage by a checksum.

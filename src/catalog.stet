@@ -1,6 +1,6 @@
 // All of a store's bookkeeping, in memory. A method that changes it returns the images of just the
 // pages that have changed, for the journal.
-import ./bookkeeping { Contents, DirectoryPage, Image, listings_per_page, root_page }
+import ./bookkeeping { Contents, DirectoryPage, Image, Listing, listings_per_page, root_page }
 import ./damage { Damage }
 import ./pages { Extent, Page, page_size }
 import ./recording { Recording }
@@ -69,11 +69,7 @@ pub fn Catalog.load<E>(read_page: fn(Page) -> Contents fails E | Damage) -> Cata
       }
 
       if not names.add(listing.name) { fail Damage.listed_twice(listing.name) }
-      recordings.push(Recording.load(listing, pointer_page => {
-        visit(edit visited, pointer_page)
-        :pointers(pointers) = read_page(pointer_page) else fail Damage.bad_page(pointer_page)
-        pointers
-      }))
+      recordings.push(load_recording(listing, read_page))
     }
 
     shelves.push(Shelf { page, recordings })
@@ -81,6 +77,23 @@ pub fn Catalog.load<E>(read_page: fn(Page) -> Contents fails E | Damage) -> Cata
   }
 
   Catalog { shelves }
+}
+
+// Each chain is followed by itself, so a bad one can't spoil another by leading into it.
+fn load_recording<E>(
+  listing: Listing,
+  read_page: fn(Page) -> Contents fails E | Damage,
+) -> Recording {
+  claim if succeeds { result.name == listing.name }
+
+  var visited = Set<Page>()
+  Recording.load(listing, page => {
+    visit(edit visited, page)
+    :pointers(pointers) = read_page(page) else fail Damage.bad_page(page)
+    pointers
+  }) catch Damage(damage) {
+    Recording.lost(listing) else fail damage
+  }
 }
 
 // Stops a damaged chain from going round in a circle.
@@ -113,6 +126,23 @@ fn Catalog.place_of(self, name: Str) -> (Size, Size)? {
 
 pub fn Catalog.recordings(self) -> List<Recording> {
   @shelves.flat_map(shelf => copy shelf.recordings)
+}
+
+// Whether no recording is lost, so that every page which looks free really is.
+pub spec fn Catalog.is_complete(self) -> Bool {
+  every shelf in @shelves {
+    every recording in shelf.recordings { not recording.is_lost }
+  }
+}
+
+pub fn Catalog.check_complete(self) {
+  claim succeeds == @is_complete()
+
+  for shelf in @shelves {
+    if shelf.recordings.first_where(each => each.is_lost) is some(lost) {
+      fail Damage.bad_pointers(lost.name)
+    }
+  }
 }
 
 pub spec fn Catalog.holds_sound(self, page: Int) -> Bool {
@@ -163,7 +193,9 @@ pub spec fn Catalog.is_tidy(self) -> Bool {
     })
     and every recording: Recording {
       if @has(recording) {
-        recording.is_tidy() and recording.has_its_pointer_pages() and @has_room_for(recording)
+        recording.is_tidy()
+          and (recording.is_lost or recording.has_its_pointer_pages())
+          and @has_room_for(recording)
       }
     }
 }
@@ -177,14 +209,14 @@ pub spec fn Catalog.has_room_for(self, recording: Recording) -> Bool {
   }
 }
 
-// Whether the bookkeeping page should hold these contents.
+// Whether the bookkeeping page should hold these contents. A lost recording's may hold anything.
 pub spec fn Catalog.fits(self, page: Int, contents: Contents) -> Bool {
   (every at, shelf in @shelves {
     if shelf.page == page { @fits_directory(at, contents) }
   })
     and every recording: Recording {
       every at, own in recording.pointer_pages {
-        if own == page and @has(recording) { recording.fits(at, contents) }
+        if own == page and @has(recording) { recording.is_lost or recording.fits(at, contents) }
       }
     }
 }
@@ -276,6 +308,7 @@ pub fn Catalog.put(edit self, recording: Recording, edit space: Space) -> List<I
   }
 
   spec is_ready = (old self).is_tidy()
+    and (old self).is_complete()
     and (old self).is_outside(old space)
     and (old self).has_room_for(recording)
     and recording.is_tidy()

@@ -89,12 +89,33 @@ test "a name that's listed twice is damage" {
   expect book.catalog() fails Damage.listed_twice("a")
 }
 
-test "a page of the wrong kind is damage" {
+test "a directory page of the wrong kind is damage" {
   var book = Book.new()
   _ = book.grow("a")
-  (page, other) = each((root_page, 2), (2, root_page))
-  book.images[page] = book.images[other]
-  expect book.catalog() fails Damage.bad_page(page)
+  book.images[root_page] = book.images[2]
+  expect book.catalog() fails Damage.bad_page(root_page)
+}
+
+test "a pointer page that's missing or of the wrong kind loses just its recording" {
+  var book = Book.new()
+  _ = (book.grow("a"), book.grow("b"))
+  sound = book.catalog()
+  if each(false, true) {
+    _ = book.images.swap_remove(2)
+  } else {
+    book.images[2] = book.images[root_page]
+  }
+
+  expect book.catalog().check_complete() fails Damage.bad_pointers("a")
+  expect book.catalog().find("a")?.listing() == sound.find("a")?.listing()
+  expect book.catalog().find("b") == sound.find("b")
+}
+
+test "a listing that has a size and no pointer page is damage to the directory" {
+  var book = Book.new()
+  listing = Recording { name: "a", size: 1 }.listing()
+  book.images[root_page] = :directory(DirectoryPage { listings: [listing], next: none })
+  expect book.catalog() fails Damage.wrong_length("a")
 }
 
 test "no space is given out while a page has two owners" {

@@ -22,6 +22,7 @@ import ./volume { Volume }
 const chunk_size = 256 * page_size
 
 pub fn import_recording(take store: Store, name: Name, edit source: io.Reader) {
+  proved require store.catalog.is_complete()
   claim if succeeds { commit returned _ }
   claim if store.catalog.has_name(name) { commit never called }
   claim before commit(_, _, changed, catalog, _, _) { changed == name and catalog.has_name(name) }
@@ -31,6 +32,7 @@ pub fn import_recording(take store: Store, name: Name, edit source: io.Reader) {
 }
 
 pub fn extend_recording(take store: Store, name: Name, edit source: io.Reader) {
+  proved require store.catalog.is_complete()
   claim if succeeds { commit returned _ }
 
   // The sound that the recording had stays where it was, at its start.
@@ -131,6 +133,9 @@ fn record(store: Store, description: Str, take recording: Recording, edit source
   require store.journal.is_settled()
   proved require store.catalog.has(recording)
     or (recording.size == 0 and recording.extents.is_empty() and recording.pointer_pages.is_empty())
+
+  // No page is taken while it might be a lost recording's.
+  proved require store.catalog.is_complete()
 
   // New sound only goes to pages that the store's last commit leaves unused.
   claim before Volume.write_sound(_, extent, _) {

@@ -6,6 +6,7 @@ pub type Damage =
   | bad_header
   | bad_entry(number: Size)
   | bad_page(Page)
+  | bad_pointers(name: Text)
   | wrong_length(name: Text)
   | listed_twice(name: Text)
   | overlap
@@ -21,6 +22,8 @@ pub Damage is Shown {
       :bad_header => "the journal's header isn't valid"
       :bad_entry(number) => "journal entry {number} isn't valid"
       :bad_page(page) => "bookkeeping page {page} isn't valid"
+      :bad_pointers(name) =>
+        "a pointer page of {name} is bad, so that recording can only be deleted"
       :wrong_length(name) => "the pages of {name} don't add up to its size"
       :listed_twice(name) => "the directory lists {name} twice"
       :overlap => "a page has two owners, or is past the end of the store"

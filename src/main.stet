@@ -4,6 +4,7 @@ import io
 import ./bookkeeping { Name }
 import ./change
 import ./damage { Damage }
+import ./journal { Journal }
 import ./journal_file { CommitInDoubt, JournalFile }
 import ./playback
 import ./recovery
@@ -61,10 +62,12 @@ data Recover {
 
 fn print(text: Str) { io.write_stdout("{text}\n") }
 
-fn open_to_change(folder: Path, wait: Duration) -> Store {
-  Store.open_to_change(folder, wait, journal => {
-    io.print_error("reel: recovered from an interrupted change\n{report.describe(journal)}")
-  })
+fn print_recovery(journal: Journal) {
+  io.print_error("reel: recovered from an interrupted change\n{report.describe(journal)}")
+}
+
+fn open_to_change(folder: Path, wait: Duration, deleting: Str? = none) -> Store {
+  Store.open_to_change(folder, wait, print_recovery, deleting: deleting)
 }
 
 // Only fails once it has tried every recording, so that the user learns which ones are still good.
@@ -98,7 +101,8 @@ fn run(options: Options) {
       var source = io.reader_or_stdin(file.path())
       change.extend_recording(open_to_change(folder, options.wait), name, edit source)
     }
-    :delete(name) => change.delete_recording(open_to_change(folder, options.wait), name)
+    :delete(name) =>
+      change.delete_recording(open_to_change(folder, options.wait, deleting: name), name)
     :export(name) => {
       opened = Store.open_to_read(folder, options.wait)
       recording = opened.catalog.find(name) else fail Refusal.not_found(name)
@@ -112,6 +116,7 @@ fn run(options: Options) {
     :recover(recover) => if recover.dry_run {
       opened = Store.open_to_read(folder, options.wait)
       opened.check_bookkeeping()
+      opened.catalog.check_complete()
       print("{report.describe(opened.journal)}\nThis was a dry run, so nothing was written.")
     } else {
       store.recover(folder, options.wait, journal => print(report.describe(journal)))

@@ -390,18 +390,25 @@ test "losing confirmed doesn't make a damaged commit pass for a crash" with scen
   })
 }
 
-test "a damaged pointer page is reported" with scenarios {
+test "a damaged directory page stops every command" with scenarios {
+  command = each("list", "check", "export a", "recover", "import b -", "extend a -", "delete a")
   with_store(() => {
     _ = run_command("s import a -", input: "jingle")
     _ = run_command("s recover")
-    flip_bit("s/pages", 2 * page_size + 7)
-    expect run_command("s list")
-      == failure(4, "the store is damaged: bookkeeping page 2 isn't valid")
+    flip_bit("s/pages", 7)
+
+    files = read_folder()
+    expect run_command("s {command}")
+      == failure(4, "the store is damaged: bookkeeping page 0 isn't valid")
+    expect read_folder() == files
   })
 }
 
 fn bad_pointers(name: Str) -> CommandResult {
-  failure(4, "the store is damaged: {name} has a bad pointer page, and has to be deleted")
+  failure(
+    4,
+    "the store is damaged: a pointer page of {name} is bad, so that recording can only be deleted",
+  )
 }
 
 test "a bad pointer page costs only its own recording" with scenarios {

@@ -16,6 +16,10 @@ pub fn play<E>(volume: Volume, recording: Recording, emit: fn([u8]) fails E) {
     }
   }
 
+  claim if recording.is_lost { fails and Volume.read_sound never called }
+
+  if recording.is_lost { fail Damage.bad_pointers(recording.name) }
+
   var buffer = List.filled(min(buffer_size, recording.size), u8(0))
   var left = recording.size, checksum: u32 = 0
   for done, extent in recording.extents {

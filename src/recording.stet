@@ -6,12 +6,16 @@ import ./pages { Extent, Page, page_size }
 import ./space { Space }
 
 // The sound fills `extents` in order, and only its last page may be partly full.
+//
+// A recording is lost if one of its pointer pages is bad. Then it has only what the directory says:
+// its first pointer page, and no extents. Any page that looks free may really be one of its own.
 pub data Recording {
   name: Name,
   size: Size = 0,
   checksum: u32 = 0,
   extents: List<Extent> = [],
   pointer_pages: List<Page> = [],
+  is_lost: Bool = false,
 }
 
 pub spec fn Recording.holds_sound(self, page: Int) -> Bool {
@@ -33,7 +37,7 @@ pub spec fn Recording.holds_pointers(self, page: Int) -> Bool {
 
 pub spec fn Recording.holds(self, page: Int) -> Bool { @holds_sound(page) or @holds_pointers(page) }
 
-// Whether it uses no page twice, and has just enough pages for its size.
+// Whether it uses no page twice, and has just enough pages for its size unless it's lost.
 pub spec fn Recording.is_tidy(self) -> Bool {
   (every later, extent in @extents {
     every at in 0..later {
@@ -43,7 +47,7 @@ pub spec fn Recording.is_tidy(self) -> Bool {
     and (every later, page in @pointer_pages {
       not @holds_sound(page) and every at in 0..later { @pointer_pages[at] != page }
     })
-    and @extents.sum(extent => extent.end - extent.start) == @size.ceil_div(page_size)
+    and (@is_lost or @extents.sum(extent => extent.end - extent.start) == @size.ceil_div(page_size))
 }
 
 pub spec fn Recording.is_outside(self, space: Space) -> Bool {
@@ -111,6 +115,20 @@ pub fn Recording.load<E>(
 
   if pages_left > 0 { fail Damage.wrong_length(listing.name) }
   recording
+}
+
+// Returns none if the listing has no pointer page to blame.
+pub fn Recording.lost(listing: Listing) -> Recording? {
+  // So rewriting its directory page leaves its listing as it was.
+  claim if result is some(recording) { recording.is_listed_as(listing) }
+
+  Recording {
+    name: listing.name,
+    size: listing.size,
+    checksum: listing.checksum,
+    pointer_pages: [try listing.pointers],
+    is_lost: true,
+  }
 }
 
 pub fn Recording.listing(self) -> Listing {
@@ -192,6 +210,10 @@ pub fn Recording.allocate_pointer_pages(edit self, edit space: Space) {
   }
 
   while @pointer_pages.size * extents_per_page < @extents.size {
+    invariant if (old self).is_tidy() and (old self).is_outside(old space) {
+      @is_tidy() and @is_outside(space)
+    }
+
     @pointer_pages.push(space.allocate(1).start)
   }
 }

@@ -64,13 +64,17 @@ pub fn Store.open_to_read(folder: Path, wait: Duration) -> Store {
 
 // If the last change was interrupted, this recovers first, and calls `report`. It also replays a
 // journal that has reached `journal_limit` entries, which is routine and isn't reported.
+//
+// While any recording is lost, it only opens the store for `deleting` one of those.
 pub fn Store.open_to_change<E>(
   folder: Path,
   wait: Duration,
   report: fn(Journal) fails E,
   journal_limit: Size = usual_journal_limit,
+  deleting: Str? = none,
 ) -> Store {
   claim if succeeds { result.journal.is_settled() }
+  claim if succeeds and deleting is none { result.catalog.is_complete() }
   claim if succeeds {
     any Store.open(_, _, _) returned found {
       result.catalog == found.catalog and (not found.is_safe() or result.is_safe())
@@ -95,6 +99,9 @@ pub fn Store.open_to_change<E>(
 
   var store = Store.open(folder, wait, is_shared: false)
   store.check_bookkeeping()
+  is_deleting_lost = deleting is some(name) and store.catalog.find(name)?.is_lost == true
+  if not is_deleting_lost { store.catalog.check_complete() }
+
   if store.journal.is_settled() and store.journal.entries.size < journal_limit {
     // A power cut may have kept an unfinished change's sound, and lost its entries.
     store.volume.trim(store.journal.page_count())
@@ -149,5 +156,6 @@ pub fn recover<E>(folder: Path, wait: Duration, report: fn(Journal) fails E) {
 
   store = Store.open(folder, wait, is_shared: false)
   store.check_bookkeeping()
+  store.catalog.check_complete()
   _ = recovery.replay(folder, store.journal, store.catalog, store.volume, report)
 }
