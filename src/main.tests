@@ -445,6 +445,30 @@ test "a recording whose bookkeeping is in the journal only needs its sound" with
   })
 }
 
+// Runs the command again and again, with each of its calls to the disk failing in turn. A command
+// reads each sector once, so that includes every sector that could be unreadable.
+fn with_each_call_failing(line: Str) -> List<CommandResult> {
+  var outcomes = List<CommandResult>()
+  loop {
+    main_host().edit_disk((edit disk) => { disk.failing_calls = [outcomes.size] })
+    outcome = run_command(line)
+    unused = main_host().edit_disk((edit disk) => replace(edit disk.failing_calls, []))
+    if not unused.is_empty() { return outcomes }
+    outcomes.push(outcome)
+  }
+}
+
+test "check goes on past a sector that the disk can't read" with scenarios {
+  with_store(() => {
+    import_three()
+    _ = run_command("s recover")
+    outcomes = with_each_call_failing("s check").map(each => (each.exit_code, each.stdout))
+
+    // Once for its sound, and once for its pointer page.
+    expect outcomes.count(each => each == (4, "ok\ta\ndamaged\tb\nok\tc\n")) == 2
+  })
+}
+
 test "a volume that has lost its end isn't changed" with scenarios {
   with_store(() => {
     blank = read_file_bytes("s/pages") else panic("the store exists")
