@@ -469,6 +469,48 @@ test "check goes on past a sector that the disk can't read" with scenarios {
   })
 }
 
+test "an unreadable sector of one recording never keeps a reader from the others" with scenarios {
+  with_store(() => {
+    // These are the calls that any store needs, as far as its directory.
+    shared_count = with_each_call_failing("s list").count(outcome => outcome.exit_code != 0)
+    import_three()
+    _ = run_command("s recover")
+
+    listed = with_each_call_failing("s list").filter(outcome => outcome != run_command("s list"))
+    expect listed.map(outcome => outcome.exit_code) == List.filled(shared_count, 3)
+
+    checked = with_each_call_failing("s check").filter(outcome => outcome.exit_code != 0)
+    verdicts: List<Text> = [
+      "damaged\ta\nok\tb\nok\tc\n", "ok\ta\ndamaged\tb\nok\tc\n", "ok\ta\nok\tb\ndamaged\tc\n",
+    ]
+    expect checked[shared_count..].map(outcome => outcome.stdout) == verdicts + verdicts
+    expect checked[shared_count..].all(outcome => outcome.exit_code == 4)
+
+    // An export also needs its own pointer page, and then its own sound.
+    for name in ["a", "b", "c"] {
+      exported = with_each_call_failing("s export {name}")
+        .filter(outcome => outcome != CommandResult { stdout: "this is {name}\n" })
+      expect exported[shared_count] == bad_pointers(name)
+      expect exported[shared_count + 1..].map(outcome => outcome.exit_code) == [3]
+    }
+  })
+}
+
+test "a recording whose pointer page is unreadable can be deleted" with scenarios {
+  with_store(() => {
+    import_three()
+    _ = run_command("s recover")
+    call =
+      with_each_call_failing("s export b").find(bad_pointers("b")) else panic("b is never lost")
+    for (line, outcome) in [("s delete a", bad_pointers("b")), ("s delete b", CommandResult {})] {
+      main_host().edit_disk((edit disk) => { disk.failing_calls = [call] })
+      expect run_command(line) == outcome
+    }
+
+    expect run_command("s check") == CommandResult { stdout: "ok\ta\nok\tc\n" }
+  })
+}
+
 test "a volume that has lost its end isn't changed" with scenarios {
   with_store(() => {
     blank = read_file_bytes("s/pages") else panic("the store exists")
