@@ -3,7 +3,6 @@
 ## Open questions
 - Is a pointer page bad if its checksum and its length are right, but it names another recording's pages? Only a stale or forged page can. Here it isn't, since the bookkeeping can't say which of the two is wrong. The files then don't fit together, so `list` and `export` work, and every change is refused.
 - Should a store keep disk space in reserve? Here it has none. On a full disk, a deletion can't be logged and recovery can't save a new journal, so the store can only be read until other files make room.
-- Should `check` go on past a sector that the disk can't read? Here it stops with 3, and says nothing of that recording or the later ones.
 
 ## Rules that must always hold
 1. Recovery never writes an old bookkeeping page over a committed recording.
@@ -28,6 +27,7 @@
 - A change that can't print its report of a recovery goes on, and the report is lost. `recover` fails, and keeps the journal.
 - Until recovery, a reader may see a change whose commit a power cut would still undo. Such a change was never reported as done.
 - `export` only finds damaged sound once it has written all of it, and then exits with 4.
+- A sector that the disk can't read counts as damage in a pointer page, and for `check` in sound too. Anywhere else, as in the sound that's being exported, it's a failed read, with exit code 3.
 - A pointer page that the journal has a live image of is never bad, since that image is read in its place.
 - A damaged directory page stops every command. So does a journal that's damaged or cut short before the end of its last confirmed commit, or damaged before any commit or settled mark. Nothing repairs it.
 - If the files read well but don't fit together, as when `pages` is shorter than the journal says or a recording is past that end, `recover`, its dry run and every change exit with 4 and write nothing, even the deletion of a recording with a bad pointer page. So does `check`, once it has said which recordings are good. `list` and `export` still work, so those can be rescued.

@@ -35,7 +35,7 @@ The interview's sound took the jingle's pointer page, so the last command prints
 | `delete NAME` | Removes a recording, and frees its pages |
 | `export NAME` | Writes a recording to standard output |
 | `list` | Prints each recording's size in bytes and its name |
-| `check` | Reads everything, and says which recordings are damaged |
+| `check` | Reads everything, and says which recordings are damaged, or have a sector that the disk can't read |
 | `recover [--dry-run]` | Replays the journal, and reports what was replayed and skipped |
 
 After a kill, the next import, extend or delete recovers by itself, and prints that report on standard error. test/kill.sh shows a real kill.
@@ -50,9 +50,9 @@ The exit code is 1 for a refusal, 2 for a bad command line, 3 if reading or writ
 
 ### If a pointer page is bad
 
-Only its recording is lost. `list` still shows it, `check` calls it damaged, and exporting it writes no sound and exits with 4. The others play as usual.
+If it's corrupt or the disk can't read it, only its recording is lost. `list` still shows it, `check` calls it damaged, and exporting it writes no sound and exits with 4. The others play as usual.
 
-Nobody can tell which pages were its own, so `recover`, its dry run and every change exit with 4, name it and write nothing. The exception is deleting such a recording. Once all of them are deleted, their pages are free and the store works as before.
+Nobody can tell which pages were its own, so `recover`, its dry run and every change exit with 4, name it and write nothing. The exception is deleting such a recording. Once all of them are deleted, their pages are free and the store works as before. A read can fail just once, so run `check` again before you delete anything.
 
 ### If `confirmed` is lost
 

@@ -1,7 +1,8 @@
 // All of a store's bookkeeping, in memory. A method that changes it returns the images of just the
 // pages that have changed, for the journal.
+import io
 import ./bookkeeping { Contents, DirectoryPage, Image, Listing, listings_per_page, root_page }
-import ./damage { Damage }
+import ./damage { Damage, is_bad_sector }
 import ./pages { Extent, Page, page_size }
 import ./recording { Recording }
 import ./space { Space }
@@ -43,7 +44,7 @@ pub spec fn Catalog.has_extension_of(self, earlier: Recording) -> Bool {
   }
 }
 
-pub fn Catalog.load<E>(read_page: fn(Page) -> Contents fails E | Damage) -> Catalog {
+pub fn Catalog.load(read_page: fn(Page) -> Contents fails Damage | io.Error) -> Catalog {
   var shelves = List<Shelf>(), names = Set<Text>(), visited = Set<Page>()
   var next: Page? = root_page
   while next is some(page) {
@@ -80,9 +81,9 @@ pub fn Catalog.load<E>(read_page: fn(Page) -> Contents fails E | Damage) -> Cata
 }
 
 // Each chain is followed by itself, so a bad one can't spoil another by leading into it.
-fn load_recording<E>(
+fn load_recording(
   listing: Listing,
-  read_page: fn(Page) -> Contents fails E | Damage,
+  read_page: fn(Page) -> Contents fails Damage | io.Error,
 ) -> Recording {
   claim if succeeds { result.name == listing.name }
 
@@ -91,8 +92,9 @@ fn load_recording<E>(
     visit(edit visited, page)
     :pointers(pointers) = read_page(page) else fail Damage.bad_page(page)
     pointers
-  }) catch Damage(damage) {
-    Recording.lost(listing) else fail damage
+  }) catch e {
+    if e is io.Error(error) and not is_bad_sector(error) { fail e }
+    Recording.lost(listing) else fail e
   }
 }
 

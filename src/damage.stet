@@ -1,4 +1,5 @@
 // The ways that a store's files can be wrong, none of which a kill or a power cut can cause.
+import io
 import ./pages { Page }
 
 pub type Damage =
@@ -34,3 +35,6 @@ pub Damage is Shown {
     }
   }
 }
+
+// Whether a read failed for what the disk holds there, and not for a reason such as a timeout.
+pub fn is_bad_sector(error: io.Error) -> Bool { error.reason is :other }

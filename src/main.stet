@@ -3,7 +3,7 @@ import cli
 import io
 import ./bookkeeping { Name }
 import ./change
-import ./damage { Damage }
+import ./damage { Damage, is_bad_sector }
 import ./journal { Journal }
 import ./journal_file { CommitInDoubt, JournalFile }
 import ./playback
@@ -77,7 +77,8 @@ fn check(take opened: Store) {
     verdict = {
       playback.play(opened.volume, recording, _ => {})
       "ok"
-    } catch Damage(_) {
+    } catch e {
+      if e is io.Error(error) and not is_bad_sector(error) { fail e }
       damaged_count += 1
       "damaged"
     }
