@@ -848,6 +848,27 @@ test "a recording that fills the disk gives the space back" with scenarios {
   })
 }
 
+// Other files take every free byte first.
+fn run_on_full_disk(line: Str) -> CommandResult {
+  main_host().edit_disk((edit disk) => { disk.free_bytes = 0 })
+  run_command(line)
+}
+
+test "on a full disk, deleting an old show makes room for the next" with scenarios {
+  with_store(() => {
+    import_three()
+    _ = run_command("s import old -", input: sound("old", 1_000_000))
+    write_file("next", sound("next", 100_000))
+
+    expect run_on_full_disk("s import next next").exit_code == 3
+    expect run_on_full_disk(each("s recover", "s delete a")).exit_code == 0
+    expect run_on_full_disk("s delete old") == CommandResult {}
+    expect run_on_full_disk("s import next next") == CommandResult {}
+    expect run_on_full_disk("s recover").exit_code == 0
+    expect run_command("s export next").stdout == sound("next", 100_000)
+  })
+}
+
 test "a commit that the disk doesn't confirm has its own exit code" with scenarios {
   with_store(() => {
     _ = run_command("s import a -", input: "jingle")
