@@ -188,13 +188,31 @@ fn prepare(start: Start) -> Model {
   model
 }
 
-fn run_history(history: [(Action, Fault)], start: Start = :blank, head_start: Size = 0) {
+// How much of the disk other programs leave free, just before an action.
+table Room | free_bytes: Int {
+  no_byte  | 0
+  sliver   | 100
+  a_little | 3 * page_size
+  plenty   | 1_000_000_000
+}
+
+// `rooms` has one for each action, or none if the disk never fills.
+fn run_history(
+  history: [(Action, Fault)],
+  start: Start = :blank,
+  head_start: Size = 0,
+  rooms: [Room] = [],
+) {
   Disk.garbles_torn_writes = true
   var seen = prepare(start)
 
   // The states that a power cut may leave. There are only several after a commit that's in doubt.
   var possible: List<Model> = [seen]
   for step, (action, fault) in history {
+    room = rooms.get(step) else Room.plenty
+    Disk.free_bytes = room.free_bytes
+    may_not_fit = room is not :plenty and action is :import(_, _) | :extend(_, _)
+
     wanted = after(seen, action, step)
     match attempt(action, step, fault, head_start) {
       :done => possible = [wanted else panic("it should have been refused")]
@@ -206,13 +224,14 @@ fn run_history(history: [(Action, Fault)], start: Start = :blank, head_start: Si
         expect fault is not :no_fault
         possible = [seen, wanted else panic("it should have been refused")]
       }
-      :failed => expect fault is not :no_fault
+      :failed => expect fault is not :no_fault or may_not_fit
     }
 
     seen = observe()
     expect possible.has(seen)
   }
 
+  if not rooms.is_empty() { Disk.free_bytes = 0 }
   store.recover("s", 0s, _ => {})
   Disk.restart(0)
   expect observe() == seen
@@ -235,6 +254,43 @@ test "that goes for a store with several directory or pointer pages too" (
   history: Few,
 ) {
   run_history(history, start)
+}
+
+// Each fault may leave the other programs a journal's worth of space, so there can't be too many.
+type Cramped = List<(Action, Fault, Room)> where it.size <= 16
+
+test "however full the disk is, and whatever failed before, deleting and recovering work" (
+  history: Cramped,
+) {
+  run_history(history.map(step => (step.0, step.1)), rooms: history.map(step => step.2))
+}
+
+test "a deletion or a recovery that's stopped at any write on a full disk can be done again" {
+  set_time_limit(120s)
+  (action, delay) = (each<Action>(:delete(:a), :recover), each(0..max_delay))
+  fault = each<Fault>(:disk_error(delay), :kill(delay), :power_cut(delay, 0))
+  history: List<(Action, Fault)> = [
+    (:import(:a, :long), :no_fault),
+    (:import(:b, :short), :no_fault),
+    (:import(:c, :short), each<Fault>(:no_fault, :kill(11))),
+    (action, fault),
+    (:delete(:b), :no_fault),
+  ]
+
+  run_history(history, rooms: [:plenty, :plenty, :plenty, :no_byte, :no_byte])
+}
+
+// Together they log more than the 8 MB that a store may set aside.
+test "any number of deletions in a row work on a full disk" {
+  set_time_limit(120s)
+  store.create("s", 0s)
+  for number in 0..600 { import_filler(number) }
+  for number in 0..600 {
+    Disk.free_bytes = 0
+    delete_recording(Store.open_to_change("s", 0s, _ => {}), "filler {number}")
+  }
+
+  expect observe().is_empty()
 }
 
 // Histories that add and drop a directory or a pointer page, and then record over the freed pages.
