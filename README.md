@@ -44,9 +44,21 @@ A change has the store to itself until its input ends, so don't pipe an export i
 
 An import takes whatever arrives before its input ends. It can't tell that a pipe's writer died, and it reads a growing file only as far as the size that it had when the command started.
 
-A store's three files only make sense together. Copy them while no change is running, as `flock -s shows cp -a shows backup` does, and restore all three.
+A store's files `pages`, `journal` and `confirmed` only make sense together. Copy them while no change is running, as `flock -s shows cp -a shows backup` does, and restore all three. `reserve` holds no data, and needn't be copied.
 
 The exit code is 1 for a refusal, 2 for a bad command line, 3 if reading or writing failed, and 4 for a damaged store. After any of those, no recording has changed. It's 5 if the disk failed during the commit. Then run `recover`, and `list` will show whether the change was saved.
+
+### If the disk is full
+
+A store holds 4 MiB (4,194,304 bytes) of the disk in the file `reserve`. So `recover` and `delete` work with no free byte, after a kill too, and for any number of deletions in a row. A deletion gives nothing back to the disk, but the next import can use its pages. An import or an extension that doesn't fit exits with 3, and leaves the reserve for those two.
+
+The store gives up just what a write to its journal lacks, and takes that back when it next empties the journal. The reserve can't cover:
+
+- Another program taking that space at that very moment, or after a kill that comes before the store has taken it back. Such a kill can cost as much as the journal's size, usually 1 MB at most. Deletions work while 64 KB is left, but recovering from a kill during a commit needs the journal's size. The reserve grows back at the next change or recovery that finds room.
+- A store that hasn't got one yet. `init`, a change or a recovery makes it if there's room for all of it, and otherwise goes on without. Someone else's file called `reserve` is left alone, and the store then has none.
+- A journal that's larger than the reserve, after a kill during its commit. That takes a recording which is scattered over some 100,000 gaps.
+- A disk that's out of inodes, or where shortening a file frees nothing for this user. Nor one that needs new space to overwrite a page, or only reports that it's full at a sync. Compression, snapshots, copy-on-write, network disks and sparse copies of `pages` can do those things.
+- The report of `recover`, if you send it to a file on the same disk.
 
 ### If a pointer page is bad
 
@@ -62,7 +74,7 @@ The risk is that, until the next change commits, nothing says how far the journa
 
 ## How it works
 
-A store is two files of 4 KB pages, `pages` and `journal`, and a blank one, `confirmed`. A change:
+A store is two files of 4 KB pages, `pages` and `journal`, a blank one, `confirmed`, and its `reserve`. A change:
 
 1. takes pages that the last commit left free, and logs a cancellation for any that the journal has an image of;
 2. writes its sound, and syncs it;
@@ -82,7 +94,7 @@ The proofs are about one command at a time: the journal and the directory as it 
 
 Several rest on the store being *safe* (src/safety.stet): no page has two uses or is past the end, and a replay would write nothing over sound. A new store is safe, and each commit and each recovery keeps it so. Entries with no commit after them make no difference to a replay. The conditions that every change has to meet are on `commit` in src/change.stet.
 
-- **Recovery never overwrites a recording.** In a safe store, no replay writes to a page of sound, however many changes ago it was recorded. This is also checked before every replay, for files that were misread or tampered with, and that check never refuses a safe store.
+- **Recovery never overwrites a recording.** In a safe store, no replay writes to a page of sound, however many changes ago it was recorded. This is also checked before every replay, for all the sound that can be found, in case of files that were misread or tampered with, and that check never refuses a safe store.
 - **Cancellations.** Recovery replays an image exactly when it committed and no newer, committed cancellation names its page. It writes those images oldest first.
 - **A change harms no committed byte.** In a safe store, neither new sound, the filling of a recording's last page nor the zeros after it touch a byte of bookkeeping, or one that playback reads. For the zeros, that assumes that nothing else has cut the file short meanwhile. Trimming the file cuts off no page that the directory uses, even in a store that isn't safe. Apart from `init` and recovery, no other code may write to the volume or shorten it.
 - **A change does what it says to the directory.** The other recordings keep their names, sizes, checksums and pages. An import adds a name that was free, a deletion removes its name, and an extension keeps the pages that the recording had, in order. That the new pages hold the input is only tested.
@@ -100,6 +112,8 @@ None of this says that a fair request succeeds. That's tested.
 - Recordings read back exactly, and each change is whole or absent after kills, power cuts, torn writes and disk errors, including several in a row and during recovery. Those faults also meet a directory page that's added or dropped, and a second pointer page.
 - Sound is written once, and never enters the journal.
 - After a kill or a power cut, the report's text matches the writes that recovery made, and what became of the last change.
+- Deletions and recoveries succeed on a full disk, with those faults too, and the reserve grows back. Only the journal's writes can spend it, which the compiler checks.
+- A bad or unreadable pointer page costs only its own recording, and the commands that are refused because of it write nothing.
 - Commands that run at once act as if they took turns.
 - In a store whose files are cut short or of different ages, recovery does what its dry run said, and only refuses what `check` calls damaged. It leaves playable whatever was playable. Such a store can still pass for an older state of itself.
 - `init` refuses a folder where it would overwrite someone's data.

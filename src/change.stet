@@ -55,7 +55,7 @@ pub fn delete_recording(take store: Store, name: Name) {
 
   var catalog = copy store.catalog
   image = catalog.remove(name) else fail Refusal.not_found(name)
-  var log = JournalFile.begin(store.folder, store.journal, "delete {name}")
+  var log = JournalFile.begin(store.folder, store.journal, "delete {name}", spared: 0)
   commit(store, edit log, name, catalog, [image], store.journal.page_count())
 }
 

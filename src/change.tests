@@ -7,6 +7,7 @@ import ./journal_file { CommitInDoubt }
 import ./pages { Extent }
 import ./playback
 import ./report
+import ./reserve
 
 with Fs, Disk, FileInfo, FileControl = FakeDisk.new()
 
@@ -280,17 +281,53 @@ test "a deletion or a recovery that's stopped at any write on a full disk can be
   run_history(history, rooms: [:plenty, :plenty, :plenty, :no_byte, :no_byte])
 }
 
-// Together they log more than the 8 MB that a store may set aside.
+// Together they log more than the 8 MB that a store may set aside. Other programs may have taken
+// all but 64 KB of the reserve.
 test "any number of deletions in a row work on a full disk" {
   set_time_limit(120s)
   store.create("s", 0s)
   for number in 0..600 { import_filler(number) }
+  left = each(reserve.full_size, 16 * page_size)
+  Fs.files["s/reserve"].truncate(left)
   for number in 0..600 {
     Disk.free_bytes = 0
     delete_recording(Store.open_to_change("s", 0s, _ => {}), "filler {number}")
   }
 
   expect observe().is_empty()
+}
+
+test "the longest journal can be recovered on a full disk, even if its commit is in doubt" {
+  store.create("s", 0s)
+  for number in 0..64 { import_filler(number) }
+  store.recover("s", 0s, _ => {})
+  for number in 0..64 {
+    Disk.free_bytes = 0
+    delete_recording(Store.open_to_change("s", 0s, _ => {}), "filler {number}")
+  }
+
+  // This loses the settled mark, and other programs get its page.
+  Fs.files["s/journal"].truncate(256 * page_size)
+  expect journal_file.load("s").has_doubtful_commit()
+  Disk.free_bytes = 0
+  store.recover("s", 0s, _ => {})
+  expect observe().is_empty() and Fs.files["s/reserve"].size == reserve.full_size - page_size
+}
+
+test "an import or an extension never takes the last of the reserve, even for its entries" {
+  run_history([
+    (:import(:a, :long), :no_fault),
+    (:import(:b, :long), :no_fault),
+    (:delete(:b), :no_fault),
+  ])
+  left = each(16..80) * page_size
+  Fs.files["s/reserve"].truncate(left)
+  Disk.free_bytes = 0
+  _ = attempt(each<Action>(:import(:c, :short), :extend(:a, :page)), 3, :no_fault)
+  expect Fs.files["s/reserve"].size >= min(left, reserve.deletion_room)
+
+  Disk.free_bytes = 0
+  expect attempt(:delete(:a), 4, :no_fault) is :done
 }
 
 // Histories that add and drop a directory or a pointer page, and then record over the freed pages.

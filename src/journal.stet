@@ -122,6 +122,9 @@ pub fn Journal.sealed_entry(self, at: Size) -> (Size, List<u8>) {
   ((at + 1) * page_size, pages.seal(@number_at(at), bytes.encode(@entries[at])))
 }
 
+// The size of the file, without any torn pages.
+pub fn Journal.file_size(self) -> Size { (@entries.size + 1) * page_size }
+
 // Returns the whole file, without any torn pages.
 pub fn Journal.encode(self) -> List<u8> {
   var file = pages.seal(header_address, bytes.encode(@header))

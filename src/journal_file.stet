@@ -8,7 +8,8 @@ import ./bookkeeping { Image }
 import ./damage { Damage }
 import ./entries { Entry, is_shielded }
 import ./journal { Journal }
-import ./pages { Extent, Page }
+import ./pages { Extent, Page, page_size }
+import ./reserve
 
 fn path_in(folder: Path) -> Path { "{folder}/journal" }
 
@@ -46,21 +47,36 @@ pub fn load(folder: Path) -> Journal {
   Journal.parse(io.read(path_in(folder)), confirmed.size)
 }
 
-// Puts a new file in the old one's place, atomically and durably.
+// Puts a new file in the old one's place, atomically and durably. The reserve gets the space that
+// the old one took.
 pub fn save(folder: Path, journal: Journal) {
-  claim if succeeds { io.save(durable: true) returned _ }
+  claim if succeeds { io.save(data: journal.encode(), durable: true) returned _ }
 
-  io.save(path_in(folder), journal.encode())
+  file = journal.encode()
+  reserve.spend(folder, step: file.size, keeping: 0, () => io.save(path_in(folder), file))
+  reserve.fill(folder)
 }
 
-// The journal, while one change is being added to it.
-pub type JournalFile { file: io.File, confirmed: io.File, pub readonly journal: Journal }
+// The journal, while one change is being added to it. On a full disk, the change may use the
+// reserve, except for enough to recover and `spared` bytes more.
+pub type JournalFile {
+  folder: Path,
+  spared: Size,
+  file: io.File,
+  confirmed: io.File,
+  pub readonly journal: Journal,
+}
 
 // The commit was written, but the disk didn't confirm it. Recovery will settle which it is.
 pub data CommitInDoubt { cause: io.Error }
 
 // Opening the journal also syncs both files' names, in case the run that made one was killed first.
-pub fn JournalFile.begin(folder: Path, journal: Journal, description: Str) -> JournalFile {
+pub fn JournalFile.begin(
+  folder: Path,
+  journal: Journal,
+  description: Str,
+  spared: Size = reserve.deletion_room,
+) -> JournalFile {
   require journal.is_settled()
   claim if succeeds {
     result.journal.entries == journal.entries + [:begin(description)]
@@ -73,7 +89,14 @@ pub fn JournalFile.begin(folder: Path, journal: Journal, description: Str) -> Jo
   }
 
   confirmed = io.open_to_write(confirmed_path_in(folder), create: false)
-  var log = JournalFile { file: io.open_to_write(path_in(folder)), confirmed, journal }
+  var log = JournalFile {
+    folder,
+    spared,
+    file: io.open_to_write(path_in(folder)),
+    confirmed,
+    journal,
+  }
+
   log.append(:begin(description))
   log
 }
@@ -83,7 +106,20 @@ fn JournalFile.append(edit self, entry: Entry) {
 
   @journal.add(entry)
   (offset, sealed) = @journal.sealed_entry(@journal.entries.size - 1)
-  @file.write_at(offset, sealed)
+  @make_room_for(() => @file.write_at(offset, sealed))
+}
+
+// Recovery may have to save a copy of the journal, so the reserve keeps enough for that.
+fn JournalFile.make_room_for(self, write: fn() fails io.Error) {
+  keeping = @journal.file_size() + page_size + @spared
+  reserve.spend(@folder, step: page_size, keeping: keeping, write)
+}
+
+fn JournalFile.confirm(self, number: Size) {
+  claim before io.File.resize(file, size) { file.name == @confirmed.name and size == number }
+  claim if succeeds { io.File.resize returned _ }
+
+  @confirmed.resize(number)
 }
 
 // Logs a cancellation for each page of the extent that recovery would otherwise write to.
@@ -134,8 +170,8 @@ pub fn JournalFile.commit(edit self, images: [Image], page_count: Page) {
   }
 
   // Only a commit that's on disk is confirmed, or a crash would pass for damage.
-  claim before io.File.resize(file, number) {
-    file.name == old @confirmed.name
+  claim before JournalFile.confirm(log, number) {
+    log.confirmed.name == old @confirmed.name
       and number == (old @journal).number_at(old @journal.entries.size) + images.size
       and (any JournalFile.append(_, entry) returned _ { entry is :commit(_) })
       and after JournalFile.append(_, _) returned _ { is_synced(old @file.name) }
@@ -143,8 +179,8 @@ pub fn JournalFile.commit(edit self, images: [Image], page_count: Page) {
 
   // A change that's reported as done has had its confirmation synced too.
   claim if succeeds {
-    io.File.resize returned _
-      and after io.File.resize(_, _) returned _ { is_synced(old @confirmed.name) }
+    JournalFile.confirm returned _
+      and after JournalFile.confirm(_, _) returned _ { is_synced(old @confirmed.name) }
   }
 
   // Recovery will write nothing to a page that was shielded, unless this change has an image of it.
@@ -176,7 +212,7 @@ pub fn JournalFile.commit(edit self, images: [Image], page_count: Page) {
   {
     @append(:commit(page_count))
     @file.sync()
-    @confirmed.resize(@journal.number_at(@journal.entries.size - 1))
+    @make_room_for(() => @confirm(@journal.number_at(@journal.entries.size - 1)))
     @confirmed.sync()
   } catch cause {
     fail CommitInDoubt { cause }

@@ -9,6 +9,7 @@ import ./journal_file { CommitInDoubt, JournalFile }
 import ./playback
 import ./recovery
 import ./report
+import ./reserve
 import ./store { Refusal, Store }
 import ./volume { Volume }
 
@@ -23,6 +24,13 @@ claim never uses Volume.trim except [change.record, recovery.replay, Store.open_
 // Nothing replaces the journal but `init`, and the recovery that has replayed it.
 claim never uses journal_file.save except [store.create, recovery.replay]
 
+// Nothing resizes a file but the functions whose claims say which one, or to what size.
+claim never uses io.File.resize except [JournalFile.confirm, Volume.trim, reserve.release]
+claim never uses JournalFile.confirm except [JournalFile.commit]
+
+// The reserve is only given up for the journal, and never for sound.
+claim never uses reserve.spend except [JournalFile.append, JournalFile.commit, journal_file.save]
+
 claim never uses files except [
   files.read,
   store.create,
@@ -35,6 +43,7 @@ claim never uses files except [
   JournalFile.begin,
   JournalFile.append,
   JournalFile.commit,
+  reserve.fill,
 ]
 
 // Keeps recordings in the folder STORE.

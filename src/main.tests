@@ -869,6 +869,19 @@ test "on a full disk, deleting an old show makes room for the next" with scenari
   })
 }
 
+test "a store without a reserve gets one at its next change that has room" with scenarios {
+  with_store(() => {
+    remove_file("s/reserve")
+    main_host().edit_disk((edit disk) => { disk.free_bytes = 100 * page_size })
+    import_three()
+    expect read_file_bytes("s/reserve") is none
+
+    main_host().edit_disk((edit disk) => { disk.free_bytes = 8_000_000 })
+    expect run_command(each("s import d -", "s extend a -", "s delete a")) == CommandResult {}
+    expect run_on_full_disk("s delete b") == CommandResult {}
+  })
+}
+
 test "a commit that the disk doesn't confirm has its own exit code" with scenarios {
   with_store(() => {
     _ = run_command("s import a -", input: "jingle")

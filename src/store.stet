@@ -9,6 +9,7 @@ import ./journal_file
 import ./pages { Page }
 import ./recording { Recording }
 import ./recovery
+import ./reserve
 import ./safety
 import ./volume { Volume }
 
@@ -45,7 +46,9 @@ pub spec fn Store.is_safe(self) -> Bool { safety.is_safe(@journal, @catalog) }
 pub fn create(folder: Path, wait: Duration) {
   io.make_folders(folder)
   _lock = lock_folder(folder, wait, is_shared: false)
-  if not journal_file.can_create(folder) or not volume.create(folder) { fail Refusal.store_exists }
+  is_free = journal_file.can_create(folder) and reserve.can_create(folder)
+  if not is_free or not volume.create(folder) { fail Refusal.store_exists }
+  reserve.fill(folder)
   journal_file.create(folder)
 }
 
@@ -63,7 +66,8 @@ pub fn Store.open_to_read(folder: Path, wait: Duration) -> Store {
 }
 
 // If the last change was interrupted, this recovers first, and calls `report`. It also replays a
-// journal that has reached `journal_limit` entries, which is routine and isn't reported.
+// journal that has reached `journal_limit` entries, or is outgrowing the reserve, which is routine
+// and isn't reported.
 //
 // While any recording is lost, it only opens the store for `deleting` one of those.
 pub fn Store.open_to_change<E>(
@@ -102,9 +106,12 @@ pub fn Store.open_to_change<E>(
   is_deleting_lost = deleting is some(name) and store.catalog.find(name)?.is_lost == true
   if not is_deleting_lost { store.catalog.check_complete() }
 
-  if store.journal.is_settled() and store.journal.entries.size < journal_limit {
+  is_long =
+    store.journal.entries.size >= journal_limit or reserve.is_low(folder, store.journal.file_size())
+  if store.journal.is_settled() and not is_long {
     // A power cut may have kept an unfinished change's sound, and lost its entries.
     store.volume.trim(store.journal.page_count())
+    reserve.fill(folder)
   } else {
     store.journal = recovery.replay(folder, store.journal, store.catalog, store.volume, journal => {
       if not journal.is_settled() { report(journal) }

@@ -1,0 +1,90 @@
+// A file that holds disk space for the journal. When the disk is full, it's cut by just what a
+// write needs. It grows back as soon as a journal has been replaced, so that other programs have
+// little chance to take that space. It holds no data, and a store works without it.
+import io
+import ./pages { page_size }
+
+// The journal is usually emptied at a megabyte, and recovery may need room for a copy of it.
+pub const full_size = 1024 * page_size
+
+// What an import or an extension has to leave for deletions, with plenty to spare.
+pub const deletion_room = 64 * page_size
+
+// The file is this line over and over. That tells it from someone else's file of the same name, and
+// unlike zeros, a copy can't turn it into a hole that takes no space.
+const label = "reel keeps this file so that a full disk can't stop a deletion.\n"
+
+fn path_in(folder: Path) -> Path { "{folder}/reserve" }
+
+fn filler(size: Size) -> Text { label.repeat(size / label.size) }
+
+fn is_vacant(folder: Path) -> Bool {
+  stat = io.stat(path_in(folder)) else return true
+  stat.kind is :file and stat.size == 0
+}
+
+// Returns none if there's no such file, or if it's someone else's.
+fn size_in(folder: Path) -> Int? {
+  stat = try io.stat(path_in(folder))
+  if stat.kind is not :file { return none }
+  start = try io.open(path_in(folder)).read_exact(0, label.size)
+  if start == label.bytes { stat.size } else { none }
+}
+
+// Whether the name is free, or only has what's left of an earlier store.
+pub fn can_create(folder: Path) -> Bool { is_vacant(folder) or size_in(folder) is not none }
+
+// Whether another change might leave too little to copy a journal of this size.
+pub fn is_low(folder: Path, journal_size: Size) -> Bool {
+  size_in(folder) is some(size) and size < journal_size + 2 * deletion_room
+}
+
+// Makes the reserve if there's room for all of it, or else takes back as much as it can.
+pub fn fill(folder: Path) {
+  if is_vacant(folder) {
+    if_it_fits(() => io.save(path_in(folder), filler(full_size)))
+  } else if size_in(folder) is some(size) and size < full_size {
+    file = io.open_to_write(path_in(folder), create: false)
+    page = filler(page_size)
+
+    // A disk may refuse the whole of a long write, when a part would fit.
+    if_it_fits(() => {
+      for at in size..full_size by page_size {
+        file.write_at(at, page.bytes.first_items(full_size - at))
+      }
+    })
+
+    if_it_fits(() => file.sync())
+  }
+}
+
+fn if_it_fits(write: fn() fails io.Error) {
+  write() catch io.Error { reason: :full | :too_large, .. } {}
+}
+
+// Calls `write`, which has to be safe to repeat. Each time that it finds the disk full, this frees
+// `step` more bytes and tries again, until the reserve is down to `keeping`.
+pub fn spend(folder: Path, step: Size, keeping: Size, write: fn() fails io.Error) {
+  loop {
+    write() catch e {
+      if e.reason is :full and release(folder, step, keeping) { continue }
+      fail e
+    }
+
+    return
+  }
+}
+
+// Returns false if there's nothing to spare. The first page always stays, for its label.
+fn release(folder: Path, step: Size, keeping: Size) -> Bool {
+  claim before io.File.resize(file, size) {
+    file.name == path_in(folder).display() and size >= keeping
+  }
+
+  size = size_in(folder) else return false
+  smaller = max(size - step, max(keeping, page_size))
+  if smaller >= size { return false }
+
+  io.open_to_write(path_in(folder), create: false).resize(smaller)
+  true
+}
