@@ -76,6 +76,11 @@ fn commit(
     if other.name != _name { _catalog.has(other) == _store.catalog.has(other) }
   }
 
+  // Only damage loses a recording, and never a change.
+  proved require every changed: Recording {
+    if changed.name == _name and _catalog.has(changed) { not changed.is_lost }
+  }
+
   // No page has two uses, or is past the end of the store.
   proved require if _store.is_safe() { _catalog.is_tidy() and _catalog.ends_before(page_count) }
 
@@ -135,7 +140,7 @@ fn record(store: Store, description: Str, take recording: Recording, edit source
     or (recording.size == 0 and recording.extents.is_empty() and recording.pointer_pages.is_empty())
 
   // No page is taken while it might be a lost recording's.
-  proved require store.catalog.is_complete()
+  proved require store.catalog.is_complete() and not recording.is_lost
 
   // New sound only goes to pages that the store's last commit leaves unused.
   claim before Volume.write_sound(_, extent, _) {

@@ -80,6 +80,7 @@ pub spec fn Recording.fits(self, at: Int, contents: Contents) -> Bool {
 // Whether this is `earlier`, with nothing changed but what's been added at its end.
 pub spec fn Recording.extends(self, earlier: Recording) -> Bool {
   @name == earlier.name
+    and @is_lost == earlier.is_lost
     and @size >= earlier.size
     and earlier.pointer_pages.is_prefix_of(@pointer_pages)
     and @extents.size >= earlier.extents.size

@@ -41,6 +41,9 @@ pub fn is_low(folder: Path, journal_size: Size) -> Bool {
 
 // Makes the reserve if there's room for all of it, or else takes back as much as it can.
 pub fn fill(folder: Path) {
+  claim before io.save(path, _, _) { path.display() == path_in(folder).display() }
+  claim before io.File.write_at(file, _, _) { file.name == path_in(folder).display() }
+
   if is_vacant(folder) {
     if_it_fits(() => io.save(path_in(folder), filler(full_size)))
   } else if size_in(folder) is some(size) and size < full_size {
