@@ -27,8 +27,8 @@ fn is_vacant(folder: Path) -> Bool {
 fn size_in(folder: Path) -> Int? {
   stat = try io.stat(path_in(folder))
   if stat.kind is not :file { return none }
-  start = try io.open(path_in(folder)).read_exact(0, label.size)
-  if start == label.bytes { stat.size } else { none }
+  start = try io.open(path_in(folder)).read_exact(0, page_size)
+  if start == filler(page_size).bytes { stat.size } else { none }
 }
 
 // Whether the name is free, or only has what's left of an earlier store.
@@ -78,7 +78,7 @@ pub fn spend(folder: Path, step: Size, keeping: Size, write: fn() fails io.Error
   }
 }
 
-// Returns false if there's nothing to spare. The first page always stays, for its label.
+// Returns false if there's nothing to spare. The first page always stays, to say whose file it is.
 fn release(folder: Path, step: Size, keeping: Size) -> Bool {
   claim before io.File.resize(file, size) {
     file.name == path_in(folder).display() and size >= keeping

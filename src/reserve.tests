@@ -57,7 +57,7 @@ test "any other failure costs nothing" {
 }
 
 test "someone else's file of that name is never changed" {
-  theirs = copy "spare jingle".repeat(each(1, 1000)).bytes
+  theirs = copy (each("", label) + "spare jingle".repeat(each(0, 1, 1000)) + ".").bytes
   Fs.files["reserve"] = theirs
   fill(".")
   Disk.free_bytes = 0
@@ -67,4 +67,9 @@ test "someone else's file of that name is never changed" {
   }
 
   expect Fs.files["reserve"] == theirs
+}
+
+test "a file that only quotes the label isn't a reserve" {
+  Fs.files["reserve"] = copy label.bytes
+  expect not can_create(".")
 }
