@@ -795,8 +795,41 @@ test "whatever fails, a change happens whole or not at all" with scenarios {
   })
 }
 
+// If init finds the disk full, the store is whole without its reserve. The next test covers that
+// file.
 test "whatever fails, init makes a whole store or none" with scenarios {
-  with_store(() => check_all_or_nothing("other init", reads: ["other list"]))
+  with_store(() => {
+    check_all_or_nothing("other init", reads: ["other list"], ignored_files: ["other/reserve"])
+  })
+}
+
+test "whatever fails in init, the store has its whole reserve after its first change"
+    with scenarios {
+  with_store(() => {
+    init = simulate(() => run_command("other init"))
+    var change = run_command("other import a -")
+    if init.exit_code != 0 and change == failure(1, "there's no store in that folder") {
+      expect run_command("other init") == CommandResult {}
+      change = run_command("other import a -")
+    }
+
+    expect change == CommandResult {}
+    expect read_file_bytes("other/reserve")?.size == 4_194_304
+
+    // A late power cut can make this report a recovery.
+    expect run_on_full_disk("other delete a").exit_code == 0
+    expect run_command("other list") == CommandResult {}
+  })
+}
+
+test "init makes the reserve if all of it fits, and a store either way" with scenarios {
+  (room, reserved) = each((8_000_000, some(4_194_304)), (100 * page_size, none))
+  with_store(() => {
+    main_host().edit_disk((edit disk) => { disk.free_bytes = room })
+    expect run_command("other init") == CommandResult {}
+    expect run_command("other list") == CommandResult {}
+    expect read_file_bytes("other/reserve")?.size == reserved
+  })
 }
 
 test "two commands at once act as if one ran after the other" with scenarios {
