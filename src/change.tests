@@ -1,4 +1,7 @@
 // Runs generated histories of changes and faults against a model, which is a Map of recordings.
+//
+// Reruns with damaged input cost the test runner gigabytes for each test that has many cases. The
+// stories get those reruns, and such tests of the same code opt out by `run_as_written`.
 import bytes
 import system { FakeDisk }
 import ./bookkeeping { extents_per_page, listings_per_page }
@@ -267,6 +270,7 @@ test "however full the disk is, and whatever failed before, deleting and recover
 }
 
 test "a deletion or a recovery that's stopped at any write on a full disk can be done again" {
+  run_as_written()
   set_time_limit(120s)
   (action, delay) = (each<Action>(:delete(:a), :recover), each(0..max_delay))
   fault = each<Fault>(:disk_error(delay), :kill(delay), :power_cut(delay, 0))
@@ -315,6 +319,7 @@ test "the longest journal can be recovered on a full disk, even if its commit is
 }
 
 test "an import or an extension never takes the last of the reserve, even for its entries" {
+  run_as_written()
   run_history([
     (:import(:a, :long), :no_fault),
     (:import(:b, :long), :no_fault),
@@ -382,6 +387,7 @@ test "a fault at any write of a story leaves each change whole" {
 // The import may overwrite the deleted recording's pages, and then lose its own commit. The
 // deletion has to be on disk by then, even though the run that made it couldn't say so.
 test "a deletion that's in doubt is saved before its pages are reused" {
+  run_as_written()
   run_history([
     (:import(:a, :long), :no_fault),
     (:delete(:a), :disk_error(each(3..10))),
@@ -391,6 +397,7 @@ test "a deletion that's in doubt is saved before its pages are reused" {
 
 // A failed sync can spoil a new page of the file for good, unless that page is cut off.
 test "an import that failed doesn't spoil the next one" {
+  run_as_written()
   run_history([
     (:import(:a, :long), :disk_error(each(0..14))),
     (:import(:b, :long), :no_fault),
@@ -401,6 +408,7 @@ test "an import that failed doesn't spoil the next one" {
 // If the replay is cut short and the commit is lost too, the directory would list a recording whose
 // pointer page was never written.
 test "a commit that's in doubt is saved before it's replayed" {
+  run_as_written()
   run_history([
     (:import(:a, :short), :disk_error(each(5..14))),
     (:recover, :power_cut(each(0..10), u8(each(0..8)))),
@@ -409,6 +417,7 @@ test "a commit that's in doubt is saved before it's replayed" {
 
 // If the old journal came back, it would lose the import, and have no cancellation for its pages.
 test "an emptied journal is saved before it's added to" {
+  run_as_written()
   run_history([
     (:import(:a, :short), :no_fault),
     (:delete(:a), :no_fault),
