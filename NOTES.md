@@ -1,7 +1,7 @@
 # Notes
 
 ## Open questions
-- Is a pointer page bad if its checksum and its length are right, but it names another recording's pages? Only a stale or forged page can. Here it isn't, since the bookkeeping can't say which of the two is wrong. The files then don't fit together, so `list` and `export` work, and every change is refused.
+- After SIGINT or SIGTERM, does `record` save its backlog piece by piece, or as one change? Here it goes piece by piece, as at the input's end, unless more than 1,000 pieces are waiting. Those go in as one change, since 64 MiB of small pieces could take hours, and a supervisor would kill it first.
 
 ## Rules that must always hold
 1. Recovery never writes an old bookkeeping page over a committed recording.
@@ -14,6 +14,8 @@
 8. A recording that was reported as done never vanishes unreported because `confirmed` is missing.
 9. A bad pointer page costs only its own recording. No page of another recording is freed or overwritten because of it.
 10. A full disk never stops a deletion or a recovery, within the limits that README.md gives.
+11. After a kill or a power cut, a recording holds what it had before and then an exact beginning of its feed, at least as far as the last size that `record` printed.
+12. Whatever else runs meanwhile, no page is given to two recordings, and an export never plays another recording's sound.
 
 ## Other rules
 - A name is 1 to 255 bytes of UTF-8 with no control characters, line separators or marks that change the direction of text, so that it fits in a directory page and on a line. Names are compared and sorted by their bytes.
@@ -29,9 +31,18 @@
 - `export` only finds damaged sound once it has written all of it, and then exits with 4.
 - A sector that the disk can't read counts as damage in a pointer page, and for `check` in sound too. Anywhere else, as in the sound that's being exported, it's a failed read, with exit code 3.
 - A pointer page that the journal has a live image of is never bad, since that image is read in its place.
+- A pointer page whose checksum and length are right isn't bad, even if it names another recording's pages. The files then don't fit together, so `list` and `export` work, and every change is refused.
 - A damaged directory page stops every command. So does a journal that's damaged or cut short before the end of its last confirmed commit, or damaged before any commit or settled mark. Nothing repairs it.
 - If the files read well but don't fit together, as when `pages` is shorter than the journal says or a recording is past that end, `recover`, its dry run and every change exit with 4 and write nothing, even the deletion of a recording with a bad pointer page. So does `check`, once it has said which recordings are good. `list` and `export` still work, so those can be rescued.
 - An older `pages`, or an older `journal` along with its `confirmed`, can pass for an older store, and recovery then makes it one.
 - Other unreadable pages of the journal count as its torn end. They hold nothing that was reported as done, and only recovery's report mentions them.
-- On a full disk, an import or an extension may use the reserve for its journal entries, but never for sound. It has to leave enough to copy the journal, and 256 KiB more for deletions.
+- On a full disk, an import, an extension or a save may use the reserve for its journal entries, but never for sound. It has to leave enough to copy the journal, and 256 KiB more for deletions.
 - `init` refuses a folder that has a journal, a file called `pages` or `confirmed` that isn't blank, or someone else's file called `reserve`.
+- Creating the empty recording is a change too, and a report calls it `record NAME`. A `record` that resumes recovers first, so the size that it prints is safe.
+- A signal that comes while `record` is waiting to start ends it with 0, and it creates, reads and prints nothing. After the start, no signal but a kill or a hangup ends it before it has saved what it read, however long the store is busy.
+- If reading its feed fails, `record` still saves what it had read, and then exits with 3.
+- Like an import, `record` reads a growing file only as far as the size that it had at the start.
+- If nobody reads the sizes, and their pipe fills up, `record` waits as it does for a busy store, but without holding the store.
+- A `record` that's behind leaves the store free for about a tenth of the time, so that other commands get their turn.
+- A deletion's `--wait` covers its waits for the store and for readers together. Every deletion waits for a `check`, and a new export can start while a deletion is waiting.
+- If the disk loses a commit that was in doubt while an export or a `check` that saw it is still reading, every change and recovery is refused as busy until that reader ends. Saves and deletions wait for it.
