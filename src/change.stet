@@ -15,7 +15,7 @@ import ./pages { Page, page_size }
 import ./recording { Recording }
 import ./safety { replays_to }
 import ./space { Space }
-import ./store { Refusal, Store }
+import ./store { Refusal, Store, check_deletable }
 import ./volume { Volume }
 
 // How much sound is held in memory at once.
@@ -53,6 +53,7 @@ pub fn delete_recording(take store: Store, name: Name) {
     changed == name and not catalog.has_name(name)
   }
 
+  check_deletable(store.volume, name)
   var catalog = copy store.catalog
   image = catalog.remove(name) else fail Refusal.not_found(name)
   var log = JournalFile.begin(store.folder, store.journal, "delete {name}", spared: 0)

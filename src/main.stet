@@ -39,6 +39,7 @@ claim never uses files except [
   Volume.write,
   Volume.trim,
   Volume.sync,
+  Volume.mark,
   journal_file.save,
   JournalFile.begin,
   JournalFile.append,
@@ -111,10 +112,12 @@ fn run(options: Options) {
       var source = io.reader_or_stdin(file.path())
       change.extend_recording(open_to_change(folder, options.wait), name, edit source)
     }
-    :delete(name) =>
-      change.delete_recording(open_to_change(folder, options.wait, deleting: name), name)
+    :delete(name) => store.retry_while_busy(options.wait, left => {
+      store.look_ahead(folder, volume => store.check_deletable(volume, name))
+      change.delete_recording(open_to_change(folder, left, deleting: name), name)
+    })
     :export(name) => {
-      opened = Store.open_to_read(folder, options.wait)
+      opened = Store.open_to_play(folder, options.wait, name)
       recording = opened.catalog.find(name) else fail Refusal.not_found(name)
       playback.play(opened.volume, recording, sound => io.write_stdout(sound))
     }
@@ -122,7 +125,7 @@ fn run(options: Options) {
       recordings = Store.open_to_read(folder, options.wait).recordings_by_name()
       for each in recordings { print("{each.size}\t{each.name}") }
     }
-    :check => check(Store.open_to_read(folder, options.wait))
+    :check => check(Store.open_to_play(folder, options.wait, none))
     :recover(recover) => if recover.dry_run {
       opened = Store.open_to_read(folder, options.wait)
       opened.check_bookkeeping()

@@ -1,4 +1,5 @@
 // These tests run the real main on a simulated machine.
+import sim
 import server/scenarios {
   CommandResult, check_all_or_nothing, check_concurrent, main_host, power_loss, set_disk_fault,
   start_command, wait, read_file_bytes, remove_file, run_command, write_file,
@@ -483,15 +484,17 @@ test "an unreadable sector of one recording never keeps a reader from the others
     verdicts: List<Text> = [
       "damaged\ta\nok\tb\nok\tc\n", "ok\ta\ndamaged\tb\nok\tc\n", "ok\ta\nok\tb\ndamaged\tc\n",
     ]
-    expect checked[shared_count..].map(outcome => outcome.stdout) == verdicts + verdicts
-    expect checked[shared_count..].all(outcome => outcome.exit_code == 4)
 
-    // An export also needs its own pointer page, and then its own sound.
+    // Between the pointer pages and the sound, it makes its mark.
+    expect checked[shared_count..].map(outcome => outcome.stdout) == verdicts + [""] + verdicts
+    expect checked[shared_count..].map(outcome => outcome.exit_code) == [4, 4, 4, 3, 4, 4, 4]
+
+    // An export also needs its own pointer page, its mark, and then its own sound.
     for name in ["a", "b", "c"] {
       exported = with_each_call_failing("s export {name}")
         .filter(outcome => outcome != CommandResult { stdout: "this is {name}\n" })
       expect exported[shared_count] == bad_pointers(name)
-      expect exported[shared_count + 1..].map(outcome => outcome.exit_code) == [3]
+      expect exported[shared_count + 1..].map(outcome => outcome.exit_code) == [3, 3]
     }
   })
 }
@@ -500,8 +503,8 @@ test "a recording whose pointer page is unreadable can be deleted" with scenario
   with_store(() => {
     import_three()
     _ = run_command("s recover")
-    call =
-      with_each_call_failing("s export b").find(bad_pointers("b")) else panic("b is never lost")
+    call = with_each_call_failing("s delete missing").find(bad_pointers("b"))
+      else panic("b is never lost")
     for (line, outcome) in [("s delete a", bad_pointers("b")), ("s delete b", CommandResult {})] {
       main_host().edit_disk((edit disk) => { disk.failing_calls = [call] })
       expect run_command(line) == outcome
@@ -921,5 +924,90 @@ test "a commit that the disk doesn't confirm has its own exit code" with scenari
     set_disk_fault(:error_after(each(2, 3)))  // The commit's sync fails, or its confirmation's.
     doubtful = run_command("s delete a")
     expect doubtful.exit_code == 5 and doubtful.stderr.contains("may or may not be saved")
+  })
+}
+
+// Runs the command, and stops it for `meanwhile` just before its file operation with this number.
+// The second result is none if it has fewer.
+fn with_pause<T: Owned>(
+  line: Str,
+  operation: Int,
+  meanwhile: concurrent fn() -> T,
+) -> (CommandResult, T?) {
+  sim.pause_at_file_operation(operation, 1h, () => run_command(line), _ => meanwhile())
+}
+
+// Runs `meanwhile` while the command is stopped at its last read of sound.
+fn while_playing(line: Str, meanwhile: concurrent fn()) -> CommandResult {
+  var count = 0
+  while with_pause(line, count + 1, () => true).1 is not none { count += 1 }
+  with_pause(line, count, meanwhile).0
+}
+
+test "changes go on during an export, which writes what the recording held at its start"
+    with scenarios {
+  with_store(() => {
+    import_three()
+    exported = while_playing("s export a", () => {
+      for line in ["extend a -", "delete b", "import d -", "recover"] {
+        expect run_command("s --wait 0s {line}", input: "more").exit_code == 0
+      }
+    })
+
+    expect exported == CommandResult { stdout: "this is a\n" }
+    expect run_command("s export a").stdout == "this is a\nmore"
+  })
+}
+
+test "only deletions wait for a check" with scenarios {
+  with_store(() => {
+    import_three()
+    checked = while_playing("s check", () => {
+      for line in ["extend c -", "import d -", "recover"] {
+        expect run_command("s --wait 0s {line}", input: "more").exit_code == 0
+      }
+
+      expect run_command("s --wait 5s delete c") == failure(1, "the store is busy")
+    })
+
+    expect checked == CommandResult { stdout: "ok\ta\nok\tb\nok\tc\n" }
+  })
+}
+
+test "a deletion waits for its recording's export as long as it's told, and holds up nobody"
+    with scenarios {
+  with_store(() => {
+    import_three()
+    _ = while_playing("s export a", () => {
+      impatient = start_command("s --wait 5s delete a")
+      _ = start_command("s --wait 1m delete a")
+      for _ in 0..30 {
+        wait(100ms)
+        expect run_command("s --wait 0s extend b -", input: "more") == CommandResult {}
+      }
+
+      expect impatient.exit_code() is none
+      expect impatient.wait_for_exit(2s) == 1
+      expect impatient.stderr() == "reel: the store is busy\n"
+    })
+
+    wait(1s)
+    expect run_command("s list").stdout == "130\tb\n10\tc\n"
+  })
+}
+
+test "wherever an export is, it never plays the sound that takes its pages" with scenarios {
+  operation = each(1..=30)
+  with_store(() => {
+    import_three()
+    (exported, deleted) = with_pause("s export a", operation, () => {
+      deleted = run_command("s --wait 1s delete a")
+      _ = run_command("s --wait 1s import d -", input: "this is d\n")
+      deleted
+    })
+
+    if operation == 30 { expect deleted is none }  // So no operation was left out.
+    expect exported == CommandResult { stdout: "this is a\n" }
+      or (deleted == CommandResult {} and exported == failure(1, "there's no recording called a"))
   })
 }

@@ -1,11 +1,13 @@
 // A store is a folder with a volume and a journal. Its state is what the volume would hold if the
 // journal were replayed, and it can be read without doing that.
 import io
+import tasks
 import ./bookkeeping { Contents }
 import ./catalog { Catalog }
 import ./entries
 import ./journal { Journal }
 import ./journal_file
+import ./marks
 import ./pages { Page }
 import ./recording { Recording }
 import ./recovery
@@ -15,6 +17,8 @@ import ./volume { Volume }
 
 // A journal of a megabyte holds about 50 changes.
 const usual_journal_limit = 256
+
+const retry_interval = 10ms
 
 // The reasons to turn a request down. None of them changes any recording.
 pub type Refusal = no_store | store_exists | busy | name_taken(name: Text) | not_found(name: Text)
@@ -31,9 +35,9 @@ pub Refusal is Shown {
   }
 }
 
-// Holds the store's lock until it's dropped.
+// Holds the store's lock until it's dropped, unless it was opened to play.
 pub type Store {
-  lock: io.Lock,
+  lock: io.Lock?,
   pub readonly folder: Path,
   pub readonly volume: Volume,
   pub readonly journal: Journal,
@@ -63,6 +67,42 @@ fn lock_folder(folder: Path, wait: Duration, is_shared: Bool) -> io.Lock {
 // Other readers can have the store open too, but nobody can change it meanwhile.
 pub fn Store.open_to_read(folder: Path, wait: Duration) -> Store {
   Store.open(folder, wait, is_shared: true)
+}
+
+// Opens the store to read the sound of one recording, or with no name of all of them. Changes go on
+// meanwhile. That's safe because none touches a committed byte of sound until its recording has
+// been deleted, and the mark keeps that from happening.
+pub fn Store.open_to_play(folder: Path, wait: Duration, name: Str?) -> Store {
+  var store = Store.open_to_read(folder, wait)
+  store.volume.mark(marks.playing(name))
+  store.lock = none
+  store
+}
+
+// Fails if a mark is in the way of deleting this recording.
+pub fn check_deletable(volume: Volume, name: Str) {
+  if volume.has_mark(marks.playing(name)) { fail Refusal.busy }
+}
+
+// Tries a check of the marks without locking the store, so that a change which they rule out
+// neither waits for it nor holds anyone up. The change still has to check once it has the store,
+// and that's when it reports any trouble with the files.
+pub fn look_ahead(folder: Path, check: fn(Volume) fails Refusal | io.Error) {
+  check(Volume.open_to_read(folder)) catch io.Error(_) {}
+}
+
+// Calls `attempt` with the time that's left of `wait`, until it isn't refused as busy.
+pub fn retry_while_busy<E>(wait: Duration, attempt: fn(Duration) fails E | Refusal) {
+  start = Clock.monotonic()
+  loop {
+    attempt(max(wait - (Clock.monotonic() - start), 0s)) catch Refusal(refusal) {
+      has_time = Clock.monotonic() - start < wait
+      if refusal is :busy and has_time and tasks.sleep(retry_interval) is :woke { continue }
+      fail refusal
+    }
+
+    return
+  }
 }
 
 // If the last change was interrupted, this recovers first, and calls `report`. It also replays a

@@ -1,7 +1,9 @@
 // The file that holds all of a store's pages, both sound and bookkeeping.
 import io
+import system { Disk }
 import ./bookkeeping { Contents, Image }
 import ./damage { Damage }
+import ./marks { Mark }
 import ./pages { Extent, Page, page_size }
 
 pub type Volume { file: io.File }
@@ -91,4 +93,20 @@ pub fn Volume.sync(self) {
   claim if succeeds { io.File.sync returned _ }
 
   @file.sync()
+}
+
+// The mark lasts until this Volume is dropped.
+pub fn Volume.mark(self, mark: Mark) {
+  if Disk.lock(@file.handle, mark.start, mark.count, :shared) is :failed(reason) {
+    fail @file.error(reason)
+  }
+}
+
+// Whether this meets a mark that was made through another Volume.
+pub fn Volume.has_mark(self, mark: Mark) -> Bool {
+  match Disk.is_locked(@file.handle, mark.start, mark.count) {
+    :locked => true
+    :unlocked => false
+    :failed(reason) => fail @file.error(reason)
+  }
 }

@@ -1,0 +1,25 @@
+// How a command that has let go of the store tells the others what it's still doing. A mark is a
+// shared lock on a range of the volume's offsets, far past its end. So it writes nothing, and it's
+// gone as soon as its process is, even after a kill.
+//
+// Marks are only made while the store is locked. So a change that has the store, and finds no mark,
+// knows that none will appear before it ends.
+import sha256
+
+// Each kind of mark has a region of this many offsets.
+const region_size = 1 << 60
+
+// One mark meets another if their ranges overlap.
+pub type Mark { pub readonly start: Int, pub readonly count: Int }
+  where 0 <= start <= 1 << 62, 0 < count <= region_size
+
+// The sound of this recording, or with no name of all of them, is being read.
+pub fn playing(name: Str?) -> Mark { for_name(1, name) }
+
+// Two names share an offset by a chance of one in 2^60. Then each is held up by the other's marks,
+// which harms neither.
+fn for_name(region: Int, name: Str?) -> Mark {
+  start = region * region_size
+  one = name else return Mark { start, count: region_size }
+  Mark { start: start + Int(sha256.sha256(one).load_be64(0) >> 4), count: 1 }
+}
