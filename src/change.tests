@@ -552,3 +552,26 @@ test "a torn end alone is reported, and a routine replay isn't" {
   expect count_reports(journal_limit: 5) == if is_torn { 1 } else { 0 }
   expect Fs.files["s/journal"].size == page_size
 }
+
+// A commit whose sync failed reads back until the system drops it from its cache. By then an export
+// may be playing its sound, which is in pages that look free again.
+test "a lost commit's pages aren't reused while a reader is still playing them" {
+  run_as_written()
+  store.create("s", 0s)
+  if attempt(:import(:a, :long), 0, :disk_error(each(0..14))) is not :in_doubt { return }
+  player = Store.open_to_play("s", 0s, each<Str?>("a", none))
+  recording = player.catalog.find("a") else return
+  Disk.drop_cache()
+
+  is_lost = not observe().has("a")
+  for action in [Action.recover, :import(:b, :longer)] {
+    expect attempt(action, 1, :no_fault) == if is_lost { :refused } else { :done }
+  }
+
+  var sound = List<u8>()
+  playback.play(player.volume, recording, piece => sound.extend(piece))
+  expect sound == sound_for(0, :long)
+
+  _ = take player
+  expect attempt(:import(:c, :longer), 2, :no_fault) is :done
+}

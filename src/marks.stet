@@ -16,6 +16,14 @@ pub type Mark { pub readonly start: Int, pub readonly count: Int }
 // The sound of this recording, or with no name of all of them, is being read.
 pub fn playing(name: Str?) -> Mark { for_name(1, name) }
 
+// A reader is relying on the commit with this number, which may not have reached the disk.
+pub fn relying_on(number: Size) -> Mark { Mark { start: 2 * region_size + number, count: 1 } }
+
+// The same, for any commit from this number on.
+pub fn relying_from(number: Size) -> Mark {
+  Mark { start: 2 * region_size + number, count: region_size - number }
+}
+
 // Two names share an offset by a chance of one in 2^60. Then each is held up by the other's marks,
 // which harms neither.
 fn for_name(region: Int, name: Str?) -> Mark {

@@ -75,6 +75,10 @@ pub fn Store.open_to_read(folder: Path, wait: Duration) -> Store {
 pub fn Store.open_to_play(folder: Path, wait: Duration, name: Str?) -> Store {
   var store = Store.open_to_read(folder, wait)
   store.volume.mark(marks.playing(name))
+  if store.journal.has_doubtful_commit() {
+    store.volume.mark(marks.relying_on(store.journal.number_at(store.journal.entries.size - 1)))
+  }
+
   store.lock = none
   store
 }
@@ -172,6 +176,13 @@ fn Store.open(folder: Path, wait: Duration, is_shared: Bool) -> Store {
   journal = journal_file.load(folder)
   volume = if is_shared { Volume.open_to_read(folder) } else { Volume.open_to_write(folder) }
   catalog = load_catalog(journal, volume)
+
+  // If the disk has lost a commit that a reader saw, the pages that it's playing only look free.
+  if not is_shared
+      and volume.has_mark(marks.relying_from(journal.number_at(journal.entries.size))) {
+    fail Refusal.busy
+  }
+
   Store { lock, folder, volume, journal, catalog }
 }
 
