@@ -14,6 +14,7 @@ import ./journal_file { CommitInDoubt, JournalFile }
 import ./pages { Page, page_size }
 import ./recording { Recording }
 import ./safety { replays_to }
+import ./source { Piece, Source }
 import ./space { Space }
 import ./store { Refusal, Store, check_deletable }
 import ./volume { Volume }
@@ -24,14 +25,46 @@ const chunk_size = 256 * page_size
 pub fn import_recording(take store: Store, name: Name, edit source: io.Reader) {
   proved require store.catalog.is_complete()
   claim if succeeds { commit returned _ }
+
+  create(store, "import {name}", name, edit source)
+}
+
+pub fn extend_recording(take store: Store, name: Name, edit source: io.Reader) {
+  proved require store.catalog.is_complete()
+  claim if succeeds { commit returned _ }
+
+  _ = extend(store, "extend {name}", name, edit source)
+}
+
+// Makes an empty recording for a live feed.
+pub fn start_recording(take store: Store, name: Name) {
+  proved require store.catalog.is_complete()
+  claim if succeeds { commit returned _ }
+
+  var silence = Piece { rest: [] }
+  create(store, "record {name}", name, edit silence)
+}
+
+// Adds a piece of a live feed to its recording, and returns that recording's new size.
+pub fn save_piece(take store: Store, name: Name, sound: [u8]) -> Size {
+  proved require store.catalog.is_complete()
+  claim if succeeds { commit returned _ }
+
+  var piece = Piece { rest: sound }
+  extend(store, "record {name}", name, edit piece)
+}
+
+fn create(store: Store, description: Str, name: Name, edit source: any Source) {
+  proved require store.catalog.is_complete()
+  claim if succeeds { commit returned _ }
   claim if store.catalog.has_name(name) { commit never called }
   claim before commit(_, _, changed, catalog, _, _) { changed == name and catalog.has_name(name) }
 
   if store.catalog.find(name) is not none { fail Refusal.name_taken(name) }
-  record(store, "import {name}", Recording { name }, edit source)
+  _ = record(store, description, Recording { name }, edit source)
 }
 
-pub fn extend_recording(take store: Store, name: Name, edit source: io.Reader) {
+fn extend(store: Store, description: Str, name: Name, edit source: any Source) -> Size {
   proved require store.catalog.is_complete()
   claim if succeeds { commit returned _ }
 
@@ -43,7 +76,7 @@ pub fn extend_recording(take store: Store, name: Name, edit source: io.Reader) {
   }
 
   recording = store.catalog.find(name) else fail Refusal.not_found(name)
-  record(store, "extend {name}", recording, edit source)
+  record(store, description, recording, edit source)
 }
 
 // The pages that this frees are left as they are, and only a later change can take them.
@@ -134,8 +167,13 @@ fn commit(
   log.commit(images, page_count)
 }
 
-// Adds all of the source's bytes to the recording, and commits it.
-fn record(store: Store, description: Str, take recording: Recording, edit source: io.Reader) {
+// Adds all of the source's bytes to the recording, and commits it. Returns its new size.
+fn record(
+  store: Store,
+  description: Str,
+  take recording: Recording,
+  edit source: any Source,
+) -> Size {
   require store.journal.is_settled()
   proved require store.catalog.has(recording)
     or (recording.size == 0 and recording.extents.is_empty() and recording.pointer_pages.is_empty())
@@ -219,6 +257,7 @@ fn record(store: Store, description: Str, take recording: Recording, edit source
   }
 
   commit(store, edit log, recording.name, catalog, images, space.page_count)
+  recording.size
 }
 
 fn copy_sound(
@@ -226,7 +265,7 @@ fn copy_sound(
   edit log: JournalFile,
   edit space: Space,
   edit recording: Recording,
-  edit source: io.Reader,
+  edit source: any Source,
 ) {
   claim before Volume.write_sound(_, extent, _) {
     every page in extent.start..extent.end { (old space).is_free(page) }

@@ -6,6 +6,7 @@ import ./change
 import ./damage { Damage, is_bad_sector }
 import ./journal { Journal }
 import ./journal_file { CommitInDoubt, JournalFile }
+import ./live
 import ./playback
 import ./recovery
 import ./report
@@ -57,14 +58,22 @@ data Options {
 Options is cli.Cli { folder as "STORE", command as "COMMAND" }
 
 type Command =
-  | init                                      // make an empty store
+  | init  // make an empty store
   | import(name: Name, file: cli.FileOrDash)  // add a recording (- is standard input)
   | extend(name: Name, file: cli.FileOrDash)  // add sound to the end of a recording
-  | delete(name: Name)                        // remove a recording, and free its pages
-  | export(name: Name)                        // write a recording to standard output
-  | list                                      // print each recording's size in bytes and its name
-  | check                                     // read everything, and report any damage
-  | recover(Recover)                          // replay the journal, and report on its entries
+  | record(name: Name, file: cli.FileOrDash, Record)  // save a live feed as it comes
+  | delete(name: Name)  // remove a recording, and free its pages
+  | export(name: Name)  // write a recording to standard output
+  | list  // print each recording's size in bytes and its name
+  | check  // read everything, and report any damage
+  | recover(Recover)  // replay the journal, and report on its entries
+
+data Record {
+  piece_size: live.PieceSize = 1_048_576,  // save each time that this much has arrived
+  resume: Bool,                            // add to the recording if it exists
+}
+
+Record is cli.Cli { piece_size as "--every BYTES" }
 
 data Recover {
   dry_run: Bool,  // print the report, but write nothing
@@ -111,6 +120,11 @@ fn run(options: Options) {
     :extend(name, file) => {
       var source = io.reader_or_stdin(file.path())
       change.extend_recording(open_to_change(folder, options.wait), name, edit source)
+    }
+    :record(name, file, record) => {
+      var source = io.reader_or_stdin(file.path())
+      plan = live.Plan { folder, name, piece_size: record.piece_size, may_resume: record.resume }
+      live.record(plan, options.wait, edit source, print_recovery)
     }
     :delete(name) => store.retry_while_busy(options.wait, left => {
       store.look_ahead(folder, volume => store.check_deletable(volume, name))

@@ -1,8 +1,8 @@
 // These tests run the real main on a simulated machine.
 import sim
 import server/scenarios {
-  CommandResult, check_all_or_nothing, check_concurrent, main_host, power_loss, set_disk_fault,
-  start_command, wait, read_file_bytes, remove_file, run_command, write_file,
+  CommandResult, HostProcess, check_all_or_nothing, check_concurrent, main_host, power_loss,
+  set_disk_fault, start_command, wait, read_file_bytes, remove_file, run_command, write_file,
 }
 import ./bookkeeping { Contents, DirectoryPage, Image, Listing, PointerPage, extents_per_page }
 import ./entries { Entry }
@@ -1009,5 +1009,117 @@ test "wherever an export is, it never plays the sound that takes its pages" with
     if operation == 30 { expect deleted is none }  // So no operation was left out.
     expect exported == CommandResult { stdout: "this is a\n" }
       or (deleted == CommandResult {} and exported == failure(1, "there's no recording called a"))
+  })
+}
+
+test "a feed is saved in pieces, and can be resumed" with scenarios {
+  with_store(() => {
+    expect run_command("s record show - --every 4", input: "abcdefghij")
+      == CommandResult { stdout: "0\n4\n8\n10\n" }
+    expect run_command("s record show -", input: "zzz")
+      == failure(1, "there's already a recording called show")
+
+    write_file("more.txt", "klmnop")
+    expect run_command("s record show more.txt --every 3 --resume")
+      == CommandResult { stdout: "10\n13\n16\n" }
+    expect run_command("s export show") == CommandResult { stdout: "abcdefghijklmnop" }
+    expect run_command("s record quiet - --resume") == CommandResult { stdout: "0\n" }
+    expect run_command("s record never - --every 0", input: "abc")
+      is CommandResult { exit_code: 2, stdout: "", .. }
+    expect run_command("s record never missing")
+      == failure(3, "\"missing\": no such file or folder")
+    expect run_command("s list") == CommandResult { stdout: "0\tquiet\n16\tshow\n" }
+  })
+}
+
+test "a piece is from a byte to 64 MiB, and 1 MiB by default" with scenarios {
+  run_as_written()
+  with_store(() => {
+    for size in ["0", "-1", "67108865", "99999999999999999999", "1.5", "1e3", "4k", "0x10", "''"] {
+      expect run_command("s record a - --every {size}").exit_code == 2
+    }
+
+    expect run_command("s record a - --every 1", input: "ab").stdout == "0\n1\n2\n"
+    expect run_command("s record b - --every 67108864", input: "ab").stdout == "0\n2\n"
+    expect run_command("s record c -", input: sound("c", 1_048_577)).stdout
+      == "0\n1048576\n1048577\n"
+  })
+}
+
+// Gives a `record` more of its feed, and time to save it.
+fn feed(recorder: HostProcess, text: Str) {
+  recorder.type_text(text)
+  wait(1s)
+}
+
+test "a piece is saved as soon as it's whole, and a report names each save" with scenarios {
+  with_store(() => {
+    recorder = start_command("s record show - --every 4")
+    feed(recorder, "abc")
+    expect recorder.stdout() == "0\n"
+    feed(recorder, "d")
+    expect recorder.stdout() == "0\n4\n"
+    expect run_command("s --wait 0s export show").stdout == "abcd"
+    expect run_command("s --wait 0s recover").stdout == """
+      record show (committed)
+        entry 2: replayed directory page 0
+      record show (committed)
+        entry 6: replayed pointer page 2
+        entry 7: replayed directory page 0
+      3 replayed, 0 skipped
+
+      """
+
+    feed(recorder, "efghi")
+    power_loss()
+    expect run_command("s export show") == CommandResult { stdout: "abcdefgh" }
+  })
+}
+
+test "a recording goes on if its sizes can't be printed" with scenarios {
+  with_store(() => {
+    recorder = start_command("s record show - --every 4")
+    recorder.close_output()
+    feed(recorder, "abcdefghij")
+    recorder.close_input()
+    expect recorder.wait_for_exit(1s) == 0
+    expect run_command("s export show").stdout == "abcdefghij"
+  })
+}
+
+test "a save that doesn't fit ends the recording, and the earlier ones stay" with scenarios {
+  recorded = sound("a", 300 * page_size)
+  with_store(() => {
+    recorder = start_command("s record show - --every {100 * page_size}")
+    main_host().edit_disk((edit disk) => { disk.free_bytes = 150 * page_size })
+    feed(recorder, recorded)
+    expect recorder.exit_code() == 3 and recorder.stderr().contains("full")
+    expect recorder.stdout() == "0\n409600\n"
+    expect run_command("s export show") == CommandResult { stdout: recorded[..409600] }
+    expect run_on_full_disk("s delete show").exit_code == 0
+  })
+}
+
+test "whatever fails, a recording has a beginning of its feed, as far as the last printed size"
+    with scenarios {
+  set_time_limit(120s)
+  (name, before) = each(("new", ""), ("kept", "news"))
+  with_store(() => {
+    prepare_gap()
+    recorded = simulate(() => run_command("s record {name} in --every 5000 --resume"))
+    whole = before + sound("new", 3 * page_size)
+    printed = recorded.stdout.lines().last()?.to_int()
+
+    main_host().edit_disk((edit disk) => disk.restart(0))
+    exported = run_command("s export {name}")
+    expect exported.exit_code == 0 or (printed is none and name == "new")
+    expect whole.starts_with(exported.stdout) and exported.stdout.size >= (printed else before.size)
+    if recorded.exit_code == 0 { expect exported.stdout == whole }
+    expect (exported.stdout.size - before.size) % 5000 == 0 or exported.stdout == whole
+
+    rest = whole[exported.stdout.size..]
+    expect run_command("s record {name} - --resume", input: rest).exit_code == 0
+    expect run_command("s export {name}") == CommandResult { stdout: whole }
+    expect run_command("s check").exit_code == 0
   })
 }
