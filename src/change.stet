@@ -16,7 +16,7 @@ import ./recording { Recording }
 import ./safety { replays_to }
 import ./source { Piece, Source }
 import ./space { Space }
-import ./store { Refusal, Store, check_deletable }
+import ./store { Refusal, Store, check_deletable, check_not_live }
 import ./volume { Volume }
 
 // How much sound is held in memory at once.
@@ -33,6 +33,7 @@ pub fn extend_recording(take store: Store, name: Name, edit source: io.Reader) {
   proved require store.catalog.is_complete()
   claim if succeeds { commit returned _ }
 
+  check_not_live(store.volume, name)
   _ = extend(store, "extend {name}", name, edit source)
 }
 

@@ -3,7 +3,9 @@ import io
 import ./bookkeeping { Name }
 import ./change
 import ./journal { Journal }
-import ./store { Store }
+import ./marks
+import ./store { Refusal, Store }
+import ./volume { Volume }
 
 const max_piece_size = 64 << 20
 
@@ -13,7 +15,8 @@ pub data Plan { folder: Path, name: Name, piece_size: PieceSize, may_resume: Boo
 
 // `wait` only limits the start. `report` is for any recovery, as in `Store.open_to_change`.
 pub fn record(plan: Plan, wait: Duration, edit source: io.Reader, report: fn(Journal)) {
-  announce(start(plan, Store.open_to_change(plan.folder, wait, report)))
+  store.look_ahead(plan.folder, volume => store.check_not_live(volume, plan.name))
+  _marked = start(plan, Store.open_to_change(plan.folder, wait, report))
   while source.fill(plan.piece_size) > 0 {
     piece = source.buffered().first_items(plan.piece_size)
     announce(save(plan, piece, report))
@@ -21,13 +24,20 @@ pub fn record(plan: Plan, wait: Duration, edit source: io.Reader, report: fn(Jou
   }
 }
 
-// Returns the size that the recording starts with.
-fn start(plan: Plan, take opened: Store) -> Size {
+// Creates the recording unless it's resumed, and announces its size. It's live until the result is
+// dropped.
+fn start(plan: Plan, take opened: Store) -> Volume {
   proved require opened.catalog.is_complete()
 
-  if plan.may_resume and opened.catalog.find(plan.name) is some(found) { return found.size }
-  change.start_recording(opened, plan.name)
-  0
+  store.check_not_live(opened.volume, plan.name)
+  size = opened.catalog.find(plan.name)?.size
+  if size is not none and not plan.may_resume { fail Refusal.name_taken(plan.name) }
+
+  marked = Volume.open_to_read(plan.folder)
+  marked.mark(marks.live(plan.name))
+  if size is none { change.start_recording(opened, plan.name) } else { _ = take opened }
+  announce(size else 0)
+  marked
 }
 
 // Returns the recording's new size.

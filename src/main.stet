@@ -7,6 +7,7 @@ import ./damage { Damage, is_bad_sector }
 import ./journal { Journal }
 import ./journal_file { CommitInDoubt, JournalFile }
 import ./live
+import ./marks
 import ./playback
 import ./recovery
 import ./report
@@ -89,6 +90,14 @@ fn open_to_change(folder: Path, wait: Duration, deleting: Str? = none) -> Store 
   Store.open_to_change(folder, wait, print_recovery, deleting: deleting)
 }
 
+fn list_lines(take opened: Store) -> List<Text> {
+  is_any_live = opened.volume.has_mark(marks.live(none))
+  opened.recordings_by_name().map(each => {
+    is_live = is_any_live and opened.volume.has_mark(marks.live(each.name))
+    "{each.size}\t{each.name}{if is_live { "\tlive" } else { "" }}"
+  })
+}
+
 // Only fails once it has tried every recording, so that the user learns which ones are still good.
 fn check(take opened: Store) {
   var damaged_count = 0
@@ -119,6 +128,7 @@ fn run(options: Options) {
     }
     :extend(name, file) => {
       var source = io.reader_or_stdin(file.path())
+      store.look_ahead(folder, volume => store.check_not_live(volume, name))
       change.extend_recording(open_to_change(folder, options.wait), name, edit source)
     }
     :record(name, file, record) => {
@@ -136,8 +146,8 @@ fn run(options: Options) {
       playback.play(opened.volume, recording, sound => io.write_stdout(sound))
     }
     :list => {
-      recordings = Store.open_to_read(folder, options.wait).recordings_by_name()
-      for each in recordings { print("{each.size}\t{each.name}") }
+      lines = list_lines(Store.open_to_read(folder, options.wait))
+      for line in lines { print(line) }
     }
     :check => check(Store.open_to_play(folder, options.wait, none))
     :recover(recover) => if recover.dry_run {

@@ -473,12 +473,13 @@ test "check goes on past a sector that the disk can't read" with scenarios {
 test "an unreadable sector of one recording never keeps a reader from the others" with scenarios {
   with_store(() => {
     // These are the calls that any store needs, as far as its directory.
-    shared_count = with_each_call_failing("s list").count(outcome => outcome.exit_code != 0)
+    list_count = with_each_call_failing("s list").count(outcome => outcome.exit_code != 0)
+    shared_count = list_count - 1  // A list also looks for live recordings.
     import_three()
     _ = run_command("s recover")
 
     listed = with_each_call_failing("s list").filter(outcome => outcome != run_command("s list"))
-    expect listed.map(outcome => outcome.exit_code) == List.filled(shared_count, 3)
+    expect listed.map(outcome => outcome.exit_code) == List.filled(list_count, 3)
 
     checked = with_each_call_failing("s check").filter(outcome => outcome.exit_code != 0)
     verdicts: List<Text> = [
@@ -1121,5 +1122,76 @@ test "whatever fails, a recording has a beginning of its feed, as far as the las
     expect run_command("s record {name} - --resume", input: rest).exit_code == 0
     expect run_command("s export {name}") == CommandResult { stdout: whole }
     expect run_command("s check").exit_code == 0
+  })
+}
+
+const changes_to_show: List<Text> = [
+  "s delete show",
+  "s extend show -",
+  "s record show -",
+  "s record show - --resume",
+]
+
+test "a recording is live until its record ends, however it ends" with scenarios {
+  with_store(() => {
+    _ = run_command("s import other -", input: "news")
+    is_resumed = each(false, true)
+    if is_resumed { _ = run_command("s import show -") }
+    recorder = start_command("s record show - --every 4 --resume")
+    wait(1s)
+    expect run_command("s list").stdout == "4\tother\n0\tshow\tlive\n"
+
+    feed(recorder, "abcd")
+    expect run_command("s recover").exit_code == 0
+    for line in changes_to_show {
+      expect run_command(line) == failure(1, "a feed is being recorded to show")
+    }
+
+    expect run_command("s extend other -", input: "!") == CommandResult {}
+    expect run_command("s list").stdout == "5\tother\n4\tshow\tlive\n"
+
+    if each(false, true) { recorder.signal(:kill) } else { recorder.close_input() }
+    expect recorder.wait_for_exit(1s) is not none
+    expect run_command("s list").stdout == "5\tother\n4\tshow\n"
+    expect run_command("s --wait 0s delete show") == CommandResult {}
+  })
+}
+
+test "a change to a live recording is refused at once, even if the store is busy" with scenarios {
+  with_store(() => {
+    _ = start_command("s record show -")
+    wait(1s)
+    _ = start_command("s import slow -")
+    wait(1s)
+
+    refused = start_command(each(changes_to_show))
+    expect refused.wait_for_exit(100ms) == 1
+    expect refused.stderr() == "reel: a feed is being recorded to show\n"
+  })
+}
+
+test "a change is refused if its recording goes live before it has the store" with scenarios {
+  (line, operation) = (each(changes_to_show), each(1..=4))
+  with_store(() => {
+    _ = run_command("s import show -")
+    (refused, _) = with_pause(line, operation, () => {
+      recorder = start_command("s record show - --resume")
+      wait(1s)
+      expect recorder.stdout() == "0\n"
+    })
+
+    expect refused == failure(1, "a feed is being recorded to show")
+  })
+}
+
+test "reading a live store writes nothing" with scenarios {
+  with_store(() => {
+    feed(start_command("s record show - --every 4"), "abcdef")
+    files = read_folder()
+    for line in ["s list", "s check", "s export show", "s recover --dry-run"] {
+      expect run_command(line).exit_code == 0
+    }
+
+    expect read_folder() == files
   })
 }

@@ -13,6 +13,9 @@ const region_size = 1 << 60
 pub type Mark { pub readonly start: Int, pub readonly count: Int }
   where 0 <= start <= 1 << 62, 0 < count <= region_size
 
+// A feed is going into this recording, or with no name into any.
+pub fn live(name: Str?) -> Mark { for_name(3, name) }
+
 // The sound of this recording, or with no name of all of them, is being read.
 pub fn playing(name: Str?) -> Mark { for_name(1, name) }
 

@@ -21,7 +21,13 @@ const usual_journal_limit = 256
 const retry_interval = 10ms
 
 // The reasons to turn a request down. None of them changes any recording.
-pub type Refusal = no_store | store_exists | busy | name_taken(name: Text) | not_found(name: Text)
+pub type Refusal =
+  | no_store
+  | store_exists
+  | busy
+  | name_taken(name: Text)
+  | not_found(name: Text)
+  | being_recorded(name: Text)
 
 pub Refusal is Shown {
   fn text(self) -> LogLine {
@@ -31,6 +37,7 @@ pub Refusal is Shown {
       :busy => "the store is busy"
       :name_taken(name) => "there's already a recording called {name}"
       :not_found(name) => "there's no recording called {name}"
+      :being_recorded(name) => "a feed is being recorded to {name}"
     }
   }
 }
@@ -83,8 +90,13 @@ pub fn Store.open_to_play(folder: Path, wait: Duration, name: Str?) -> Store {
   store
 }
 
+pub fn check_not_live(volume: Volume, name: Str) {
+  if volume.has_mark(marks.live(name)) { fail Refusal.being_recorded(name) }
+}
+
 // Fails if a mark is in the way of deleting this recording.
 pub fn check_deletable(volume: Volume, name: Str) {
+  check_not_live(volume, name)
   if volume.has_mark(marks.playing(name)) { fail Refusal.busy }
 }
 
