@@ -1,5 +1,8 @@
 // Records a live feed. Each save is a change of its own, and the store is free between them.
+// One task reads the feed while another saves it, so that a busy store doesn't stall the feed.
 import io
+import tasks
+import ./backlog { Backlog, PieceSize, changed }
 import ./bookkeeping { Name }
 import ./change
 import ./journal { Journal }
@@ -7,20 +10,45 @@ import ./marks
 import ./store { Refusal, Store }
 import ./volume { Volume }
 
-const max_piece_size = 64 << 20
+// A save that has waited this long for the store counts as held up.
+const patience = 100ms
 
-pub type PieceSize = Int where 1 <= it <= max_piece_size, "must be from 1 to 67108864"
+shared port Feed = Backlog { has_room, add, end, hold_up, next_piece }
 
 pub data Plan { folder: Path, name: Name, piece_size: PieceSize, may_resume: Bool }
 
 // `wait` only limits the start. `report` is for any recovery, as in `Store.open_to_change`.
-pub fn record(plan: Plan, wait: Duration, edit source: io.Reader, report: fn(Journal)) {
+pub fn record(plan: Plan, wait: Duration, edit source: io.Reader, report: concurrent fn(Journal)) {
   store.look_ahead(plan.folder, volume => store.check_not_live(volume, plan.name))
   _marked = start(plan, Store.open_to_change(plan.folder, wait, report))
-  while source.fill(plan.piece_size) > 0 {
-    piece = source.buffered().first_items(plan.piece_size)
+  with Feed = Backlog.new(plan.piece_size) {
+    (failure, _) = tasks.all(() => read_feed(edit source), () => save_feed(plan, report))
+    if failure is some(error) { fail error }
+  }
+}
+
+// Returns a failure instead of failing, so that what was read before it still gets saved.
+fn read_feed(edit source: io.Reader) -> io.Error? {
+  failure: io.Error? = {
+    while changed.wait_until(forever, () => Feed.has_room())
+        and tasks.yield_now()
+        and source.fill(1) > 0 {
+      Feed.add(source.buffered())
+      source.skip(source.buffered().size)
+    }
+
+    none
+  } catch e {
+    e
+  }
+
+  Feed.end()
+  failure
+}
+
+fn save_feed(plan: Plan, report: fn(Journal)) {
+  while changed.wait_for_item(() => Feed.next_piece()) is :ok(piece) and not piece.is_empty() {
     announce(save(plan, piece, report))
-    source.skip(piece.size)
   }
 }
 
@@ -44,7 +72,12 @@ fn start(plan: Plan, take opened: Store) -> Volume {
 fn save(plan: Plan, piece: [u8], report: fn(Journal)) -> Size {
   var size = 0
   store.retry_while_busy(forever, _ => {
-    size = change.save_piece(Store.open_to_change(plan.folder, 100ms, report), plan.name, piece)
+    opened = Store.open_to_change(plan.folder, patience, report) catch e {
+      if e is Refusal(:busy) { Feed.hold_up() }
+      fail e
+    }
+
+    size = change.save_piece(opened, plan.name, piece)
   })
 
   size

@@ -1,6 +1,7 @@
 // The command that drives a store.
 import cli
 import io
+import ./backlog { PieceSize }
 import ./bookkeeping { Name }
 import ./change
 import ./damage { Damage, is_bad_sector }
@@ -70,8 +71,8 @@ type Command =
   | recover(Recover)  // replay the journal, and report on its entries
 
 data Record {
-  piece_size: live.PieceSize = 1_048_576,  // save each time that this much has arrived
-  resume: Bool,                            // add to the recording if it exists
+  piece_size: PieceSize = 1_048_576,  // save each time that this much has arrived
+  resume: Bool,                       // add to the recording if it exists
 }
 
 Record is cli.Cli { piece_size as "--every BYTES" }

@@ -1,5 +1,6 @@
 // These tests run the real main on a simulated machine.
 import sim
+import tasks
 import server/scenarios {
   CommandResult, HostProcess, check_all_or_nothing, check_concurrent, main_host, power_loss,
   set_disk_fault, start_command, wait, read_file_bytes, remove_file, run_command, write_file,
@@ -929,7 +930,7 @@ test "a commit that the disk doesn't confirm has its own exit code" with scenari
 }
 
 // Runs the command, and stops it for `meanwhile` just before its file operation with this number.
-// The second result is none if it has fewer.
+// Any that's already running stops too. The second result is none if there's no such operation.
 fn with_pause<T: Owned>(
   line: Str,
   operation: Int,
@@ -1193,5 +1194,74 @@ test "reading a live store writes nothing" with scenarios {
     }
 
     expect read_folder() == files
+  })
+}
+
+test "a busy store only ends a record at its start" with scenarios {
+  with_store(() => {
+    recorder = start_command("s --wait 1s record show - --every 4")
+    wait(1s)
+    importer = start_command("s import slow -")
+    wait(1s)
+    expect run_command("s --wait 1s record late -") == failure(1, "the store is busy")
+
+    feed(recorder, "abcdefghij")
+    recorder.close_input()
+    wait(1m)
+    expect recorder.stdout() == "0\n"
+
+    importer.close_input()
+    expect recorder.wait_for_exit(1s) == 0
+    expect (recorder.stdout(), recorder.stderr()) == ("0\n4\n8\n10\n", "")
+    expect run_command("s export show").stdout == "abcdefghij"
+  })
+}
+
+test "a feed that can't be read ends the recording" with scenarios {
+  with_store(() => {
+    write_file("folder/notes", "")
+    expect run_command("s record show folder") is CommandResult { exit_code: 3, stdout: "0\n", .. }
+    expect run_command("s list").stdout == "0\tshow\n"
+  })
+}
+
+test "a reader holds up no save, and doesn't see those that come after its start" with scenarios {
+  (line, output) = each(("s export show", "abcd"), ("s check", "ok\tshow\n"))
+  with_store(() => {
+    _ = run_command("s record show -", input: "abcd")
+    played = while_playing(line, () => {
+      recorder = start_command("s --wait 0s record show - --every 4 --resume")
+      feed(recorder, "efghijklm")
+      expect recorder.stdout() == "4\n8\n12\n"
+    })
+
+    expect played == CommandResult { stdout: output }
+  })
+}
+
+test "records, exports and deletions at once never mix up their sound" with scenarios {
+  set_time_limit(120s)
+  with_store(() => {
+    (old_sound, a, b) = (sound("old", 9000), sound("a", 11_000), sound("b", 11_000))
+    _ = run_command("s import old -", input: old_sound)
+    lines = [
+      ("s record a - --every 4000", a),
+      ("s record b - --every 5000", b),
+      ("s export old", ""),
+      ("s delete old", ""),
+      ("s export a", ""),
+      ("s check", ""),
+      ("s recover", ""),
+    ]
+
+    ran = simulate(only: [], () => tasks.map(lines, ((line, input)) => run_command(line, input)))
+    expect ran[0] == CommandResult { stdout: "0\n4000\n8000\n11000\n" }
+    expect ran[1] == CommandResult { stdout: "0\n5000\n10000\n11000\n" }
+    expect ran[2] == CommandResult { stdout: old_sound }
+      or ran[2] == failure(1, "there's no recording called old")
+    expect [0, 4000, 8000, 11_000].any(size => ran[4] == CommandResult { stdout: a[..size] })
+      or ran[4] == failure(1, "there's no recording called a")
+    expect [3, 5, 6].all(at => ran[at].exit_code == 0)
+    expect_recordings(Map.of_pairs([("a", a), ("b", b)]), [])
   })
 }
