@@ -10,6 +10,9 @@ pub type PieceSize = Int where 1 <= it <= max_piece_size, "must be from 1 to 671
 const usual_limit = 4 << 20
 const held_up_limit = 64 << 20
 
+// After a signal, any more pieces than this are saved as one, so that stopping doesn't take hours.
+const max_pieces_in_a_hurry = 1000
+
 // The sound is kept in blocks, so that neither tiny reads nor a long wait waste memory.
 const block_size = 64 << 10
 
@@ -22,6 +25,7 @@ pub type Backlog {
   taken: Size = 0,
   size: Size = 0,
   is_held_up: Bool = false,
+  is_hurried: Bool = false,
   has_ended: Bool = false,
 }
 
@@ -61,6 +65,9 @@ pub fn Backlog.hold_up(edit self) {
   changed.wake_all()
 }
 
+// Notes that someone is waiting for the recording to stop.
+pub fn Backlog.hurry(edit self) { @is_hurried = true }
+
 // Returns none if the next piece has yet to arrive. Once all have been taken, it's an empty one.
 pub fn Backlog.next_piece(edit self) -> List<u8>? {
   if @size < @piece_size {
@@ -68,7 +75,8 @@ pub fn Backlog.next_piece(edit self) -> List<u8>? {
     if not @has_ended { return none }
   }
 
-  @remove_first(min(@size, @piece_size))
+  is_too_slow = @is_hurried and @size > max_pieces_in_a_hurry * @piece_size
+  @remove_first(if is_too_slow { @size } else { min(@size, @piece_size) })
 }
 
 fn Backlog.remove_first(edit self, size: Size) -> List<u8> {

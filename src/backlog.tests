@@ -55,3 +55,11 @@ test "it always has room for a whole piece" {
   expect fill_up(edit backlog) == 64
   expect backlog.next_piece()?.size == max_piece_size
 }
+
+test "in a hurry, over 1,000 pieces become one" {
+  (size, first) = each((2000, 2), (2001, 2001))
+  var backlog = Backlog.new(2)
+  backlog.add(List.filled(size, u8(0)))
+  backlog.hurry()
+  expect backlog.next_piece()?.size == first
+}

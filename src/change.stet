@@ -38,7 +38,7 @@ pub fn extend_recording(take store: Store, name: Name, edit source: io.Reader) {
 }
 
 // Makes an empty recording for a live feed.
-pub fn start_recording(take store: Store, name: Name) {
+pub fn start_recording(store: Store, name: Name) {
   proved require store.catalog.is_complete()
   claim if succeeds { commit returned _ }
 

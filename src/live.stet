@@ -1,6 +1,7 @@
 // Records a live feed. Each save is a change of its own, and the store is free between them.
 // One task reads the feed while another saves it, so that a busy store doesn't stall the feed.
 import io
+import sockets
 import tasks
 import ./backlog { Backlog, PieceSize, changed }
 import ./bookkeeping { Name }
@@ -13,18 +14,43 @@ import ./volume { Volume }
 // A save that has waited this long for the store counts as held up.
 const patience = 100ms
 
-shared port Feed = Backlog { has_room, add, end, hold_up, next_piece }
+shared port Feed = Backlog { has_room, add, end, hold_up, hurry, next_piece }
 
 pub data Plan { folder: Path, name: Name, piece_size: PieceSize, may_resume: Bool }
 
 // `wait` only limits the start. `report` is for any recovery, as in `Store.open_to_change`.
 pub fn record(plan: Plan, wait: Duration, edit source: io.Reader, report: concurrent fn(Journal)) {
-  store.look_ahead(plan.folder, volume => store.check_not_live(volume, plan.name))
-  _marked = start(plan, Store.open_to_change(plan.folder, wait, report))
   with Feed = Backlog.new(plan.piece_size) {
-    (failure, _) = tasks.all(() => read_feed(edit source), () => save_feed(plan, report))
-    if failure is some(error) { fail error }
+    sockets.receive_signals(
+      [:int, :term],
+      signals => tasks.cancel_when(
+        () => record_until_canceled(plan, wait, edit source, report),
+        () => if signals.next() is not none { Feed.hurry() },
+      ),
+    )
   }
+}
+
+// A cancel ends the wait to start, and the reading. It never ends a change.
+fn record_until_canceled(
+  plan: Plan,
+  wait: Duration,
+  edit source: io.Reader,
+  report: concurrent fn(Journal),
+) {
+  store.look_ahead(plan.folder, volume => store.check_not_live(volume, plan.name))
+  opened = Store.open_to_change(plan.folder, wait, report) catch e {
+    if tasks.is_canceled() { return }
+    fail e
+  }
+
+  _marked = start(plan, opened)
+  (failure, _) = tasks.all(
+    () => read_feed(edit source),
+    () => tasks.uncanceled(forever, () => save_feed(plan, report)),
+  )
+
+  if failure is some(error) { fail error }
 }
 
 // Returns a failure instead of failing, so that what was read before it still gets saved.
@@ -39,7 +65,7 @@ fn read_feed(edit source: io.Reader) -> io.Error? {
 
     none
   } catch e {
-    e
+    if e.reason is :canceled { none } else { e }
   }
 
   Feed.end()
@@ -63,8 +89,13 @@ fn start(plan: Plan, take opened: Store) -> Volume {
 
   marked = Volume.open_to_read(plan.folder)
   marked.mark(marks.live(plan.name))
-  if size is none { change.start_recording(opened, plan.name) } else { _ = take opened }
-  announce(size else 0)
+  if size is none {
+    tasks.uncanceled(forever, () => change.start_recording(opened, plan.name))
+  }
+
+  // Printing may have to wait, and mustn't keep the store meanwhile.
+  _ = take opened
+  tasks.uncanceled(forever, () => announce(size else 0))
   marked
 }
 

@@ -1116,7 +1116,11 @@ test "whatever fails, a recording has a beginning of its feed, as far as the las
     exported = run_command("s export {name}")
     expect exported.exit_code == 0 or (printed is none and name == "new")
     expect whole.starts_with(exported.stdout) and exported.stdout.size >= (printed else before.size)
-    if recorded.exit_code == 0 { expect exported.stdout == whole }
+    if recorded.exit_code == 0 {
+      was_stopped = scenarios.current_failure() is some(:sigterm)
+      expect exported.stdout.size == if was_stopped { printed else before.size } else { whole.size }
+    }
+
     expect (exported.stdout.size - before.size) % 5000 == 0 or exported.stdout == whole
 
     rest = whole[exported.stdout.size..]
@@ -1263,5 +1267,66 @@ test "records, exports and deletions at once never mix up their sound" with scen
       or ran[4] == failure(1, "there's no recording called a")
     expect [3, 5, 6].all(at => ran[at].exit_code == 0)
     expect_recordings(Map.of_pairs([("a", a), ("b", b)]), [])
+  })
+}
+
+test "a signal ends a recording, once what was read is saved" with scenarios {
+  (input, sizes) = each(("", "0\n"), ("abcd", "0\n4\n"), ("abcdef", "0\n4\n6\n"))
+  with_store(() => {
+    recorder = start_command("s record show - --every 4")
+    feed(recorder, input)
+    recorder.signal(each(:int, :term))
+    expect recorder.wait_for_exit(1s) == 0
+    expect (recorder.stdout(), recorder.stderr()) == (sizes, "")
+
+    power_loss()
+    expect run_command("s export show") == CommandResult { stdout: input }
+  })
+}
+
+test "no number of signals loses what was read while the store was busy" with scenarios {
+  with_store(() => {
+    recorder = start_command("s record show - --every 4")
+    wait(1s)
+    importer = start_command("s import slow -")
+    wait(1s)
+    for part in ["abcde", "fghij"] { feed(recorder, part) }
+    for _ in 0..3 {
+      recorder.signal(each(:int, :term))
+      wait(10s)
+    }
+
+    feed(recorder, "too late")
+    importer.close_input()
+    expect recorder.wait_for_exit(1s) == 0 and recorder.stdout() == "0\n4\n8\n10\n"
+    expect run_command("s export show").stdout == "abcdefghij"
+  })
+}
+
+test "a signal at any moment of a start or a save harms neither" with scenarios {
+  with_store(() => {
+    recorder = start_command("s record show - --every 4")
+    recorder.type_text("abcdefghij")
+    wait(each(5..80) * 1ms)
+    recorder.signal(:term)
+    expect recorder.wait_for_exit(1s) == 0 and recorder.stderr() == ""
+    expect (recorder.stdout(), run_command("s list").stdout) is ("", "")
+      | ("0\n", "0\tshow\n")
+      | ("0\n4\n8\n10\n", "10\tshow\n")
+    expect not run_command("s recover").stdout.contains("never committed")
+  })
+}
+
+test "a signal ends a record that's still waiting to start" with scenarios {
+  with_store(() => {
+    importer = start_command("s import slow -")
+    wait(1s)
+    recorder = start_command("s record show -")
+    wait(1s)
+    recorder.signal(:term)
+    expect recorder.wait_for_exit(1s) == 0 and recorder.stdout() == ""
+
+    importer.close_input()
+    expect run_command("s list").stdout == "0\tslow\n"
   })
 }
