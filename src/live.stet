@@ -12,7 +12,7 @@ import ./store { Refusal, Store }
 import ./volume { Volume }
 
 // A save that has waited this long for the store counts as held up.
-const patience = 100ms
+const patience = 10ms
 
 shared port Feed = Backlog { has_room, add, end, hold_up, hurry, next_piece }
 
@@ -74,7 +74,7 @@ fn read_feed(edit source: io.Reader) -> io.Error? {
 
 fn save_feed(plan: Plan, report: fn(Journal)) {
   while changed.wait_for_item(() => Feed.next_piece()) is :ok(piece) and not piece.is_empty() {
-    announce(save(plan, piece, report))
+    save(plan, piece, report)
   }
 }
 
@@ -99,19 +99,23 @@ fn start(plan: Plan, take opened: Store) -> Volume {
   marked
 }
 
-// Returns the recording's new size.
-fn save(plan: Plan, piece: [u8], report: fn(Journal)) -> Size {
-  var size = 0
+// Adds the piece to the recording, however long the store is busy, and announces the new size.
+fn save(plan: Plan, piece: [u8], report: fn(Journal)) {
   store.retry_while_busy(forever, _ => {
+    began = Clock.monotonic()
     opened = Store.open_to_change(plan.folder, patience, report) catch e {
       if e is Refusal(:busy) { Feed.hold_up() }
       fail e
     }
 
     size = change.save_piece(opened, plan.name, piece)
-  })
+    took = Clock.monotonic() - began
+    announce(size)
 
-  size
+    // Those who wait for the store only try it now and then. With no gap between the saves of a
+    // backlog, they'd never find it free.
+    _ = tasks.sleep(took / 10)
+  })
 }
 
 // The show goes on even if nobody can be told.

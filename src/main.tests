@@ -1330,3 +1330,19 @@ test "a signal ends a record that's still waiting to start" with scenarios {
     expect run_command("s list").stdout == "0\tslow\n"
   })
 }
+
+test "a record that's far behind still lets other commands have the store" with scenarios {
+  run_as_written()
+  sim.set_max_delay(0ms)  // Or the time that a fake takes to print would be gap enough.
+  with_store(() => {
+    write_file("in", sound("a", 2000))
+    set_disk_fault(:slow(20ms))
+    recorder = start_command("s record show in --every 1")
+    wait(1s)
+    for line in ["list", "import other -", "export other", "delete other", "recover"] {
+      expect run_command("s --wait 2s {line}").exit_code == 0
+    }
+
+    expect recorder.exit_code() is none
+  })
+}
