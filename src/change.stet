@@ -11,6 +11,7 @@ import ./bookkeeping { Contents, Image, Name }
 import ./catalog { Catalog, sound_is_not_bookkeeping, unused_bytes }
 import ./entries { is_shielded }
 import ./journal_file { CommitInDoubt, JournalFile }
+import ./marks { Mark }
 import ./pages { Page, page_size }
 import ./recording { Recording }
 import ./safety { replays_to }
@@ -32,6 +33,7 @@ pub fn import_recording(take store: Store, name: Name, edit source: io.Reader) {
 pub fn extend_recording(take store: Store, name: Name, edit source: io.Reader) {
   proved require store.catalog.is_complete()
   claim if succeeds { commit returned _ }
+  claim before JournalFile.begin(_, _, _, _) { found_no(marks.live(name)) }
 
   check_not_live(store.volume, name)
   _ = extend(store, "extend {name}", name, edit source)
@@ -49,7 +51,7 @@ pub fn start_recording(store: Store, name: Name) {
 // Adds a piece of a live feed to its recording, and returns that recording's new size.
 pub fn save_piece(take store: Store, name: Name, sound: [u8]) -> Size {
   proved require store.catalog.is_complete()
-  claim if succeeds { commit returned _ }
+  claim if succeeds { has_committed(name, result) }
 
   var piece = Piece { rest: sound }
   extend(store, "record {name}", name, edit piece)
@@ -67,7 +69,7 @@ fn create(store: Store, description: Str, name: Name, edit source: any Source) {
 
 fn extend(store: Store, description: Str, name: Name, edit source: any Source) -> Size {
   proved require store.catalog.is_complete()
-  claim if succeeds { commit returned _ }
+  claim if succeeds { has_committed(name, result) }
 
   // The sound that the recording had stays where it was, at its start.
   claim before commit(_, _, changed, catalog, _, _) {
@@ -87,11 +89,27 @@ pub fn delete_recording(take store: Store, name: Name) {
     changed == name and not catalog.has_name(name)
   }
 
+  // Nothing is deleted from under a `record` or a reader.
+  claim before JournalFile.begin(_, _, _, _) {
+    found_no(marks.live(name)) and found_no(marks.playing(name))
+  }
+
   check_deletable(store.volume, name)
   var catalog = copy store.catalog
   image = catalog.remove(name) else fail Refusal.not_found(name)
   var log = JournalFile.begin(store.folder, store.journal, "delete {name}", spared: 0)
   commit(store, edit log, name, catalog, [image], store.journal.page_count())
+}
+
+spec fn found_no(mark: Mark) -> Bool { Volume.has_mark(_, mark) returned false }
+
+// Whether a commit has succeeded that gives the recording this size.
+spec fn has_committed(name: Str, size: Int) -> Bool {
+  any commit(_, _, _, catalog, _, _) returned _ {
+    any saved: Recording {
+      catalog.has(saved) and saved.name == name and saved.size == size
+    }
+  }
 }
 
 // Every change ends here, so one that's added later has to prove the same. It's a change to the
@@ -181,6 +199,8 @@ fn record(
 
   // No page is taken while it might be a lost recording's.
   proved require store.catalog.is_complete() and not recording.is_lost
+
+  claim if succeeds { has_committed(old recording.name, result) }
 
   // New sound only goes to pages that the store's last commit leaves unused.
   claim before Volume.write_sound(_, extent, _) {

@@ -83,6 +83,13 @@ fn save_feed(plan: Plan, report: fn(Journal)) {
 fn start(plan: Plan, take opened: Store) -> Volume {
   proved require opened.catalog.is_complete()
 
+  // Only one feed goes into a recording at a time.
+  claim before Volume.mark(_, mark) {
+    mark == marks.live(plan.name) and Volume.has_mark(_, mark) returned false
+  }
+
+  claim if succeeds { Volume.mark returned _ }
+
   store.check_not_live(opened.volume, plan.name)
   size = opened.catalog.find(plan.name)?.size
   if size is not none and not plan.may_resume { fail Refusal.name_taken(plan.name) }
@@ -101,6 +108,14 @@ fn start(plan: Plan, take opened: Store) -> Volume {
 
 // Adds the piece to the recording, however long the store is busy, and announces the new size.
 fn save(plan: Plan, piece: [u8], report: fn(Journal)) {
+  // A size is only printed once it has been saved.
+  claim before announce(size) { last change.save_piece returned size }
+
+  // It saves that very piece, and never twice.
+  claim before change.save_piece(_, name, sound) { name == plan.name and sound == piece }
+  claim before change.save_piece(_, _, _) { not change.save_piece returned _ }
+  claim if succeeds { change.save_piece returned _ }
+
   store.retry_while_busy(forever, _ => {
     began = Clock.monotonic()
     opened = Store.open_to_change(plan.folder, patience, report) catch e {

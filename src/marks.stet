@@ -34,3 +34,17 @@ fn for_name(region: Int, name: Str?) -> Mark {
   one = name else return Mark { start, count: region_size }
   Mark { start: start + Int(sha256.sha256(one).load_be64(0) >> 4), count: 1 }
 }
+
+spec fn meet(a: Mark, b: Mark) -> Bool {
+  a.start < b.start + b.count and b.start < a.start + a.count
+}
+
+pub proof fn marks_meet_as_they_should(name: Str, other: Str?, number: Size, from: Size) {
+  // A check is in the way of every deletion, and a list notices every feed.
+  claim meet(playing(name), playing(none)) and meet(live(name), live(none))
+  claim meet(relying_on(number), relying_from(from)) == (number >= from)
+
+  // No kind is taken for another, so a reader never makes a recording look live.
+  claim not meet(live(name), playing(other))
+  claim not meet(relying_from(from), playing(other)) and not meet(relying_from(from), live(other))
+}

@@ -80,6 +80,8 @@ pub fn Store.open_to_read(folder: Path, wait: Duration) -> Store {
 // meanwhile. That's safe because none touches a committed byte of sound until its recording has
 // been deleted, and the mark keeps that from happening.
 pub fn Store.open_to_play(folder: Path, wait: Duration, name: Str?) -> Store {
+  claim if succeeds { Volume.mark(_, marks.playing(name)) returned _ }
+
   var store = Store.open_to_read(folder, wait)
   store.volume.mark(marks.playing(name))
   if store.journal.has_doubtful_commit() {
