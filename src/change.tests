@@ -25,7 +25,12 @@ table Length | size: Size {
   chunks     | chunk_size + 5000
 }
 
-type Action = import(Title, Length) | extend(Title, Length) | delete(Title) | recover
+type Action =
+  | import(Title, Length)
+  | extend(Title, Length)
+  | save(Title, Length)
+  | delete(Title)
+  | recover
 
 // How many writes and syncs go through before a fault.
 const max_delay = 32
@@ -48,7 +53,7 @@ fn after(take model: Model, action: Action, step: Int) -> Model? {
       if model.has(title.name) { return none }
       model[title.name] = sound_for(step, length)
     }
-    :extend(title, length) => {
+    :extend(title, length) | :save(title, length) => {
       edit sound = model.get(title.name) else return none
       sound.append(sound_for(step, length))
     }
@@ -75,6 +80,7 @@ fn perform(action: Action, step: Int) {
         extend_recording(open_store(), title.name, edit source)
       }
     }
+    :save(title, length) => _ = save_piece(open_store(), title.name, sound_for(step, length))
     :delete(title) => delete_recording(open_store(), title.name)
     :recover => store.recover("s", 0s, _ => {})
   }
@@ -215,7 +221,7 @@ fn run_history(
   for step, (action, fault) in history {
     room = rooms.get(step) else Room.plenty
     Disk.free_bytes = room.free_bytes
-    may_not_fit = room is not :plenty and action is :import(_, _) | :extend(_, _)
+    may_not_fit = room is not :plenty and action is :import(_, _) | :extend(_, _) | :save(_, _)
 
     wanted = after(seen, action, step)
     match attempt(action, step, fault, head_start) {
@@ -318,7 +324,7 @@ test "the longest journal can be recovered on a full disk, even if its commit is
   expect observe().is_empty() and Fs.files["s/reserve"].size == reserve.full_size - page_size
 }
 
-test "an import or an extension never takes the last of the reserve, even for its entries" {
+test "an import, an extension or a save never takes the last of the reserve, even for its entries" {
   run_as_written()
   run_history([
     (:import(:a, :long), :no_fault),
@@ -328,7 +334,7 @@ test "an import or an extension never takes the last of the reserve, even for it
   left = each(16..80) * page_size
   Fs.files["s/reserve"].truncate(left)
   Disk.free_bytes = 0
-  _ = attempt(each<Action>(:import(:c, :short), :extend(:a, :page)), 3, :no_fault)
+  _ = attempt(each<Action>(:import(:c, :short), :extend(:a, :page), :save(:a, :page)), 3, :no_fault)
   expect Fs.files["s/reserve"].size >= min(left, reserve.deletion_room)
 
   Disk.free_bytes = 0
@@ -430,7 +436,7 @@ test "each byte of sound is written once, however it's split up" {
   _ = prepare(each(Start.blank, :scattered))
   perform(:import(:b, :short), 0)
   earlier = Disk.write_at.calls.size
-  perform(:extend(:b, :chunks), 1)
+  perform(each<Action>(:extend(:b, :chunks), :save(:b, :chunks)), 1)
 
   // No bookkeeping page has as many of this step's byte as the shortest piece of sound does.
   counts = Disk.write_at.calls[earlier..].map(call => call.args.data.count(byte => byte == 2))
