@@ -1,7 +1,8 @@
 // Runs generated histories of changes and faults against a model, which is a Map of recordings.
 //
-// Reruns with damaged input cost the test runner gigabytes for each test that has many cases. The
-// stories get those reruns, and such tests of the same code opt out by `run_as_written`.
+// In a store with a reserve, reruns with damaged input cost the test runner gigabytes for each test
+// that has many cases. The stories get those reruns. Other such tests get them in a store without
+// one, or opt out by `run_as_written`.
 import bytes
 import system { FakeDisk }
 import ./bookkeeping { extents_per_page, listings_per_page }
@@ -132,6 +133,7 @@ fn attempt(action: Action, step: Int, fault: Fault, head_start: Size = 0) -> Out
 // The stores that a history starts from. The later ones would take many steps to reach.
 type Start =
   | blank
+  | no_reserve      // Someone else's file has that name.
   | full_directory  // The next import needs a second directory page.
   | lone_listing    // `a` is alone on the second of three directory pages.
   | scattered       // `a` fills a pointer page, and so would the gaps between its pages.
@@ -167,10 +169,12 @@ fn import_scattered(sound: [u8]) {
 }
 
 fn prepare(start: Start) -> Model {
+  if start is :no_reserve { Disk.free_bytes = 100 * page_size }
   store.create("s", 0s)
   var model = Model()
   match start {
     :blank => {}
+    :no_reserve => io.save("s/reserve", "table for two")
     :full_directory => for number in 0..listings_per_page {
       import_filler(number)
       model["filler {number}"] = []
@@ -392,44 +396,67 @@ test "a fault at any write of a story leaves each change whole" {
 
 // The import may overwrite the deleted recording's pages, and then lose its own commit. The
 // deletion has to be on disk by then, even though the run that made it couldn't say so.
-test "a deletion that's in doubt is saved before its pages are reused" {
-  run_as_written()
-  run_history([
+fn doubtful_deletion() -> List<(Action, Fault)> {
+  [
     (:import(:a, :long), :no_fault),
     (:delete(:a), :disk_error(each(3..10))),
     (:import(:b, :longer), :power_cut(each(0..max_delay), each(0, 1, 2))),
-  ])
+  ]
+}
+
+test "a deletion that's in doubt is saved before its pages are reused" {
+  run_history(doubtful_deletion(), :no_reserve)
 }
 
 // A failed sync can spoil a new page of the file for good, unless that page is cut off.
-test "an import that failed doesn't spoil the next one" {
-  run_as_written()
-  run_history([
+fn failed_import() -> List<(Action, Fault)> {
+  [
     (:import(:a, :long), :disk_error(each(0..14))),
     (:import(:b, :long), :no_fault),
     (:recover, :disk_error(each(0..12))),
-  ])
+  ]
+}
+
+test "an import that failed doesn't spoil the next one" {
+  run_history(failed_import(), :no_reserve)
 }
 
 // If the replay is cut short and the commit is lost too, the directory would list a recording whose
 // pointer page was never written.
-test "a commit that's in doubt is saved before it's replayed" {
-  run_as_written()
-  run_history([
+fn doubtful_commit() -> List<(Action, Fault)> {
+  [
     (:import(:a, :short), :disk_error(each(5..14))),
     (:recover, :power_cut(each(0..10), u8(each(0..8)))),
-  ])
+  ]
+}
+
+test "a commit that's in doubt is saved before it's replayed" {
+  run_history(doubtful_commit(), :no_reserve)
 }
 
 // If the old journal came back, it would lose the import, and have no cancellation for its pages.
-test "an emptied journal is saved before it's added to" {
-  run_as_written()
-  run_history([
+fn emptied_journal() -> List<(Action, Fault)> {
+  [
     (:import(:a, :short), :no_fault),
     (:delete(:a), :no_fault),
     (:recover, :disk_error(each(0..12))),
     (:import(:b, :long), :power_cut(each(23..max_delay), 0)),
-  ])
+  ]
+}
+
+test "an emptied journal is saved before it's added to" {
+  run_history(emptied_journal(), :no_reserve)
+}
+
+test "those four hold in a store with a reserve too" {
+  run_as_written()
+  set_time_limit(120s)
+  run_history(match each(0..4) {
+    0 => doubtful_deletion()
+    1 => failed_import()
+    2 => doubtful_commit()
+    else => emptied_journal()
+  })
 }
 
 test "each byte of sound is written once, however it's split up" {
