@@ -999,6 +999,7 @@ test "a deletion waits for its recording's export as long as it's told, and hold
 }
 
 test "wherever an export is, it never plays the sound that takes its pages" with scenarios {
+  run_as_written()
   operation = each(1..=30)
   with_store(() => {
     import_three()
@@ -1109,6 +1110,8 @@ test "whatever fails, a recording has a beginning of its feed, as far as the las
   with_store(() => {
     prepare_gap()
     recorded = simulate(() => run_command("s record {name} in --every 5000 --resume"))
+    was_stopped = scenarios.current_failure() is some(:sigterm)
+    if was_stopped { expect recorded.exit_code == 0 }
     whole = before + sound("new", 3 * page_size)
     printed = recorded.stdout.lines().last()?.to_int()
 
@@ -1116,12 +1119,15 @@ test "whatever fails, a recording has a beginning of its feed, as far as the las
     exported = run_command("s export {name}")
     expect exported.exit_code == 0 or (printed is none and name == "new")
     expect whole.starts_with(exported.stdout) and exported.stdout.size >= (printed else before.size)
-    if recorded.exit_code == 0 {
-      was_stopped = scenarios.current_failure() is some(:sigterm)
-      expect exported.stdout.size == if was_stopped { printed else before.size } else { whole.size }
-    }
 
-    expect (exported.stdout.size - before.size) % 5000 == 0 or exported.stdout == whole
+    // Only the end of what could be read makes a short piece.
+    if was_stopped or recorded.stderr.contains("reel: \"in\": ") {
+      expect exported.stdout.size == (printed else before.size)
+    } else if recorded.exit_code == 0 {
+      expect exported.stdout == whole
+    } else {
+      expect (exported.stdout.size - before.size) % 5000 == 0 or exported.stdout == whole
+    }
 
     rest = whole[exported.stdout.size..]
     expect run_command("s record {name} - --resume", input: rest).exit_code == 0
@@ -1176,6 +1182,7 @@ test "a change to a live recording is refused at once, even if the store is busy
 }
 
 test "a change is refused if its recording goes live before it has the store" with scenarios {
+  run_as_written()
   (line, operation) = (each(changes_to_show), each(1..=4))
   with_store(() => {
     _ = run_command("s import show -")
@@ -1304,6 +1311,7 @@ test "no number of signals loses what was read while the store was busy" with sc
 }
 
 test "a signal at any moment of a start or a save harms neither" with scenarios {
+  run_as_written()
   with_store(() => {
     recorder = start_command("s record show - --every 4")
     recorder.type_text("abcdefghij")
