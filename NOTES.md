@@ -42,7 +42,7 @@
 - A signal that comes while `record` is waiting to start ends it with 0, and it creates, reads and prints nothing. After the start, no signal but a kill or a hangup ends it before it has saved what it read, however long the store is busy.
 - If reading its feed fails, `record` still saves what it had read, and then exits with 3.
 - Like an import, `record` reads a growing file only as far as the size that it had at the start.
-- If nobody reads the sizes, and their pipe fills up, `record` waits as it does for a busy store, but without holding the store.
-- A `record` that's behind leaves the store free for about a tenth of the time, so that other commands get their turn.
+- If nobody reads the sizes, and their pipe fills up, `record` waits to print, without holding the store. It reads 4 MiB more meanwhile, or a piece if that's larger.
+- A `record` that's behind leaves the store free for about a tenth of the time, so that other commands get their turn. While a save is waiting for the store, each command that only reads starts up to 100 ms late, so that the save gets its turn too.
 - A deletion's `--wait` covers its waits for the store and for readers together. Every deletion waits for a `check`, and a new export can start while a deletion is waiting.
 - If the disk loses a commit that was in doubt while an export or a `check` that saw it is still reading, every change and recovery is refused as busy until that reader ends. Saves and deletions wait for it.

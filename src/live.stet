@@ -7,7 +7,7 @@ import ./backlog { Backlog, PieceSize, changed }
 import ./bookkeeping { Name }
 import ./change
 import ./journal { Journal }
-import ./marks
+import ./marks { Mark }
 import ./store { Refusal, Store }
 import ./volume { Volume }
 
@@ -94,8 +94,7 @@ fn start(plan: Plan, take opened: Store) -> Volume {
   size = opened.catalog.find(plan.name)?.size
   if size is not none and not plan.may_resume { fail Refusal.name_taken(plan.name) }
 
-  marked = Volume.open_to_read(plan.folder)
-  marked.mark(marks.live(plan.name))
+  marked = with_mark(plan.folder, marks.live(plan.name))
   if size is none {
     tasks.uncanceled(forever, () => change.start_recording(opened, plan.name))
   }
@@ -116,13 +115,19 @@ fn save(plan: Plan, piece: [u8], report: fn(Journal)) {
   claim before change.save_piece(_, _, _) { not change.save_piece returned _ }
   claim if succeeds { change.save_piece returned _ }
 
+  var waiting: Volume? = none
   store.retry_while_busy(forever, _ => {
     began = Clock.monotonic()
     opened = Store.open_to_change(plan.folder, patience, report) catch e {
-      if e is Refusal(:busy) { Feed.hold_up() }
+      if e is Refusal(:busy) and waiting is none {
+        Feed.hold_up()
+        waiting = with_mark(plan.folder, marks.waiting_save())
+      }
+
       fail e
     }
 
+    waiting = none
     size = change.save_piece(opened, plan.name, piece)
     took = Clock.monotonic() - began
     announce(size)
@@ -131,6 +136,13 @@ fn save(plan: Plan, piece: [u8], report: fn(Journal)) {
     // backlog, they'd never find it free.
     _ = tasks.sleep(took / 10)
   })
+}
+
+// The mark lasts until the result is dropped.
+fn with_mark(folder: Path, mark: Mark) -> Volume {
+  volume = Volume.open_to_read(folder)
+  volume.mark(mark)
+  volume
 }
 
 // The show goes on even if nobody can be told.

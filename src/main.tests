@@ -1354,3 +1354,45 @@ test "a record that's far behind still lets other commands have the store" with 
     expect recorder.exit_code() is none
   })
 }
+
+// Keeps opening the store to read, for 20 ms at a time, as if it had much bookkeeping.
+fn read_again_and_again() {
+  while not tasks.is_canceled() {
+    _opened = Store.open_to_read("s", 1m) catch _ { return }
+    _ = tasks.sleep(20ms)
+  }
+}
+
+test "readers that keep overlapping don't keep a save out" with scenarios {
+  run_as_written()
+  sim.set_max_delay(0ms)
+  with_store(() => {
+    recorder = start_command("s record show - --every 4")
+    wait(1s)
+    tasks.cancel_when(
+      () => {
+        wait(1s)
+        feed(recorder, "abcd")
+        expect recorder.stdout() == "0\n4\n"
+      },
+      () => tasks.each_index(2, number => {
+        _ = tasks.sleep(number * 10ms)
+        main_host().run_function(read_again_and_again)
+      }),
+    )
+  })
+}
+
+test "a copy that holds up a save doesn't keep readers out" with scenarios {
+  with_store(() => {
+    recorder = start_command("s record show - --every 4")
+    wait(1s)
+    copying = main_host().run_function(() => io.lock("s/", shared: true) catch e { panic("{e}") })
+    feed(recorder, "abcd")
+    expect run_command(each("s list", "s --wait 0s list")).stdout == "0\tshow\tlive\n"
+
+    _ = take copying
+    wait(1s)
+    expect recorder.stdout() == "0\n4\n"
+  })
+}

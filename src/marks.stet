@@ -2,8 +2,8 @@
 // shared lock on a range of the volume's offsets, far past its end. So it writes nothing, and it's
 // gone as soon as its process is, even after a kill.
 //
-// Marks are only made while the store is locked. So a change that has the store, and finds no mark,
-// knows that none will appear before it ends.
+// Apart from `waiting_save`, marks are only made while the store is locked. So a change that has
+// the store, and finds no mark, knows that none will appear before it ends.
 import sha256
 
 // Each kind of mark has a region of this many offsets.
@@ -26,6 +26,9 @@ pub fn relying_on(number: Size) -> Mark { Mark { start: 2 * region_size + number
 pub fn relying_from(number: Size) -> Mark {
   Mark { start: 2 * region_size + number, count: region_size - number }
 }
+
+// A save is waiting for the store.
+pub fn waiting_save() -> Mark { Mark { start: 4 * region_size, count: 1 } }
 
 // Two names share an offset by a chance of one in 2^60. Then each is held up by the other's marks,
 // which harms neither.

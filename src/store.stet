@@ -19,6 +19,7 @@ import ./volume { Volume }
 const usual_journal_limit = 256
 
 const retry_interval = 10ms
+const courtesy = 100ms
 
 // The reasons to turn a request down. None of them changes any recording.
 pub type Refusal =
@@ -73,6 +74,12 @@ fn lock_folder(folder: Path, wait: Duration, is_shared: Bool) -> io.Lock {
 
 // Other readers can have the store open too, but nobody can change it meanwhile.
 pub fn Store.open_to_read(folder: Path, wait: Duration) -> Store {
+  // Readers that kept overlapping would keep a save out. They only hold back for a moment, since it
+  // may be waiting for something else.
+  look_ahead(folder, volume => {
+    if volume.has_mark(marks.waiting_save()) { _ = tasks.sleep(min(wait, courtesy)) }
+  })
+
   Store.open(folder, wait, is_shared: true)
 }
 
@@ -102,9 +109,9 @@ pub fn check_deletable(volume: Volume, name: Str) {
   if volume.has_mark(marks.playing(name)) { fail Refusal.busy }
 }
 
-// Tries a check of the marks without locking the store, so that a change which they rule out
-// neither waits for it nor holds anyone up. The change still has to check once it has the store,
-// and that's when it reports any trouble with the files.
+// Looks at the marks without locking the store, so that a change which they rule out neither waits
+// for it nor holds anyone up. The change still has to check once it has the store, and that's when
+// any trouble with the files is reported.
 pub fn look_ahead(folder: Path, check: fn(Volume) fails Refusal | io.Error) {
   check(Volume.open_to_read(folder)) catch io.Error(_) {}
 }
