@@ -91,12 +91,17 @@ fn open_to_change(folder: Path, wait: Duration, deleting: Str? = none) -> Store 
   Store.open_to_change(folder, wait, print_recovery, deleting: deleting)
 }
 
-fn list_lines(take opened: Store) -> List<Text> {
+fn list(take opened: Store) {
   is_any_live = opened.volume.has_mark(marks.live(none))
-  opened.recordings_by_name().map(each => {
+  var lines = ""
+  for each in opened.recordings_by_name() {
     is_live = is_any_live and opened.volume.has_mark(marks.live(each.name))
-    "{each.size}\t{each.name}{if is_live { "\tlive" } else { "" }}"
-  })
+    lines.add("{each.size}\t{each.name}{if is_live { "\tlive" } else { "" }}\n")
+  }
+
+  // Printing may have to wait, and mustn't keep the store meanwhile.
+  _ = take opened
+  if not lines.is_empty() { io.write_stdout(lines) }
 }
 
 // Only fails once it has tried every recording, so that the user learns which ones are still good.
@@ -146,10 +151,7 @@ fn run(options: Options) {
       recording = opened.catalog.find(name) else fail Refusal.not_found(name)
       playback.play(opened.volume, recording, sound => io.write_stdout(sound))
     }
-    :list => {
-      lines = list_lines(Store.open_to_read(folder, options.wait))
-      for line in lines { print(line) }
-    }
+    :list => list(Store.open_to_read(folder, options.wait))
     :check => check(Store.open_to_play(folder, options.wait, none))
     :recover(recover) => if recover.dry_run {
       opened = Store.open_to_read(folder, options.wait)
