@@ -26,6 +26,8 @@ const chunk_size = 256 * page_size
 pub fn import_recording(take store: Store, name: Name, edit source: io.Reader) {
   proved require store.catalog.is_complete()
   claim if succeeds { commit returned _ }
+  claim if store.catalog.has_name(name) { commit never called }
+  claim before commit(_, _, changed, catalog, _, _) { changed == name and catalog.has_name(name) }
 
   create(store, "import {name}", name, edit source)
 }
@@ -34,6 +36,9 @@ pub fn extend_recording(take store: Store, name: Name, edit source: io.Reader) {
   proved require store.catalog.is_complete()
   claim if succeeds { commit returned _ }
   claim before JournalFile.begin(_, _, _, _) { found_no(marks.live(name)) }
+  claim before commit(_, _, changed, catalog, _, _) {
+    changed == name and is_extended(store.catalog, catalog, name)
+  }
 
   check_not_live(store.volume, name)
   _ = extend(store, "extend {name}", name, edit source)
@@ -52,6 +57,9 @@ pub fn start_recording(store: Store, name: Name) {
 pub fn save_piece(take store: Store, name: Name, sound: [u8]) -> Size {
   proved require store.catalog.is_complete()
   claim if succeeds { has_committed(name, result) }
+  claim before commit(_, _, changed, catalog, _, _) {
+    changed == name and is_extended(store.catalog, catalog, name)
+  }
 
   var piece = Piece { rest: sound }
   extend(store, "record {name}", name, edit piece)
@@ -70,12 +78,8 @@ fn create(store: Store, description: Str, name: Name, edit source: any Source) {
 fn extend(store: Store, description: Str, name: Name, edit source: any Source) -> Size {
   proved require store.catalog.is_complete()
   claim if succeeds { has_committed(name, result) }
-
-  // The sound that the recording had stays where it was, at its start.
   claim before commit(_, _, changed, catalog, _, _) {
-    changed == name and any was: Recording {
-      was.name == name and store.catalog.has(was) and catalog.has_extension_of(was)
-    }
+    changed == name and is_extended(store.catalog, catalog, name)
   }
 
   recording = store.catalog.find(name) else fail Refusal.not_found(name)
@@ -99,6 +103,13 @@ pub fn delete_recording(take store: Store, name: Name) {
   image = catalog.remove(name) else fail Refusal.not_found(name)
   var log = JournalFile.begin(store.folder, store.journal, "delete {name}", spared: 0)
   commit(store, edit log, name, catalog, [image], store.journal.page_count())
+}
+
+// Whether the sound that the recording had stays where it was, at its start.
+spec fn is_extended(earlier: Catalog, catalog: Catalog, name: Str) -> Bool {
+  any was: Recording {
+    was.name == name and earlier.has(was) and catalog.has_extension_of(was)
+  }
 }
 
 spec fn found_no(mark: Mark) -> Bool { Volume.has_mark(_, mark) returned false }
