@@ -32,25 +32,57 @@ The interview's sound took the jingle's pointer page, so the last command prints
 | `init` | Makes an empty store in the folder STORE |
 | `import NAME FILE` | Adds a recording. A FILE of `-` is standard input |
 | `extend NAME FILE` | Adds sound to the end of a recording |
+| `record NAME FILE [--every BYTES] [--resume]` | Adds a live feed, and saves it as it comes |
 | `delete NAME` | Removes a recording, and frees its pages |
 | `export NAME` | Writes a recording to standard output |
-| `list` | Prints each recording's size in bytes and its name |
+| `list` | Prints each recording's size in bytes and its name, and `live` if it's being recorded |
 | `check` | Reads everything, and says which recordings are damaged, or have a sector that the disk can't read |
 | `recover [--dry-run]` | Replays the journal, and reports what was replayed and skipped |
 
-After a kill, the next import, extend or delete recovers by itself, and prints that report on standard error. test/kill.sh shows a real kill.
+After a kill, the next import, extend, record or delete recovers by itself, and prints that report on standard error. test/kill.sh shows a real kill.
 
-A change has the store to itself until its input ends, so don't pipe an export into the same store. An export keeps changes out until it ends. Other commands wait for 30 seconds, or as long as `--wait` says.
+An import or an extension has the store to itself until its input ends, so don't pipe an export of the same store into one. Other commands wait for 30 seconds, or as long as `--wait` says, and are then refused as busy.
+
+`export` and `check` only have the store while they read its bookkeeping. An export writes what the recording held at that moment, and changes go on meanwhile. Only deletions wait: for an export of that recording, and for any `check`. A deletion that's waiting holds up nobody.
 
 An import takes whatever arrives before its input ends. It can't tell that a pipe's writer died, and it reads a growing file only as far as the size that it had when the command started.
 
 A store's files `pages`, `journal` and `confirmed` only make sense together. Copy them while no change is running, as `flock -s shows cp -a shows backup` does, and restore all three. `reserve` holds no data, and needn't be copied.
 
-The exit code is 1 for a refusal, 2 for a bad command line, 3 if reading or writing failed, and 4 for a damaged store. After any of those, no recording has changed. It's 5 if the disk failed during the commit. Then run `recover`, and `list` will show whether the change was saved.
+The exit code is 1 for a refusal, 2 for a bad command line, 3 if reading or writing failed, and 4 for a damaged store. After any of those, no recording has changed, except by the saves that a `record` had made. It's 5 if the disk failed during the commit. Then run `recover`, and `list` will show whether the change was saved.
+
+### Recording a live feed
+
+    arecord -t raw -f cd | ./reel shows record breakfast - --every 176400
+
+This creates `breakfast` and prints `0`. Each time that another 176,400 bytes have arrived, a second of this sound, it saves them as one change and prints the recording's size. That much is then safe. BYTES is from 1 to 67,108,864, and 1,048,576 by default. A save costs several syncs, so keep to a few a second.
+
+At the input's end, or on SIGINT or SIGTERM, it saves the rest of what it has read, and exits with 0. If reading or a save fails, it exits with the usual code, and the earlier saves stay. If only printing fails, it goes on.
+
+Between saves every other command works, including other `record`s. But deleting, extending or recording `breakfast` is refused until this one ends.
+
+`--wait` only limits its start. After that it waits for a busy store as long as it takes, even after a signal. It keeps reading meanwhile, until it has 64 MiB beyond the piece that's waiting, and only then does the feed stall.
+
+**A kill or a power cut** loses only what came after the last size that was printed. While the saves keep up, that's less than BYTES, or twice that in the middle of a save. If they're behind, as when the store is busy, it can be BYTES and 64 MiB, and one more read of 64 KiB. Whatever was still in the pipe is lost too.
+
+**To resume,** add `--resume`. The recording isn't live any more, and needs no repair. This prints the size that it has, and adds the new input after that:
+
+    arecord -t raw -f cd | ./reel shows record breakfast - --every 176400 --resume
+
+It skips none of its input. So to carry on from a file, leave out as much as `list` shows, which may be a save more than was printed:
+
+    size=$(./reel shows list | awk -F '\t' '$2 == "breakfast" { print $1 }')
+    tail -c +$((size + 1)) breakfast.raw | ./reel shows record breakfast - --resume
+
+**To copy the store** during a recording, take its lock as usual:
+
+    flock -s shows cp -a shows backup
+
+The copy has each live recording as far as a save, as an ordinary one. Saves wait until the copy is done, so a feed stalls if it sends over 64 MiB in that time, which is six minutes of this one. To copy just a recording, export it, which holds up no save.
 
 ### If the disk is full
 
-A store holds 4 MiB (4,194,304 bytes) of the disk in the file `reserve`. So `recover` and `delete` work with no free byte, after a kill too, and for any number of deletions in a row. A deletion gives nothing back to the disk, but the next import can use its pages. An import or an extension that doesn't fit exits with 3, and leaves the reserve for those two.
+A store holds 4 MiB (4,194,304 bytes) of the disk in the file `reserve`. So `recover` and `delete` work with no free byte, after a kill too, and for any number of deletions in a row. A deletion gives nothing back to the disk, but the next import can use its pages. An import, an extension or a save that doesn't fit exits with 3, and leaves the reserve for those two.
 
 The store gives up just what a write to its journal lacks, and takes that back when it next empties the journal. The reserve can't cover:
 
@@ -86,7 +118,9 @@ A crash can tear the journal's end, and damage there looks just the same. `confi
 
 If the settled mark is missing, the next change recovers before it takes any page. If the journal ends in a commit, recovery first saves a new copy of it, since that commit may never have reached the disk. Start reading at src/change.stet, src/entries.stet and src/recovery.stet.
 
-Every command reads all of the bookkeeping, which took 10 ms for 5,000 recordings in the system's cache. An 8 GB recording goes in or out in under 15 MB of memory.
+A change locks the store's folder. A `record`, an export and a `check` let go of that lock, and leave a *mark* that says what they're doing (src/marks.stet). It's a lock on a range of `pages`, so it writes nothing and ends with its process. An older build of reel doesn't heed marks, so don't run one beside this one.
+
+Every command and every save reads all of the bookkeeping, which took 10 ms for 5,000 recordings in the system's cache. An 8 GB recording goes in or out in under 15 MB of memory, by `record` too. A busy store adds 64 MiB to that, and the largest pieces take 140 MB in all.
 
 ## What's proved
 
@@ -97,10 +131,12 @@ Several rest on the store being *safe* (src/safety.stet): no page has two uses o
 - **Recovery never overwrites a recording.** In a safe store, no replay writes to a page of sound, however many changes ago it was recorded. This is also checked before every replay, for all the sound that can be found, in case of files that were misread or tampered with, and that check never refuses a safe store.
 - **Cancellations.** Recovery replays an image exactly when it committed and no newer, committed cancellation names its page. It writes those images oldest first.
 - **A change harms no committed byte.** In a safe store, neither new sound, the filling of a recording's last page nor the zeros after it touch a byte of bookkeeping, or one that playback reads. For the zeros, that assumes that nothing else has cut the file short meanwhile. Trimming the file cuts off no page that the directory uses, even in a store that isn't safe. Apart from `init` and recovery, no other code may write to the volume or shorten it.
-- **A change does what it says to the directory.** The other recordings keep their names, sizes, checksums and pages. An import adds a name that was free, a deletion removes its name, and an extension keeps the pages that the recording had, in order. That the new pages hold the input is only tested.
+- **A change does what it says to the directory.** The other recordings keep their names, sizes, checksums and pages. An import adds a name that was free, a deletion removes its name, and an extension or a save keeps the pages that the recording had, in order. That the new pages hold the input is only tested.
 - **The journal gives that directory.** In a safe store, if a replay gave the old directory and pointer pages before a commit, it gives the new ones after it. Encoding those pages, and following their chains when they're read, are only tested.
 - **Reuse.** New pages of sound are never ones that the last commit uses. A change only gets a store whose journal is settled, and an unsettled commit is saved again before it's replayed. That this keeps a deleted recording's pages safe through a power cut is tested.
-- **A bad pointer page.** No import or extension starts while a recording is known to have one, and none of that recording's sound is played. A store can be safe with such recordings in it, so the proofs above cover deleting them, with each one holding just its first pointer page. Noticing a bad page, and blaming the right recording, are only tested.
+- **A bad pointer page.** No import, extension or save starts while a recording is known to have one, and none of that recording's sound is played. A store can be safe with such recordings in it, so the proofs above cover deleting them, with each one holding just its first pointer page. Noticing a bad page, and blaming the right recording, are only tested.
+- **Saves.** A save is a change, so all that's said here of changes holds for it. The size that's printed after a save is one that it has committed, and a save that has succeeded isn't tried again. That the pieces are the feed, in order, and the first size that's printed, are only tested.
+- **Marks.** A deletion logs nothing until it has looked for a mark of a `record` or a reader of that recording, and found none. `extend` and the start of a `record` look for the first kind. Opening the store to play makes its mark, and a check's mark covers every name. That marks are made and looked for while the store is locked, last as long as they should, and are seen by other processes is only tested.
 - **Syncs.** Sound is synced before its commit is written, and so are the entries before that commit. A commit is synced before it's confirmed, and both are before the change is reported as done. Replayed pages are synced before the journal is emptied, and apart from `init`, only recovery may replace the journal.
 - **The report.** It has a true finding for every entry, and the images that it finds replayed are the ones that recovery writes, in order. Recovery asks for it after its last write, and before it empties the journal. Its wording and its totals, and when a change prints it, are only tested.
 - **A damaged journal.** Whatever its bytes are, it's refused unless it reads as far as the confirmed commit. That number is the length of a file that exists, and never a default. That the file is `confirmed` is only tested, and so is noticing damage by a checksum.
@@ -114,9 +150,11 @@ None of this says that a fair request succeeds. That's tested.
 - After a kill or a power cut, the report's text matches the writes that recovery made, and what became of the last change.
 - Deletions and recoveries succeed on a full disk, with those faults too, and the reserve grows back. Only the journal's writes can spend it, which the compiler checks.
 - A bad or unreadable pointer page costs only its own recording, and the commands that are refused because of it write nothing.
-- Commands that run at once act as if they took turns.
+- Commands that run at once act as if they took turns, and a `record` takes a turn for each save. No page goes to two recordings, and an export plays only its own sound, even if the disk loses a commit that it saw.
+- After a kill, a power cut or a disk error, a recording has what it had before and then an exact beginning of its feed, at least as far as the last printed size.
+- A `record` saves what it has read after a signal, keeps reading while the store is busy, and keeps within its memory. Neither its saves nor a stream of readers starve the other. test/live.sh tries real pipes, signals and kills.
 - In a store whose files are cut short or of different ages, recovery does what its dry run said, and only refuses what `check` calls damaged. It leaves playable whatever was playable. Such a store can still pass for an older state of itself.
 - `init` refuses a folder where it would overwrite someone's data.
 - Damage to sound, bookkeeping, or the journal as far as its last confirmed commit, is reported by a command that reads it. An unreadable end after that commit is taken for a crash. It holds no change that was reported as done, and only recovery's report mentions it.
 
-All of this assumes that a sync which succeeds has saved the bytes, that a torn write harms no bytes outside it, and that a crash leaves a file that's being resized with its old length or its new one. An extension relies on the second, since it fills the recording's last page in place.
+All of this assumes that a sync which succeeds has saved the bytes, that a torn write harms no bytes outside it, and that a crash leaves a file that's being resized with its old length or its new one. An extension or a save relies on the second, since it fills the recording's last page in place.
