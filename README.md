@@ -120,7 +120,7 @@ If the settled mark is missing, the next change recovers before it takes any pag
 
 A change locks the store's folder. A `record`, an export and a `check` let go of that lock, and leave a *mark* that says what they're doing (src/marks.stet). It's a lock on a range of `pages`, so it writes nothing and ends with its process. An older build of reel doesn't heed marks, so don't run one beside this one.
 
-Every command and every save reads all of the bookkeeping, which took 10 ms for 5,000 recordings in the system's cache. An 8 GB recording goes in or out in under 15 MB of memory, by `record` too. A busy store adds 64 MiB to that, and the largest pieces take 140 MB in all.
+Every command and every save reads all of the bookkeeping, which took 10 ms for 5,000 recordings in the system's cache. An 8 GB recording goes in or out in under 15 MB of memory, by `record` too. A busy store adds 64 MiB to that, and the largest pieces take about 140 MB in all.
 
 ## What's proved
 

@@ -380,6 +380,7 @@ fn copy_sound(
     log.cancel_images(extent)
     volume.write_sound(extent, sound)
     recording.add_sound(extent, sound)
+    prove recording.extents.last()?.end == extent.end and (old space).is_free(extent.end - 1)
     source.skip(sound.size)
   }
 }
