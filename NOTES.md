@@ -1,7 +1,7 @@
 # Notes
 
 ## Open questions
-- After SIGINT or SIGTERM, does `record` save its backlog piece by piece, or as one change? Here it goes piece by piece, as at the input's end, unless more than 1,000 pieces are waiting. Those go in as one change, since 64 MiB of small pieces could take hours, and a supervisor would kill it first.
+- May a recording be renamed while a feed is going into it? Here that's refused with exit 1 and "being recorded". Its `record` saves by name, so the rest of the feed would be lost, or go into the next recording of that name, against rule 11.
 
 ## Rules that must always hold
 1. Recovery never writes an old bookkeeping page over a committed recording.
@@ -16,6 +16,8 @@
 10. A full disk never stops a deletion or a recovery, within the limits that README.md gives.
 11. After a kill or a power cut, a recording holds what it had before and then an exact beginning of its feed, at least as far as the last size that `record` printed.
 12. Whatever else runs meanwhile, no page is given to two recordings, and an export never plays another recording's sound.
+13. After a kill or a power cut, a renamed recording has exactly one of its two names, and the new one if the rename was reported as done.
+14. A rename changes no recording's sound, and no other recording's name.
 
 ## Other rules
 - A name is 1 to 255 bytes of UTF-8 with no control characters, line separators or marks that change the direction of text, so that it fits in a directory page and on a line. Names are compared and sorted by their bytes.
@@ -36,13 +38,17 @@
 - If the files read well but don't fit together, as when `pages` is shorter than the journal says or a recording is past that end, `recover`, its dry run and every change exit with 4 and write nothing, even the deletion of a recording with a bad pointer page. So does `check`, once it has said which recordings are good. `list` and `export` still work, so those can be rescued.
 - An older `pages`, or an older `journal` along with its `confirmed`, can pass for an older store, and recovery then makes it one.
 - Other unreadable pages of the journal count as its torn end. They hold nothing that was reported as done, and only recovery's report mentions them.
-- On a full disk, an import, an extension or a save may use the reserve for its journal entries, but never for sound. It has to leave enough to copy the journal, and 256 KiB more for deletions.
+- On a full disk, an import, an extension, a save or a rename may use the reserve for its journal entries, but never for sound. It has to leave enough to copy the journal, and 256 KiB more for deletions.
 - `init` refuses a folder that has a journal, a file called `pages` or `confirmed` that isn't blank, or someone else's file called `reserve`.
 - Creating the empty recording is a change too, and a report calls it `record NAME`. A `record` that resumes recovers first, so the size that it prints is safe.
 - A signal that comes while `record` is waiting to start ends it with 0, and it creates, reads and prints nothing. After the start, no signal but a kill or a hangup ends it before it has saved what it read, however long the store is busy.
+- After SIGINT or SIGTERM, `record` saves its backlog piece by piece, unless more than 1,000 pieces are waiting. Those go in as one change.
 - If reading its feed fails, `record` still saves what it had read, and then exits with 3.
 - Like an import, `record` reads a growing file only as far as the size that it had at the start.
 - If nobody reads the sizes, and their pipe fills up, `record` waits to print, without holding the store. It reads 4 MiB more meanwhile, or a piece if that's larger.
 - A `record` that's behind leaves the store free for about a tenth of the time, so that other commands get their turn. While a save is waiting for the store, each command that only reads starts up to 100 ms late, so that the save gets its turn too.
 - A deletion's `--wait` covers its waits for the store and for readers together. Every deletion waits for a `check`, and a new export can start while a deletion is waiting.
 - If the disk loses a commit that was in doubt while an export or a `check` that saw it is still reading, every change and recovery is refused as busy until that reader ends. Saves and deletions wait for it.
+- A rename only finds out that OLD is live once it has the store, and "no recording" and "already" come before that refusal.
+- A rename waits for no export or `check`. One that's under way goes on with the old name. Deleting the recording by its new name still waits for that export, and deleting another that has taken the old name doesn't.
+- If a recording is renamed while its deletion is waiting for an export, that deletion waits on, and then says "no recording", even if another has taken the name.
