@@ -95,10 +95,10 @@ pub fn delete_recording(take store: Store, name: Name) {
 
   // Nothing is deleted from under a `record` or a reader.
   claim before JournalFile.begin(_, _, _, _) {
-    found_no(marks.live(name)) and found_no(marks.playing(name))
+    found_no(marks.live(name)) and found_no(marks.playing(store.catalog.anchor_of(name)))
   }
 
-  check_deletable(store.volume, name)
+  check_deletable(store.volume, name, store.catalog.anchor_of(name))
   var catalog = copy store.catalog
   image = catalog.remove(name) else fail Refusal.not_found(name)
   var log = JournalFile.begin(store.folder, store.journal, "delete {name}", spared: 0)

@@ -2,13 +2,14 @@
 import cli
 import io
 import ./backlog { PieceSize }
-import ./bookkeeping { Name }
+import ./bookkeeping { Name, root_page }
 import ./change
 import ./damage { Damage, is_bad_sector }
 import ./journal { Journal }
 import ./journal_file { CommitInDoubt, JournalFile }
 import ./live
 import ./marks
+import ./pages { Page }
 import ./playback
 import ./recovery
 import ./report
@@ -91,6 +92,17 @@ fn open_to_change(folder: Path, wait: Duration, deleting: Str? = none) -> Store 
   Store.open_to_change(folder, wait, print_recovery, deleting: deleting)
 }
 
+// It takes the store once to learn the recording's anchor, and then waits for readers without it.
+fn delete(folder: Path, wait: Duration, name: Name) {
+  var anchor: Page = root_page  // Only a check's mark covers this one.
+  store.retry_while_busy(wait, left => {
+    store.look_ahead(folder, volume => store.check_deletable(volume, name, anchor))
+    opened = open_to_change(folder, left, deleting: name)
+    anchor = opened.catalog.anchor_of(name)
+    change.delete_recording(opened, name)
+  })
+}
+
 fn list(take opened: Store) {
   is_any_live = opened.volume.has_mark(marks.live(none))
   var lines = ""
@@ -142,10 +154,7 @@ fn run(options: Options) {
       plan = live.Plan { folder, name, piece_size: record.piece_size, may_resume: record.resume }
       live.record(plan, options.wait, edit source, print_recovery)
     }
-    :delete(name) => store.retry_while_busy(options.wait, left => {
-      store.look_ahead(folder, volume => store.check_deletable(volume, name))
-      change.delete_recording(open_to_change(folder, left, deleting: name), name)
-    })
+    :delete(name) => delete(folder, options.wait, name)
     :export(name) => {
       opened = Store.open_to_play(folder, options.wait, name)
       recording = opened.catalog.find(name) else fail Refusal.not_found(name)

@@ -998,6 +998,26 @@ test "a deletion waits for its recording's export as long as it's told, and hold
   })
 }
 
+test "an export holds up no deletion of an empty recording, and a check does" with scenarios {
+  (line, outcome) =
+    each(("s export a", CommandResult {}), ("s check", failure(1, "the store is busy")))
+  with_store(() => {
+    import_three()
+    _ = run_command("s import empty -")
+    _ = while_playing(line, () => { expect run_command("s --wait 1s delete empty") == outcome })
+  })
+}
+
+test "an export still holds up the deletion of a recording that has grown since" with scenarios {
+  with_store(() => {
+    import_three()
+    _ = while_playing("s export a", () => {
+      expect run_command("s extend a -", input: sound("a", 2 * page_size)) == CommandResult {}
+      expect run_command("s --wait 1s delete a") == failure(1, "the store is busy")
+    })
+  })
+}
+
 test "wherever an export is, it never plays the sound that takes its pages" with scenarios {
   run_as_written()
   operation = each(1..=30)

@@ -5,6 +5,7 @@
 // Apart from `waiting_save`, marks are only made while the store is locked. So a change that has
 // the store, and finds no mark, knows that none will appear before it ends.
 import sha256
+import ./pages { Page }
 
 // Each kind of mark has a region of this many offsets.
 const region_size = 1 << 60
@@ -14,10 +15,20 @@ pub type Mark { pub readonly start: Int, pub readonly count: Int }
   where 0 <= start <= 1 << 62, 0 < count <= region_size
 
 // A feed is going into this recording, or with no name into any.
-pub fn live(name: Str?) -> Mark { for_name(3, name) }
+//
+// Two names share an offset by a chance of one in 2^60. Then each is held up by the other's marks,
+// which harms neither.
+pub fn live(name: Str?) -> Mark {
+  start = 3 * region_size
+  one = name else return Mark { start, count: region_size }
+  Mark { start: start + Int(sha256.sha256(one).load_be64(0) >> 4), count: 1 }
+}
 
-// The sound of this recording, or with no name of all of them, is being read.
-pub fn playing(name: Str?) -> Mark { for_name(1, name) }
+// The sound of the recording with this anchor, or with none of all of them, is being read.
+pub fn playing(anchor: Page?) -> Mark {
+  page = anchor else return Mark { start: region_size, count: region_size }
+  Mark { start: region_size + page, count: 1 }
+}
 
 // A reader is relying on the commit with this number, which may not have reached the disk.
 pub fn relying_on(number: Size) -> Mark { Mark { start: 2 * region_size + number, count: 1 } }
@@ -30,24 +41,28 @@ pub fn relying_from(number: Size) -> Mark {
 // A save is waiting for the store.
 pub fn waiting_save() -> Mark { Mark { start: 4 * region_size, count: 1 } }
 
-// Two names share an offset by a chance of one in 2^60. Then each is held up by the other's marks,
-// which harms neither.
-fn for_name(region: Int, name: Str?) -> Mark {
-  start = region * region_size
-  one = name else return Mark { start, count: region_size }
-  Mark { start: start + Int(sha256.sha256(one).load_be64(0) >> 4), count: 1 }
-}
-
 spec fn meet(a: Mark, b: Mark) -> Bool {
   a.start < b.start + b.count and b.start < a.start + a.count
 }
 
-pub proof fn marks_meet_as_they_should(name: Str, other: Str?, number: Size, from: Size) {
+pub proof fn marks_meet_as_they_should(
+  name: Str,
+  anchor: Page,
+  other_name: Str?,
+  other_anchor: Page?,
+  number: Size,
+  from: Size,
+) {
   // A check is in the way of every deletion, and a list notices every feed.
-  claim meet(playing(name), playing(none)) and meet(live(name), live(none))
+  claim meet(playing(anchor), playing(none)) and meet(live(name), live(none))
+  claim if other_anchor is some(other) {
+    meet(playing(anchor), playing(other)) == (anchor == other)
+  }
+
   claim meet(relying_on(number), relying_from(from)) == (number >= from)
 
   // No kind is taken for another, so a reader never makes a recording look live.
-  claim not meet(live(name), playing(other))
-  claim not meet(relying_from(from), playing(other)) and not meet(relying_from(from), live(other))
+  claim not meet(live(name), playing(other_anchor))
+  claim not meet(relying_from(from), playing(other_anchor))
+  claim not meet(relying_from(from), live(other_name))
 }

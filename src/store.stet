@@ -2,7 +2,7 @@
 // journal were replayed, and it can be read without doing that.
 import io
 import tasks
-import ./bookkeeping { Contents }
+import ./bookkeeping { Contents, root_page }
 import ./catalog { Catalog }
 import ./entries
 import ./journal { Journal }
@@ -87,10 +87,14 @@ pub fn Store.open_to_read(folder: Path, wait: Duration) -> Store {
 // meanwhile. That's safe because none touches a committed byte of sound until its recording has
 // been deleted, and the mark keeps that from happening.
 pub fn Store.open_to_play(folder: Path, wait: Duration, name: Str?) -> Store {
-  claim if succeeds { Volume.mark(_, marks.playing(name)) returned _ }
+  claim if succeeds and name is none { Volume.mark(_, marks.playing(none)) returned _ }
+  claim if succeeds and name is some(one) and result.catalog.anchor_of(one) != root_page {
+    Volume.mark(_, marks.playing(result.catalog.anchor_of(one))) returned _
+  }
 
   var store = Store.open_to_read(folder, wait)
-  store.volume.mark(marks.playing(name))
+  anchor = name.map(one => store.catalog.anchor_of(one))
+  if anchor != root_page { store.volume.mark(marks.playing(anchor)) }
   if store.journal.has_doubtful_commit() {
     store.volume.mark(marks.relying_on(store.journal.number_at(store.journal.entries.size - 1)))
   }
@@ -104,9 +108,9 @@ pub fn check_not_live(volume: Volume, name: Str) {
 }
 
 // Fails if a mark is in the way of deleting this recording.
-pub fn check_deletable(volume: Volume, name: Str) {
+pub fn check_deletable(volume: Volume, name: Str, anchor: Page) {
   check_not_live(volume, name)
-  if volume.has_mark(marks.playing(name)) { fail Refusal.busy }
+  if volume.has_mark(marks.playing(anchor)) { fail Refusal.busy }
 }
 
 // Looks at the marks without locking the store, so that a change which they rule out neither waits
