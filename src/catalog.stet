@@ -1,7 +1,7 @@
 // All of a store's bookkeeping, in memory. A method that changes it returns the images of just the
 // pages that have changed, for the journal.
 import io
-import ./bookkeeping { Contents, DirectoryPage, Image, Listing, listings_per_page, root_page }
+import ./bookkeeping { Contents, DirectoryPage, Image, Listing, Name, listings_per_page, root_page }
 import ./damage { Damage, is_bad_sector }
 import ./pages { Extent, Page, page_size }
 import ./recording { Recording }
@@ -41,6 +41,18 @@ pub spec fn Catalog.has_name(self, name: Str) -> Bool {
 pub spec fn Catalog.has_extension_of(self, earlier: Recording) -> Bool {
   any shelf in @shelves {
     any each in shelf.recordings { each.extends(earlier) }
+  }
+}
+
+// Whether this is `earlier`, with nothing changed but that one recording's name, which was free.
+pub spec fn Catalog.is_renaming_of(self, earlier: Catalog, from: Name, to: Name) -> Bool {
+  earlier.has_name(from) and not earlier.has_name(to) and every each: Recording {
+    @has(each)
+      == if each.name == to {
+        earlier.has(Recording { ..each, name: from })
+      } else {
+        each.name != from and earlier.has(each)
+      }
   }
 }
 
@@ -400,6 +412,25 @@ pub fn Catalog.remove(edit self, name: Str) -> Image? {
 
   _ = @shelves.remove(at)
   @image_of(at - 1)
+}
+
+// Returns none if there's no such recording. It keeps its slot, so only one page changes.
+pub fn Catalog.rename(edit self, from: Name, to: Name) -> Image? {
+  proved require not @has_name(from) or not @has_name(to)
+  claim (result is not none) == (old self).has_name(from)
+  claim if result is not none { @is_renaming_of(old self, from, to) }
+  claim if (old self).is_tidy() { @is_tidy() }
+  claim if (old self).is_tidy() and result is some(image) { @comes_from(old self, [image]) }
+  claim every page: Int {
+    @holds_sound(page) == (old self).holds_sound(page)
+      and @holds_bookkeeping(page) == (old self).holds_bookkeeping(page)
+  }
+
+  claim if result is some(image) { @holds_bookkeeping(image.page) }
+
+  (at, slot) = try @place_of(from)
+  @shelves[at].recordings[slot].name = to
+  @image_of(at)
 }
 
 fn Catalog.image_of(self, at: Int) -> Image {

@@ -27,7 +27,7 @@ pub fn import_recording(take store: Store, name: Name, edit source: io.Reader) {
   proved require store.catalog.is_complete()
   claim if succeeds { commit returned _ }
   claim if store.catalog.has_name(name) { commit never called }
-  claim before commit(_, _, changed, catalog, _, _) { changed == name and catalog.has_name(name) }
+  claim before commit(_, _, changed, catalog, _, _) { changed == [name] and catalog.has_name(name) }
 
   create(store, "import {name}", name, edit source)
 }
@@ -37,7 +37,7 @@ pub fn extend_recording(take store: Store, name: Name, edit source: io.Reader) {
   claim if succeeds { commit returned _ }
   claim before JournalFile.begin(_, _, _, _) { found_no(marks.live(name)) }
   claim before commit(_, _, changed, catalog, _, _) {
-    changed == name and is_extended(store.catalog, catalog, name)
+    changed == [name] and is_extended(store.catalog, catalog, name)
   }
 
   check_not_live(store.volume, name)
@@ -58,7 +58,7 @@ pub fn save_piece(take store: Store, name: Name, sound: [u8]) -> Size {
   proved require store.catalog.is_complete()
   claim if succeeds { has_committed(name, result) }
   claim before commit(_, _, changed, catalog, _, _) {
-    changed == name and is_extended(store.catalog, catalog, name)
+    changed == [name] and is_extended(store.catalog, catalog, name)
   }
 
   var piece = Piece { rest: sound }
@@ -69,7 +69,7 @@ fn create(store: Store, description: Str, name: Name, edit source: any Source) {
   proved require store.catalog.is_complete()
   claim if succeeds { commit returned _ }
   claim if store.catalog.has_name(name) { commit never called }
-  claim before commit(_, _, changed, catalog, _, _) { changed == name and catalog.has_name(name) }
+  claim before commit(_, _, changed, catalog, _, _) { changed == [name] and catalog.has_name(name) }
 
   if store.catalog.find(name) is not none { fail Refusal.name_taken(name) }
   _ = record(store, description, Recording { name }, edit source)
@@ -79,7 +79,7 @@ fn extend(store: Store, description: Str, name: Name, edit source: any Source) -
   proved require store.catalog.is_complete()
   claim if succeeds { has_committed(name, result) }
   claim before commit(_, _, changed, catalog, _, _) {
-    changed == name and is_extended(store.catalog, catalog, name)
+    changed == [name] and is_extended(store.catalog, catalog, name)
   }
 
   recording = store.catalog.find(name) else fail Refusal.not_found(name)
@@ -90,7 +90,7 @@ fn extend(store: Store, description: Str, name: Name, edit source: any Source) -
 pub fn delete_recording(take store: Store, name: Name) {
   claim if succeeds { commit returned _ }
   claim before commit(_, _, changed, catalog, _, _) {
-    changed == name and not catalog.has_name(name)
+    changed == [name] and not catalog.has_name(name)
   }
 
   // Nothing is deleted from under a `record` or a reader.
@@ -102,7 +102,30 @@ pub fn delete_recording(take store: Store, name: Name) {
   var catalog = copy store.catalog
   image = catalog.remove(name) else fail Refusal.not_found(name)
   var log = JournalFile.begin(store.folder, store.journal, "delete {name}", spared: 0)
-  commit(store, edit log, name, catalog, [image], store.journal.page_count())
+  commit(store, edit log, [name], catalog, [image], store.journal.page_count())
+}
+
+// Readers needn't be waited for, since their marks don't go by name.
+pub fn rename_recording(take store: Store, from: Name, to: Name) {
+  proved require store.catalog.is_complete()
+  claim if succeeds { commit returned _ }
+  claim before commit(_, _, changed, catalog, _, _) {
+    changed == [from, to] and catalog.is_renaming_of(store.catalog, from, to)
+  }
+
+  // A `record` saves by name, so its recording has to keep that name.
+  claim before JournalFile.begin(_, _, _, _) { found_no(marks.live(from)) }
+  claim Volume.read_sound never called and Volume.write never called
+
+  if store.catalog.find(from) is not none and store.catalog.find(to) is not none {
+    fail Refusal.name_taken(to)
+  }
+
+  var catalog = copy store.catalog
+  image = catalog.rename(from, to) else fail Refusal.not_found(from)
+  check_not_live(store.volume, from)
+  var log = JournalFile.begin(store.folder, store.journal, "rename {from} to {to}")
+  commit(store, edit log, [from, to], catalog, [image], store.journal.page_count())
 }
 
 // Whether the sound that the recording had stays where it was, at its start.
@@ -124,11 +147,11 @@ spec fn has_committed(name: Str, size: Int) -> Bool {
 }
 
 // Every change ends here, so one that's added later has to prove the same. It's a change to the
-// recording called `_name`, and `_catalog` is what the store should hold afterward.
+// recordings with `_names`, and `_catalog` is what the store should hold afterward.
 fn commit(
   _store: Store,
   edit log: JournalFile,
-  _name: Str,
+  _names: [Name],
   _catalog: Catalog,
   images: [Image],
   page_count: Page,
@@ -137,12 +160,12 @@ fn commit(
 
   // The other recordings keep their names, sizes, checksums and pages.
   proved require every other: Recording {
-    if other.name != _name { _catalog.has(other) == _store.catalog.has(other) }
+    if not _names.has(other.name) { _catalog.has(other) == _store.catalog.has(other) }
   }
 
   // Only damage loses a recording, and never a change.
   proved require every changed: Recording {
-    if changed.name == _name and _catalog.has(changed) { not changed.is_lost }
+    if _names.has(changed.name) and _catalog.has(changed) { not changed.is_lost }
   }
 
   // No page has two uses, or is past the end of the store.
@@ -288,7 +311,7 @@ fn record(
     }
   }
 
-  commit(store, edit log, recording.name, catalog, images, space.page_count)
+  commit(store, edit log, [recording.name], catalog, images, space.page_count)
   recording.size
 }
 

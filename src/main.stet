@@ -65,6 +65,7 @@ type Command =
   | import(name: Name, file: cli.FileOrDash)  // add a recording (- is standard input)
   | extend(name: Name, file: cli.FileOrDash)  // add sound to the end of a recording
   | record(name: Name, file: cli.FileOrDash, Record)  // save a live feed as it comes
+  | rename(old: Name, new: Name)  // give a recording a name that's free
   | delete(name: Name)  // remove a recording, and free its pages
   | export(name: Name)  // write a recording to standard output
   | list  // print each recording's size in bytes and its name
@@ -154,6 +155,7 @@ fn run(options: Options) {
       plan = live.Plan { folder, name, piece_size: record.piece_size, may_resume: record.resume }
       live.record(plan, options.wait, edit source, print_recovery)
     }
+    :rename(from, to) => change.rename_recording(open_to_change(folder, options.wait), from, to)
     :delete(name) => delete(folder, options.wait, name)
     :export(name) => {
       opened = Store.open_to_play(folder, options.wait, name)
