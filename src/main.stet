@@ -99,7 +99,11 @@ fn delete(folder: Path, wait: Duration, name: Name) {
   store.retry_while_busy(wait, left => {
     store.look_ahead(folder, volume => store.check_deletable(volume, name, anchor))
     opened = open_to_change(folder, left, deleting: name)
-    anchor = opened.catalog.anchor_of(name)
+
+    // The one that it waited for may have been renamed, and its name given to another.
+    found = opened.catalog.anchor_of(name)
+    if anchor != root_page and found != anchor { fail Refusal.not_found(name) }
+    anchor = found
     change.delete_recording(opened, name)
   })
 }

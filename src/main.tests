@@ -1095,6 +1095,21 @@ test "a deletion waits for its recording's export as long as it's told, and hold
   })
 }
 
+test "a waiting deletion spares the recording that has taken its name" with scenarios {
+  with_store(() => {
+    _ = run_command("s import show -", input: "monday")
+    _ = while_playing("s export show", () => {
+      _ = start_command("s --wait 1m delete show")
+      wait(1s)
+      expect run_command("s --wait 0s rename show filed") == CommandResult {}
+      expect run_command("s --wait 0s import show -", input: "tuesday") == CommandResult {}
+    })
+
+    wait(1s)
+    expect_recordings(Map.of_pairs([("filed", "monday"), ("show", "tuesday")]), [])
+  })
+}
+
 test "an export holds up no deletion of an empty recording, and a check does" with scenarios {
   (line, outcome) =
     each(("s export a", CommandResult {}), ("s check", failure(1, "the store is busy")))
