@@ -30,6 +30,7 @@ type Action =
   | import(Title, Length)
   | extend(Title, Length)
   | save(Title, Length)
+  | rename(from: Title, to: Title)
   | delete(Title)
   | recover
 
@@ -58,6 +59,11 @@ fn after(take model: Model, action: Action, step: Int) -> Model? {
       edit sound = model.get(title.name) else return none
       sound.append(sound_for(step, length))
     }
+    :rename(from, to) => {
+      if model.has(to.name) { return none }
+      sound = try model.swap_remove(from.name)
+      model[to.name] = sound
+    }
     :delete(title) => _ = try model.swap_remove(title.name)
     :recover => {}
   }
@@ -82,6 +88,7 @@ fn perform(action: Action, step: Int) {
       }
     }
     :save(title, length) => _ = save_piece(open_store(), title.name, sound_for(step, length))
+    :rename(from, to) => rename_recording(open_store(), from.name, to.name)
     :delete(title) => delete_recording(open_store(), title.name)
     :recover => store.recover("s", 0s, _ => {})
   }
@@ -225,7 +232,7 @@ fn run_history(
   for step, (action, fault) in history {
     room = rooms.get(step) else Room.plenty
     Disk.free_bytes = room.free_bytes
-    may_not_fit = room is not :plenty and action is :import(_, _) | :extend(_, _) | :save(_, _)
+    may_not_fit = room is not :plenty and action is not (:delete(_) | :recover)
 
     wanted = after(seen, action, step)
     match attempt(action, step, fault, head_start) {
@@ -252,6 +259,7 @@ fn run_history(
 }
 
 test "without faults, the store is a Map" (actions: List<Action>) {
+  set_time_limit(120s)
   run_history(actions.map(action => (action, Fault.no_fault)))
 }
 
@@ -345,6 +353,18 @@ test "an import, an extension or a save never takes the last of the reserve, eve
   expect attempt(:delete(:a), 4, :no_fault) is :done
 }
 
+test "a rename works on a full disk, but leaves enough of the reserve for a deletion" {
+  run_as_written()
+  run_history([(:import(:a, :long), :no_fault), (:import(:b, :long), :no_fault)])
+  (left, outcome) = each((reserve.full_size, Outcome.done), (reserve.deletion_room, Outcome.failed))
+  Fs.files["s/reserve"].truncate(left)
+  Disk.free_bytes = 0
+  expect attempt(:rename(:a, :c), 2, :no_fault) == outcome
+
+  Disk.free_bytes = 0
+  expect attempt(:delete(:b), 3, :no_fault) is :done
+}
+
 // Histories that add and drop a directory or a pointer page, and then record over the freed pages.
 // `shapes` has the numbers of directory pages and of pointer pages after each action.
 data Story { start: Start, actions: List<Action>, shapes: List<(Size, Size)>, head_start: Size = 0 }
@@ -392,6 +412,39 @@ test "a fault at any write of a story leaves each change whole" {
   var history = story.actions.map(action => (action, Fault.no_fault))
   history.insert(step, (story.actions[step], fault))
   run_history(history, story.start, story.head_start)
+}
+
+// Here `a` is on a later directory page. A power cut follows, and its old name is used again.
+test "a fault at any write of a rename leaves the recording with just one of its names" {
+  run_as_written()
+  set_time_limit(120s)
+  delay = each(0..16)
+  fault = each<Fault>(:disk_error(delay), :kill(delay), :power_cut(delay, u8(each(0, 1, 2))))
+  history: List<(Action, Fault)> = [
+    (:rename(:a, :b), fault),
+    (:recover, :power_cut(0, 0)),
+    (:import(:a, :long), :no_fault),
+  ]
+
+  run_history(history, :lone_listing)
+}
+
+test "a long recording is renamed by the same few calls as a jingle, and no page is written" {
+  run_as_written()
+  store.create("s", 0s)
+  perform(:import(:a, :short), 0)
+  perform(:import(:b, :chunks), 1)
+  costs = [Action.rename(:a, :c), :rename(:b, :a)].map(action => {
+    store.recover("s", 0s, _ => {})
+    (volume, reads, changes) =
+      (copy Fs.files["s/pages"], Disk.read_at.calls.size, Disk.changes_tried)
+    perform(action, 2)
+    expect Fs.files["s/pages"] == volume
+    (Disk.read_at.calls.size - reads, Disk.changes_tried - changes)
+  })
+
+  // So the faults in the test above reach its last write.
+  expect costs[0] == costs[1] and costs[0].1 < 16
 }
 
 // The import may overwrite the deleted recording's pages, and then lose its own commit. The

@@ -396,7 +396,16 @@ test "damaged sound is reported, and the other recordings are still good" with s
 }
 
 test "a damaged cancellation stops every command, and nothing is written" with scenarios {
-  command = each("list", "check", "export b", "recover", "import c -", "extend b -", "delete b")
+  command = each(
+    "list",
+    "check",
+    "export b",
+    "recover",
+    "import c -",
+    "extend b -",
+    "delete b",
+    "rename b c",
+  )
   with_store(() => {
     _ = run_command("s import a -", input: "jingle")
     _ = run_command("s delete a")
@@ -411,7 +420,16 @@ test "a damaged cancellation stops every command, and nothing is written" with s
 }
 
 test "damage across the last commit and its mark isn't taken for a crash" with scenarios {
-  command = each("list", "check", "export a", "recover", "import c -", "extend a -", "delete a")
+  command = each(
+    "list",
+    "check",
+    "export a",
+    "recover",
+    "import c -",
+    "extend a -",
+    "delete a",
+    "rename a c",
+  )
   with_store(() => {
     _ = run_command("s import a -", input: "jingle")
     _ = run_command("s import b -", input: "news")
@@ -490,7 +508,16 @@ test "losing confirmed doesn't make a damaged commit pass for a crash" with scen
 }
 
 test "a damaged directory page stops every command" with scenarios {
-  command = each("list", "check", "export a", "recover", "import b -", "extend a -", "delete a")
+  command = each(
+    "list",
+    "check",
+    "export a",
+    "recover",
+    "import b -",
+    "extend a -",
+    "delete a",
+    "rename a c",
+  )
   with_store(() => {
     _ = run_command("s import a -", input: "jingle")
     _ = run_command("s recover")
@@ -638,7 +665,7 @@ test "check and a dry run notice a lost end that holds no sound" with scenarios 
 
 // A backup gets these files if it copies the journal before an import, and the pages after it.
 test "sound that's past the end of an older journal isn't cut off" with scenarios {
-  command = each("recover", "import b -", "extend a -", "delete a", "delete missing")
+  command = each("recover", "import b -", "extend a -", "delete a", "delete missing", "rename a b")
   with_store(() => {
     older = read_file_bytes("s/journal") else panic("the store exists")
     _ = run_command("s import a -", input: "jingle")
@@ -659,6 +686,7 @@ table Step | arguments: Str {
   extend_a | "s extend a in"
   delete_a | "s delete a"
   delete_b | "s delete b"
+  rename_a | "s rename a b"
   recover  | "s recover"
 }
 
@@ -845,6 +873,8 @@ test "whichever pointer pages are bad, only their recordings are lost, and each 
         "extend {name} -",
         "extend d -",
         "delete d",
+        "rename {name} e",
+        "rename d e",
       ] {
         expect lost[done..].map(each => bad_pointers(each)).has(run_command("s {line}"))
       }
@@ -879,6 +909,7 @@ fn prepare_gap() {
 table Writer | arguments: Str {
   import     | "s import new in"
   extend     | "s extend kept in"
+  rename     | "s rename kept new"
   delete     | "s delete kept"
   recover    | "s recover"
 }
@@ -1144,6 +1175,24 @@ test "wherever an export is, it never plays the sound that takes its pages" with
     if operation == 30 { expect deleted is none }  // So no operation was left out.
     expect exported == CommandResult { stdout: "this is a\n" }
       or (deleted == CommandResult {} and exported == failure(1, "there's no recording called a"))
+  })
+}
+
+test "that goes for one that's renamed and then deleted too" with scenarios {
+  run_as_written()
+  operation = each(1..=30)
+  with_store(() => {
+    import_three()
+    (exported, renamed) = with_pause("s export a", operation, () => {
+      renamed = run_command("s --wait 1s rename a d")
+      _ = run_command("s --wait 1s delete d")
+      _ = run_command("s --wait 1s import e -", input: "this is e\n")
+      renamed
+    })
+
+    if operation == 30 { expect renamed is none }
+    expect exported == CommandResult { stdout: "this is a\n" }
+      or (renamed == CommandResult {} and exported == failure(1, "there's no recording called a"))
   })
 }
 

@@ -57,3 +57,15 @@ for delay in $(seq 0.001 0.001 0.040); do
 done
 
 "$PROGRAM" store export interview | cmp - interview
+
+# A rename that's killed leaves one of the two names, and the new one if it was confirmed.
+name=interview
+for delay in $(seq 0.0005 0.0005 0.020); do
+  code=0
+  timeout -s KILL "$delay" "$PROGRAM" store rename "$name" "take$delay" 2> /dev/null || code=$?
+  [ "$code" = 0 ] || [ "$code" = 137 ]
+  found=$("$PROGRAM" store list | cut -f 2)
+  [ "$found" = "take$delay" ] || [ "$code $found" = "137 $name" ]
+  name=$found
+  "$PROGRAM" store export "$name" | cmp - interview
+done

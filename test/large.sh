@@ -20,6 +20,12 @@ echo encore | tee -a concert | "$PROGRAM" store extend concert -
 [ "$(sed -n '/^import concert/,/^extend/p' report | grep -c 'replayed pointer page')" = 2 ]
 "$PROGRAM" store export concert | cmp - concert
 
+# A rename leaves the file of pages just as it was.
+cksum < store/pages > before
+"$PROGRAM" store rename concert gala
+cksum < store/pages | cmp - before
+"$PROGRAM" store export gala | cmp - concert
+
 writers=""
 for writer in a b c d; do
   for _ in $(seq 25); do echo "$writer" | "$PROGRAM" store --wait 10m extend take2 -; done &

@@ -57,7 +57,11 @@ dd bs=1 count=1 <&4 > played 2> /dev/null
 echo jingle | reel --wait 0s import jingle -
 reel --wait 0s delete jingle
 reel --wait 200ms delete show 2>&1 | grep -q busy
-"$PROGRAM" store delete show 4<&- &
+
+# Nor does it hold up a rename, and the deletion has to wait by any name.
+reel --wait 0s rename show filed
+reel --wait 200ms delete filed 2>&1 | grep -q busy
+"$PROGRAM" store delete filed 4<&- &
 deleter=$!
 cat played - <&4 | cksum | cmp - expected
 wait $player
@@ -66,6 +70,7 @@ wait $deleter
 # While a copy has the store, the feed keeps flowing for the largest piece and 64 MiB more.
 start_recorder show - --every $((64 * mib))
 await_size 0
+reel rename show filed 2>&1 | grep -q 'being recorded'
 exec 5< store
 flock -s 5
 timeout 60 head -c $((128 * mib)) concert >&3
