@@ -33,17 +33,18 @@ The interview's sound took the jingle's pointer page, so the last command prints
 | `import NAME FILE` | Adds a recording. A FILE of `-` is standard input |
 | `extend NAME FILE` | Adds sound to the end of a recording |
 | `record NAME FILE [--every BYTES] [--resume]` | Adds a live feed, and saves it as it comes |
+| `rename OLD NEW` | Gives a recording a name that's free, without reading or writing its sound |
 | `delete NAME` | Removes a recording, and frees its pages |
 | `export NAME` | Writes a recording to standard output |
 | `list` | Prints each recording's size in bytes and its name, and `live` if it's being recorded |
 | `check` | Reads everything, and says which recordings are damaged, or have a sector that the disk can't read |
 | `recover [--dry-run]` | Replays the journal, and reports what was replayed and skipped |
 
-After a kill, the next import, extend, record or delete recovers by itself, and prints that report on standard error. test/kill.sh shows a real kill.
+After a kill, the next import, extend, record, rename or delete recovers by itself, and prints that report on standard error. test/kill.sh shows a real kill.
 
 An import or an extension has the store to itself until its input ends, so don't pipe an export of the same store into one. Other commands wait for 30 seconds, or as long as `--wait` says, and are then refused as busy.
 
-`export` and `check` only have the store while they read its bookkeeping. An export writes what the recording held at that moment, and changes go on meanwhile. Only deletions wait: for an export of that recording, and for any `check`. A deletion that's waiting holds up nobody.
+`export` and `check` only have the store while they read its bookkeeping. An export writes what the recording held at that moment, and changes go on meanwhile. Only deletions wait: for an export of that recording, even if it has been renamed since, and for any `check`. A deletion that's waiting holds up nobody.
 
 An import takes whatever arrives before its input ends. It can't tell that a pipe's writer died, and it reads a growing file only as far as the size that it had when the command started.
 
@@ -59,7 +60,9 @@ This creates `breakfast` and prints `0`. Each time that another 176,400 bytes ha
 
 At the input's end, or on SIGINT or SIGTERM, it saves the rest of what it has read, and exits with 0. If reading or a save fails, it exits with the usual code, and the earlier saves stay. If only printing fails, it goes on.
 
-Between saves every other command works, including other `record`s. But deleting, extending or recording `breakfast` is refused until this one ends.
+Between saves every other command works, including other `record`s. But deleting, extending, renaming or recording `breakfast` is refused until this one ends. Then it can be filed, which frees its name for the next show:
+
+    ./reel shows rename breakfast "breakfast 2027-01-08"
 
 `--wait` only limits its start. After that it waits for a busy store as long as it takes, even after a signal. It keeps reading meanwhile, until it has 64 MiB beyond the piece that's waiting, and only then does the feed stall.
 
@@ -82,7 +85,7 @@ The copy has each live recording as far as a save, as an ordinary one. Saves wai
 
 ### If the disk is full
 
-A store holds 4 MiB (4,194,304 bytes) of the disk in the file `reserve`. So `recover` and `delete` work with no free byte, after a kill too, and for any number of deletions in a row. A deletion gives nothing back to the disk, but the next import can use its pages. An import, an extension or a save that doesn't fit exits with 3, and leaves the reserve for those two.
+A store holds 4 MiB (4,194,304 bytes) of the disk in the file `reserve`. So `recover` and `delete` work with no free byte, after a kill too, and for any number of deletions in a row. A deletion gives nothing back to the disk, but the next import can use its pages. An import, an extension, a save or a rename that doesn't fit exits with 3, and leaves the reserve for those two.
 
 The store gives up just what a write to its journal lacks, and takes that back when it next empties the journal. The reserve can't cover:
 
@@ -118,7 +121,7 @@ A crash can tear the journal's end, and damage there looks just the same. `confi
 
 If the settled mark is missing, the next change recovers before it takes any page. If the journal ends in a commit, recovery first saves a new copy of it, since that commit may never have reached the disk. Start reading at src/change.stet, src/entries.stet and src/recovery.stet.
 
-A change locks the store's folder. A `record`, an export and a `check` let go of that lock, and leave a *mark* that says what they're doing (src/marks.stet). It's a lock on a range of `pages`, so it writes nothing and ends with its process. An older build of reel doesn't heed marks, so don't run one beside this one.
+A change locks the store's folder. A `record`, an export and a `check` let go of that lock, and leave a *mark* that says what they're doing (src/marks.stet). It's a lock on a range of `pages`, so it writes nothing and ends with its process. An export's mark goes by the recording's first pointer page, which a rename doesn't change. An older build of reel doesn't heed the same marks, so don't run one beside this one.
 
 Every command and every save reads all of the bookkeeping, which took 10 ms for 5,000 recordings in the system's cache. An 8 GB recording goes in or out in under 15 MB of memory, by `record` too. A busy store adds 64 MiB to that, and the largest pieces take about 140 MB in all.
 
@@ -131,12 +134,12 @@ Several rest on the store being *safe* (src/safety.stet): no page has two uses o
 - **Recovery never overwrites a recording.** In a safe store, no replay writes to a page of sound, however many changes ago it was recorded. This is also checked before every replay, for all the sound that can be found, in case of files that were misread or tampered with, and that check never refuses a safe store.
 - **Cancellations.** Recovery replays an image exactly when it committed and no newer, committed cancellation names its page. It writes those images oldest first.
 - **A change harms no committed byte.** In a safe store, neither new sound, the filling of a recording's last page nor the zeros after it touch a byte of bookkeeping, or one that playback reads. For the zeros, that assumes that nothing else has cut the file short meanwhile. Trimming the file cuts off no page that the directory uses, even in a store that isn't safe. Apart from `init` and recovery, no other code may write to the volume or shorten it.
-- **A change does what it says to the directory.** The other recordings keep their names, sizes, checksums and pages. An import adds a name that was free, a deletion removes its name, and an extension or a save keeps the pages that the recording had, in order. That the new pages hold the input is only tested.
+- **A change does what it says to the directory.** The other recordings keep their names, sizes, checksums and pages. An import adds a name that was free, a deletion removes its name, and an extension or a save keeps the pages that the recording had, in order. A rename gives a recording a name that was free, frees its old one, and keeps its size, checksum and pages. Past any recovery that comes first, it reads no sound and writes nothing to the volume. That the new pages hold the input is only tested.
 - **The journal gives that directory.** In a safe store, if a replay gave the old directory and pointer pages before a commit, it gives the new ones after it. Encoding those pages, and following their chains when they're read, are only tested.
 - **Reuse.** New pages of sound are never ones that the last commit uses. A change only gets a store whose journal is settled, and an unsettled commit is saved again before it's replayed. That this keeps a deleted recording's pages safe through a power cut is tested.
-- **A bad pointer page.** No import, extension or save starts while a recording is known to have one, and none of that recording's sound is played. A store can be safe with such recordings in it, so the proofs above cover deleting them, with each one holding just its first pointer page. Noticing a bad page, and blaming the right recording, are only tested.
+- **A bad pointer page.** No import, extension, save or rename starts while a recording is known to have one, and none of that recording's sound is played. A store can be safe with such recordings in it, so the proofs above cover deleting them, with each one holding just its first pointer page. Noticing a bad page, and blaming the right recording, are only tested.
 - **Saves.** A save is a change, so all that's said here of changes holds for it. The size that's printed after a save is one that it has committed, and a save that has succeeded isn't tried again. That the pieces are the feed, in order, and the first size that's printed, are only tested.
-- **Marks.** A deletion logs nothing until it has looked for a mark of a `record` or a reader of that recording, and found none. `extend` and the start of a `record` look for the first kind. Opening the store to play makes its mark, and a check's mark covers every name. That marks are made and looked for while the store is locked, last as long as they should, and are seen by other processes is only tested.
+- **Marks.** A deletion logs nothing until it has looked for a mark of a `record` or a reader of that recording, and found none. `extend`, `rename` and the start of a `record` look for the first kind. Opening the store to play marks the recording's first pointer page, if it has one, and that's the mark that a deletion looks for. A check's mark covers every recording. That marks are made and looked for while the store is locked, last as long as they should, and are seen by other processes is only tested.
 - **Syncs.** Sound is synced before its commit is written, and so are the entries before that commit. A commit is synced before it's confirmed, and both are before the change is reported as done. Replayed pages are synced before the journal is emptied, and apart from `init`, only recovery may replace the journal.
 - **The report.** It has a true finding for every entry, and the images that it finds replayed are the ones that recovery writes, in order. Recovery asks for it after its last write, and before it empties the journal. Its wording and its totals, and when a change prints it, are only tested.
 - **A damaged journal.** Whatever its bytes are, it's refused unless it reads as far as the confirmed commit. That number is the length of a file that exists, and never a default. That the file is `confirmed` is only tested, and so is noticing damage by a checksum.
@@ -146,11 +149,12 @@ None of this says that a fair request succeeds. That's tested.
 ## What's only tested
 
 - Recordings read back exactly, and each change is whole or absent after kills, power cuts, torn writes and disk errors, including several in a row and during recovery. Those faults also meet a directory page that's added or dropped, and a second pointer page.
+- After those faults, a renamed recording has exactly one of its two names, and the new one if the rename was reported as done.
 - Sound is written once, and never enters the journal.
 - After a kill or a power cut, the report's text matches the writes that recovery made, and what became of the last change.
 - Deletions and recoveries succeed on a full disk, with those faults too, and the reserve grows back. Only the journal's writes can spend it, which the compiler checks.
 - A bad or unreadable pointer page costs only its own recording, and the commands that are refused because of it write nothing.
-- Commands that run at once act as if they took turns, and a `record` takes a turn for each save. No page goes to two recordings, and an export plays only its own sound, even if the disk loses a commit that it saw.
+- Commands that run at once act as if they took turns, and a `record` takes a turn for each save. No page goes to two recordings, and an export plays only its own sound, even if its recording is renamed or the disk loses a commit that it saw.
 - After a kill, a power cut or a disk error, a recording has what it had before and then an exact beginning of its feed, at least as far as the last printed size.
 - A `record` saves what it has read after a signal, keeps reading while the store is busy, and keeps within its memory. Neither its saves nor a stream of readers starve the other. test/live.sh tries real pipes, signals and kills.
 - In a store whose files are cut short or of different ages, recovery does what its dry run said, and only refuses what `check` calls damaged. It leaves playable whatever was playable. Such a store can still pass for an older state of itself.
