@@ -127,24 +127,30 @@ Every command and every save reads all of the bookkeeping, which took 10 ms for 
 
 ## What's proved
 
-The proofs are about one command at a time: the journal and the directory as it read them, and the calls that it makes. That the journal's entries go to the right file and offset, and that the next command reads back what this one wrote, are only tested.
+The proofs are about one command at a time. They start from the journal and the directory as it read them, and assume that nothing else changes the files while it has the store. For every rule below, these parts are only tested:
 
-Several rest on the store being *safe* (src/safety.stet): no page has two uses or is past the end, and a replay would write nothing over sound. A new store is safe, and each commit and each recovery keeps it so. Entries with no commit after them make no difference to a replay. The conditions that every change has to meet are on `commit` in src/change.stet.
+- that the store's lock keeps other commands out;
+- that the command line reaches the right code with the right names, and that the exit code tells what happened;
+- that bookkeeping is encoded correctly and goes to the right place in the journal, so that the next command reads back what this one wrote;
+- that a fair request succeeds.
 
-- **Recovery never overwrites a recording.** In a safe store, no replay writes to a page of sound, however many changes ago it was recorded. This is also checked before every replay, for all the sound that can be found, in case of files that were misread or tampered with, and that check never refuses a safe store.
-- **Cancellations.** Recovery replays an image exactly when it committed and no newer, committed cancellation names its page. It writes those images oldest first.
-- **A change harms no committed byte.** In a safe store, neither new sound, the filling of a recording's last page nor the zeros after it touch a byte of bookkeeping, or one that playback reads. For the zeros, that assumes that nothing else has cut the file short meanwhile. Trimming the file cuts off no page that the directory uses, even in a store that isn't safe. Apart from `init` and recovery, no other code may write to the volume or shorten it.
-- **A change does what it says to the directory.** The other recordings keep their names, sizes, checksums and pages. An import adds a name that was free, a deletion removes its name, and an extension or a save keeps the pages that the recording had, in order. A rename gives a recording a name that was free, frees its old one, and keeps its size, checksum and pages. Past any recovery that comes first, it reads no sound and writes nothing to the volume. That the new pages hold the input is only tested.
-- **The journal gives that directory.** In a safe store, if a replay gave the old directory and pointer pages before a commit, it gives the new ones after it. Encoding those pages, and following their chains when they're read, are only tested.
-- **Reuse.** New pages of sound are never ones that the last commit uses. A change only gets a store whose journal is settled, and an unsettled commit is saved again before it's replayed. That this keeps a deleted recording's pages safe through a power cut is tested.
-- **A bad pointer page.** No import, extension, save or rename starts while a recording is known to have one, and none of that recording's sound is played. A store can be safe with such recordings in it, so the proofs above cover deleting them, with each one holding just its first pointer page. Noticing a bad page, and blaming the right recording, are only tested.
-- **Saves.** A save is a change, so all that's said here of changes holds for it. The size that's printed after a save is one that it has committed, and a save that has succeeded isn't tried again. That the pieces are the feed, in order, and the first size that's printed, are only tested.
-- **Marks.** A deletion logs nothing until it has looked for a mark of a `record` or a reader of that recording, and found none. `extend`, `rename` and the start of a `record` look for the first kind. Opening the store to play marks the recording's first pointer page, if it has one, and that's the mark that a deletion looks for. A check's mark covers every recording. That marks are made and looked for while the store is locked, last as long as they should, and are seen by other processes is only tested.
-- **Syncs.** Sound is synced before its commit is written, and so are the entries before that commit. A commit is synced before it's confirmed, and both are before the change is reported as done. Replayed pages are synced before the journal is emptied, and apart from `init`, only recovery may replace the journal.
-- **The report.** It has a true finding for every entry, and the images that it finds replayed are the ones that recovery writes, in order. Recovery asks for it after its last write, and before it empties the journal. Its wording and its totals, and when a change prints it, are only tested.
-- **A damaged journal.** Whatever its bytes are, it's refused unless it reads as far as the confirmed commit. That number is the length of a file that exists, and never a default. That the file is `confirmed` is only tested, and so is noticing damage by a checksum.
+Several rules need the store to be *safe* (src/safety.stet): no page has two uses or is past the end, and a replay would write nothing over sound. A new store is safe, and each commit and each recovery keeps it so. Entries with no commit after them make no difference to a replay. The conditions that every change has to meet are on `commit` in src/change.stet.
 
-None of this says that a fair request succeeds. That's tested.
+- **Recovery never overwrites a recording.** In a safe store, no replay writes to a page of sound, however old that sound is. In case the files were misread or tampered with, this is also checked before every replay, for all the sound that can be found. That check never refuses a safe store.
+- **Cancellations.** Recovery replays an *image*, the journal's copy of a page, exactly when it committed and no newer, committed cancellation names that page. It writes those images oldest first.
+- **A change harms no committed byte.** In a safe store, what a change writes to `pages` never lands on bookkeeping or on a recording's sound, even when it fills a recording's last page. Shortening `pages` cuts off no page that the directory uses, even in a store that isn't safe.
+- **A change does what it says to the directory.** The other recordings keep their names, sizes, checksums and pages. An import adds a name that was free, a deletion removes its name, and an extension or a save keeps the pages that the recording had, in order. That the new pages hold the input, and that the new size and checksum match it, are only tested.
+- **Renames.** A rename gives a recording a name that was free, frees its old one, and keeps its size, checksum and pages. It reads and writes no sound.
+- **A replay gives the new directory.** In a safe store, if a replay gave the old directory and pointer pages before a commit, it gives the new ones after it.
+- **Reuse.** New sound never goes to a page that was in use at the last commit. A change only starts once the one before it has finished or been recovered, and recovery saves an unfinished change's commit again before it replays it. That this keeps a deleted recording's pages safe through a power cut is only tested.
+- **A bad pointer page.** No import, extension, save or rename starts while a recording is known to have one, and none of that recording's sound is played. Deleting it harms no other recording in an otherwise safe store. Noticing a bad page, and blaming the right recording, are only tested.
+- **Saves.** Each save of a `record` is a change, so the rules for changes hold for it. The size that's printed after a save is one that it has committed, and a save that has succeeded isn't repeated. That the pieces are the feed, in order, and that the first printed size is right, are only tested.
+- **Marks.** A deletion only goes ahead once it has found no mark of a `record` or an export of that recording, or of a `check`. `extend`, `rename` and the start of a `record` only go ahead once they've found no mark of a `record` of it. That each export and `check` leaves its mark, that marks are made and looked for while the store is locked, and that they last and are seen by other processes, are only tested.
+- **Syncs.** A change's sound and journal entries are synced before its commit is written. The commit is synced before it's noted in `confirmed`, and both are synced before the change succeeds. Replayed pages are synced before the journal is emptied, and only `init` and recovery may replace the journal.
+- **The report.** What it concludes about each entry is true, and the images that it calls replayed are the ones that recovery writes, in order. Recovery makes the report after it has written them, and before it empties the journal. Its wording, its totals, and when a change prints it, are only tested.
+- **A damaged journal.** Whatever its bytes are, it's refused if it ends before the last confirmed commit. That commit's number always comes from the length of a file that exists. That the file is `confirmed` is only tested, and so is noticing damage by a checksum.
+
+Nothing proves that a name still means the same recording after a command has let go of the store and taken it again. A deletion that had to wait can take a newer recording of that name. If the store is replaced during a `record`, the saves go into whichever recording has that name. REVIEWS.md shows both.
 
 ## What's only tested
 
