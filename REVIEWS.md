@@ -57,3 +57,52 @@ README.md or NOTES.md names all but the last two of these. Each was seen, and co
 - **A hangup loses the unsaved part of a feed,** as when its terminal closes. SIGTERM saves it.
 - **A stream of readers can keep a show from starting.** With ten loops of `list` on 3,000 recordings, a new `record` was refused as busy after 30 seconds. With six, a rename waited 16 seconds. Readers give way only to saves.
 - **A store's files can't be links to another folder,** as for keeping `pages` on a larger disk. Commands exit with 3, and advise editing package.stet. A link to the whole folder works.
+
+## 2027-01-08, at 0fa2a93
+
+The code is as it was for the review above, so its bugs are still open. This one looked where that didn't:
+
+- **Power cuts.** About 35,000 random commands were traced, and their writes and syncs put on a model disk. A third met a power cut that lost or tore unsynced sectors, and a third a kill. Some 4,000 failed at a sync. Every change was whole, and none that was reported as done was lost. The model did lose data when it ignored the syncs of `pages`, or those of `journal`.
+- **A full disk,** as a limit on the blocks of the store's files: 13,000 commands, 2,300 of them killed. Every deletion and recovery that wasn't killed succeeded.
+- SIGINT and SIGTERM at random moments of 300 feeds, from pipes and sockets. Each byte that was read was saved. In 150 pipelines that were stopped by a signal, no import committed.
+- Eight backlogs at once, input that's partly read already, /proc files, a full standard output, names like options, a store inside a store, and a limit on file size.
+- Stores with weeks of feeds in them, and an import into 130,000 gaps.
+
+Not tried: a real power cut, or a real disk that's full or slow.
+
+### Bugs
+
+**1. Once a store holds two weeks of two feeds, it can't keep up with them, and in the end they stall.** Run README.md's command for two channels at once, day and night, and file the shows every three hours:
+
+    arecord -t raw -f cd | reel s record one - --every 176400 &
+    arecord -t raw -f cd | reel s record two - --every 176400 &
+
+That's two saves a second, within README.md's "few a second". They should keep up, as they do when the same sound came from one feed. Instead every save gets slower as the store fills. This times 50 saves of a new recording, with nothing else using the store:
+
+    head -c 8820000 /dev/zero | reel s record t - --every 176400
+
+| The store holds | 50 saves | Two feeds at their real speed |
+|-|-|-|
+| 28 days of one feed, 400 GB | 0.2 s | |
+| 7 days of two, 200 GB | 12 s | Kept up |
+| 14 days of two, 400 GB | 30 s | 71 seconds unsaved after 5 minutes, and growing steadily |
+| 30 days of two, 850 GB | 69 s | 64 MiB behind after 10 minutes, and then each stalled for 78 of the next 120 seconds |
+
+A live source loses its sound while it's stalled, and `record` gave no warning and exited with 0. On the last store, six minutes of each feed were unsaved by then, and stopping by SIGTERM took 18 minutes. It's the number of saves that counts: 14 days of two feeds with `--every 16000` is 37 GB, and was as slow. A `record` there took 200 MB of memory, where README.md says 15.
+
+A script wrote these stores, since recording them takes weeks. Each has silent shows in a sparse `pages`, laid out as feeds that save in turn leave them, with an extent for each save. `check` passed the 37 GB one. Two real feeds left 793 extents in 900 saves. The start of it shows with reel alone:
+
+    reel s init
+    for n in a b; do timeout 480 reel s record $n /dev/zero --every 4096 >/dev/null & done; wait
+
+After that, 500 saves of 4,096 bytes took 4.7 s, against 0.8 s in a new store.
+
+### For the owner to decide
+
+Each was seen, and could hurt a user. README.md or NOTES.md allows the first three.
+
+- **One bad byte at the start of `reserve` turns it off for good, and nothing says so.** It passes for someone else's file. `check` said ok, and then a deletion on a full disk exited with 3. The same deletion worked in an undamaged copy.
+- **An unreadable first sector of `reserve` stops changes,** though that file holds no data. `delete`, `record` and `recover` exited with 3, while `check` said ok.
+- **One unreadable sector of sound ends an export,** and no command can get at the rest. A show of 50 MiB gave its first 1 MiB, and exit 3.
+- **A `record` whose input can't be read at all still takes the name.** With a folder as FILE, it exited with 3 and left an empty recording, so the corrected command needs `--resume` or a deletion. An import leaves no recording.
+- **A store that has lost its `journal` is called no store.** `check` exits with 1 and "there's no store in that folder", as for a mistyped path, though `pages` is still there. A lost `confirmed` is reported as damage, with exit 4.
