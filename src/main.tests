@@ -1409,11 +1409,20 @@ test "a busy store only ends a record at its start" with scenarios {
   })
 }
 
-test "a feed that can't be read ends the recording" with scenarios {
+test "a folder is no feed, and takes no name" with scenarios {
   with_store(() => {
-    write_file("folder/notes", "")
-    expect run_command("s record show folder") is CommandResult { exit_code: 3, stdout: "0\n", .. }
-    expect run_command("s list").stdout == "0\tshow\n"
+    write_file("tapes/monday.raw", "good morning")
+    refused = failure(3, "\"tapes\": it's a folder")
+    expect run_command("s record show tapes") == refused
+    expect run_command("s record late tapes --resume") == refused
+    expect run_command("s list") == CommandResult {}
+
+    expect run_command("s record show tapes/monday.raw --every 5")
+      == CommandResult { stdout: "0\n5\n10\n12\n" }
+    expect run_command("s record show tapes --resume") == refused
+    expect run_command("s record show - --resume --every 3", input: " all")
+      == CommandResult { stdout: "12\n15\n16\n" }
+    expect run_command("s export show") == CommandResult { stdout: "good morning all" }
   })
 }
 

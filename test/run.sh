@@ -32,6 +32,15 @@ expect_exit 3 store import other missing
 expect_exit 0 store export jingle
 cmp jingle out
 
+# A folder is no feed, as standard input either.
+mkdir tapes
+for feed in tapes - /dev/stdin; do
+  expect_exit 3 store record show "$feed" < tapes
+  [ ! -s out ]
+  grep -q folder err
+done
+expect_exit 1 store export show
+
 printf 'J' | dd of=store/pages bs=4096 seek=1 conv=notrunc 2> /dev/null
 expect_exit 4 store check
 
