@@ -1,4 +1,5 @@
 // These tests run the real main on a simulated machine.
+import file_details
 import sim
 import tasks
 import server/scenarios {
@@ -1424,6 +1425,46 @@ test "a folder is no feed, and takes no name" with scenarios {
       == CommandResult { stdout: "12\n15\n16\n" }
     expect run_command("s export show") == CommandResult { stdout: "good morning all" }
   })
+}
+
+table Unreadable | path: Str {
+  missing        | "missing"
+  folder         | "tapes"
+  slashed        | "tapes/"
+  here           | "."
+  own_store      | "s"
+  link           | "shelf"
+  below_file     | "tapes/monday.raw/more"
+}
+
+test "whatever the store holds, a feed that can't be read at all leaves it as it was" (
+  steps: Steps,
+  feed: Unreadable,
+  may_resume: Bool,
+  was_interrupted: Bool,
+) with scenarios {
+  with_store(() => {
+    write_file("in", "jingle")
+    write_file("tapes/monday.raw", "good morning")
+    make_link("shelf", to: "tapes")
+    for step in steps { _ = run_command(step.arguments) }
+    if was_interrupted { tear_journal("s") }
+
+    files = read_folder()
+    expect run_command("s record a {feed.path} {if may_resume { "--resume" } else { "" }}")
+      is CommandResult { exit_code: 3, stdout: "", .. }
+    expect read_folder() == files
+  })
+}
+
+fn make_link(at: Path, to: Path) {
+  main_host().run_function(() => file_details.make_symlink(to, at) catch e { panic("{e}") })
+}
+
+// The next change will recover the store.
+fn tear_journal(folder: Str) {
+  journal = read_file_bytes("{folder}/journal") else panic("the store exists")
+  write_file("{folder}/journal", concat([journal, "torn"]))
 }
 
 test "a reader holds up no save, and doesn't see those that come after its start" with scenarios {
