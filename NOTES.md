@@ -43,7 +43,8 @@
 - Creating the empty recording is a change too, and a report calls it `record NAME`. A `record` that resumes recovers first, so the size that it prints is safe.
 - A signal that comes while `record` is waiting to start ends it with 0, and it creates, reads and prints nothing. After the start, no signal but a kill or a hangup ends it before it has saved what it read, however long the store is busy.
 - After SIGINT or SIGTERM, `record` saves its backlog piece by piece, unless more than 1,000 pieces are waiting. Those go in as one change.
-- If reading its feed fails, `record` still saves what it had read, and then exits with 3.
+- A feed that's missing or is a folder, even as standard input, ends `record` with 3 before it looks at the store.
+- If reading its feed fails after that, `record` still saves what it had read, and then exits with 3.
 - Like an import, `record` reads a growing file only as far as the size that it had at the start.
 - If nobody reads the sizes, and their pipe fills up, `record` waits to print, without holding the store. It reads 4 MiB more meanwhile, or a piece if that's larger.
 - A `record` that's behind leaves the store free for about a tenth of the time, so that other commands get their turn. While a save is waiting for the store, each command that only reads starts up to 100 ms late, so that the save gets its turn too.

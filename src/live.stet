@@ -18,6 +18,17 @@ shared port Feed = Backlog { has_room, add, end, hold_up, hurry, next_piece }
 
 pub data Plan { folder: Path, name: Name, piece_size: PieceSize, may_resume: Bool }
 
+// A folder opens like a file, and only fails at its first read. That can't be tried before the
+// start, since a `record` that's refused has to leave its feed unread.
+pub fn open_feed(file: Path?) -> io.Reader {
+  source = io.reader_or_stdin(file)
+
+  // Not every system lets standard input be looked at by name.
+  stat = io.stat(file else "/dev/stdin") catch _ { none }
+  if stat?.kind == :folder { fail io.Error { path: source.name, reason: :is_folder } }
+  source
+}
+
 // `wait` only limits the start. `report` is for any recovery, as in `Store.open_to_change`.
 pub fn record(plan: Plan, wait: Duration, edit source: io.Reader, report: concurrent fn(Journal)) {
   with Feed = Backlog.new(plan.piece_size) {

@@ -155,7 +155,7 @@ fn run(options: Options) {
       change.extend_recording(open_to_change(folder, options.wait), name, edit source)
     }
     :record(name, file, record) => {
-      var source = io.reader_or_stdin(file.path())
+      var source = live.open_feed(file.path())
       plan = live.Plan { folder, name, piece_size: record.piece_size, may_resume: record.resume }
       live.record(plan, options.wait, edit source, print_recovery)
     }
