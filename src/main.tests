@@ -1522,6 +1522,17 @@ test "a signal ends a recording, once what was read is saved" with scenarios {
   })
 }
 
+test "closing the terminal loses nothing that was read" with scenarios {
+  with_store(() => {
+    recorder = start_command("s record x -")
+    feed(recorder, "abc")
+    recorder.signal(:hup)
+    exit_code = recorder.wait_for_exit(1s)
+    expect run_command("s export x") == CommandResult { stdout: "abc" }
+    expect exit_code == 0
+  })
+}
+
 test "no number of signals loses what was read while the store was busy" with scenarios {
   with_store(() => {
     recorder = start_command("s record show - --every 4")
