@@ -2,6 +2,7 @@
 import file_details
 import sim
 import tasks
+import unix { SignalKind }
 import server/scenarios {
   CommandResult, HostProcess, check_all_or_nothing, check_concurrent, main_host, power_loss,
   set_disk_fault, start_command, wait, read_file_bytes, remove_file, run_command, write_file,
@@ -1530,6 +1531,46 @@ test "closing the terminal loses nothing that was read" with scenarios {
     exit_code = recorder.wait_for_exit(1s)
     expect run_command("s export x") == CommandResult { stdout: "abc" }
     expect exit_code == 0
+  })
+}
+
+type Phase = waiting_to_start | idle | mid_piece | mid_save | held_up
+
+// Sends the signal twice to a `record` in that phase. Returns how it ended, and what it left.
+fn stop_recorder(name: Str, phase: Phase, signal: SignalKind) -> (Int?, Text, Text, Text) {
+  var importer: HostProcess? = none
+  if phase is :waiting_to_start { importer = hold_store("before-{name}") }
+  recorder = start_command("s record {name} - --every 4")
+  wait(1s)
+  if phase is :held_up { importer = hold_store("during-{name}") }
+  if phase is not :idle { recorder.type_text("abcdefghij") }
+  wait(if phase is :mid_save { 10ms } else { 1s })
+  for _ in 0..2 {
+    recorder.signal(signal)
+    wait(1s)
+  }
+
+  if importer is some(holder) { holder.close_input() }
+  exit_code = recorder.wait_for_exit(1s)
+  (exit_code, recorder.stdout(), recorder.stderr(), run_command("s export {name}").stdout)
+}
+
+// Starts an import, which has the store until its input is closed.
+fn hold_store(name: Str) -> HostProcess {
+  importer = start_command("s import {name} -")
+  wait(1s)
+  importer
+}
+
+test "whatever a record is doing, each signal that asks it to stop acts as SIGTERM does"
+    with scenarios {
+  run_as_written()
+  (phase, signal) = (each(Phase.all), each<SignalKind>(:int, :hup, :quit, :usr1, :usr2, :alrm))
+  with_store(() => {
+    by_term = stop_recorder("a", phase, :term)
+    expect by_term.0 == 0
+    expect by_term.3 == if phase is :waiting_to_start | :idle { "" } else { "abcdefghij" }
+    expect stop_recorder("b", phase, signal) == by_term
   })
 }
 

@@ -48,6 +48,34 @@ await_size $((200 * mib + 6))
 printf encore | cat concert - | cksum > expected
 reel export show | cksum | cmp - expected
 
+# Each of these stops it as SIGTERM does.
+for signal in HUP QUIT USR1 USR2 ALRM; do
+  # The tests themselves may be running under nohup.
+  if [ $signal = HUP ] && sh -c 'kill -HUP $$' 2> /dev/null; then continue; fi
+  start_recorder stopped - --every 2
+  printf abc >&3
+  await_size 2
+  kill -$signal $recorder
+  wait $recorder
+  [ "$(reel export stopped)" = abc ]
+  reel delete stopped
+done
+
+# Under nohup, a hangup does nothing.
+exec 3>&-
+: > sizes
+nohup "$PROGRAM" store record kept - --every 2 < feed > sizes 2> /dev/null &
+recorder=$!
+exec 3> feed
+await_size 0
+kill -HUP $recorder
+sleep 0.2
+printf abc >&3
+exec 3>&-
+wait $recorder
+[ "$(reel export kept)" = abc ]
+reel delete kept
+
 # An export that nobody reads holds up no save, and only the deletion of its own recording.
 "$PROGRAM" store export show > playout &
 player=$!
