@@ -41,8 +41,8 @@
 - On a full disk, an import, an extension, a save or a rename may use the reserve for its journal entries, but never for sound. It has to leave enough to copy the journal, and 256 KiB more for deletions.
 - `init` refuses a folder that has a journal, a file called `pages` or `confirmed` that isn't blank, or someone else's file called `reserve`.
 - Creating the empty recording is a change too, and a report calls it `record NAME`. A `record` that resumes recovers first, so the size that it prints is safe.
-- A signal that comes while `record` is waiting to start ends it with 0, and it creates, reads and prints nothing. After the start, no signal but a kill or a hangup ends it before it has saved what it read, however long the store is busy.
-- After SIGINT or SIGTERM, `record` saves its backlog piece by piece, unless more than 1,000 pieces are waiting. Those go in as one change.
+- A signal to stop that comes while `record` is waiting to start ends it with 0, and it creates, reads and prints nothing. After the start, no number of them ends it before it has saved what it read, however long the store is busy.
+- After a signal to stop, `record` saves its backlog piece by piece, unless more than 1,000 pieces are waiting. Those go in as one change.
 - A feed that's missing or is a folder, even as standard input, ends `record` with 3 before it looks at the store.
 - If reading its feed fails after that, `record` still saves what it had read, and then exits with 3.
 - Like an import, `record` reads a growing file only as far as the size that it had at the start.

@@ -58,7 +58,9 @@ The exit code is 1 for a refusal, 2 for a bad command line, 3 if reading or writ
 
 This creates `breakfast` and prints `0`. Each time that another 176,400 bytes have arrived, a second of this sound, it saves them as one change and prints the recording's size. That much is then safe. BYTES is from 1 to 67,108,864, and 1,048,576 by default. A save costs several syncs, so keep to a few a second.
 
-At the input's end, or on SIGINT or SIGTERM, it saves the rest of what it has read, and exits with 0. If reading or a save fails, it exits with the usual code, and the earlier saves stay. If only printing fails, it goes on.
+At the input's end, or on SIGINT, SIGTERM, SIGHUP, SIGQUIT, SIGUSR1, SIGUSR2 or SIGALRM, it saves the rest of what it has read, and exits with 0. Under `nohup`, a hangup does nothing. Any other signal that ends it counts as a kill.
+
+If reading or a save fails, it exits with the usual code, and the earlier saves stay. If only printing fails, it goes on. A feed that's missing or is a folder creates nothing.
 
 Between saves every other command works, including other `record`s. But deleting, extending, renaming or recording `breakfast` is refused until this one ends. Then it can be filed, which frees its name for the next show:
 

@@ -33,7 +33,7 @@ pub fn open_feed(file: Path?) -> io.Reader {
 pub fn record(plan: Plan, wait: Duration, edit source: io.Reader, report: concurrent fn(Journal)) {
   with Feed = Backlog.new(plan.piece_size) {
     sockets.receive_signals(
-      [:int, :term],
+      [:int, :term, :hup, :quit, :usr1, :usr2, :alrm],
       signals => tasks.cancel_when(
         () => record_until_canceled(plan, wait, edit source, report),
         () => if signals.next() is not none { Feed.hurry() },
