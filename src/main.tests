@@ -1143,6 +1143,55 @@ test "a waiting deletion spares the recording that has taken its name" with scen
   })
 }
 
+// Reads as an export of that recording does, or with no name as a check does, until it's dropped.
+fn start_reader(name: Str?) -> Store {
+  main_host().run_function(() => Store.open_to_play("s", 0s, name) catch e { panic("{e}") })
+}
+
+// Starts `delete show`, and stops it once it has been waiting for a reader for a while.
+fn start_waiting_deletion() -> HostProcess {
+  deleter = start_command("s delete show")
+  wait(1s)
+  expect deleter.exit_code() is none
+  deleter.signal(:stop)
+  deleter
+}
+
+fn let_finish(stopped: HostProcess) -> CommandResult {
+  stopped.signal(:cont)
+  exit_code = stopped.wait_for_exit(1m) else panic("it never ended")
+  CommandResult { exit_code, stdout: stopped.stdout(), stderr: stopped.stderr() }
+}
+
+test "a deletion that waits for a check spares the next show of that name" with scenarios {
+  with_store(() => {
+    _ = run_command("s import show -", input: "monday")
+    reader = start_reader(none)
+    deleter = start_waiting_deletion()
+    expect run_command("s rename show filed") == CommandResult {}
+    expect run_command("s import show -", input: "tuesday") == CommandResult {}
+    _ = take reader
+
+    expect let_finish(deleter) == failure(1, "there's no recording called show")
+    expect_recordings(Map.of_pairs([("filed", "monday"), ("show", "tuesday")]), [])
+  })
+}
+
+test "one that waits for an export spares a show that has taken the same pages" with scenarios {
+  with_store(() => {
+    _ = run_command("s import show -", input: "monday")
+    reader = start_reader("show")
+    deleter = start_waiting_deletion()
+    expect run_command("s rename show filed") == CommandResult {}
+    _ = take reader
+    expect run_command("s delete filed") == CommandResult {}
+    expect run_command("s import show -", input: "tuesday") == CommandResult {}
+
+    expect let_finish(deleter) == failure(1, "there's no recording called show")
+    expect_recordings(Map.of_pairs([("show", "tuesday")]), [])
+  })
+}
+
 test "an export holds up no deletion of an empty recording, and a check does" with scenarios {
   (line, outcome) =
     each(("s export a", CommandResult {}), ("s check", failure(1, "the store is busy")))
