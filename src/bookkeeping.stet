@@ -1,6 +1,8 @@
 // The two kinds of bookkeeping page. The directory is a chain of pages that starts at page 0 and
 // lists the recordings. Each recording has a chain of pointer pages that say where its sound is.
 import bytes { Bytes }
+import clock { random_id }
+import sha256
 import ./pages { Extent, Page }
 
 pub const root_page = 0
@@ -16,8 +18,18 @@ fn is_name(text: Str) -> Bool {
   1 <= text.size <= max_name_bytes and not text.char_list().any(c => c.is_unsafe_to_print())
 }
 
+// Tells a recording from every other, even one that has since had its name, sound and pages, or is
+// in another store. It's drawn at random, so two are the same by a chance of one in 2^63.
+pub type Id = Int where it >= 0
+
+pub fn new_id() -> Id { random_id(Int.max_value()) }
+
 // A recording's line in the directory. An empty recording has no pointer page.
-pub data Listing { name: Name, size: Size, checksum: u32, pointers: Page? }
+pub data Listing { name: Name, size: Size, checksum: u32, pointers: Page?, id: Id? = none }
+
+// Older builds wrote no id. Such a recording's comes from its name, which can't change without its
+// listing being written again, with that id in it.
+pub fn Listing.recording_id(self) -> Id { @id else Int(sha256.sha256(@name).load_be64(0) >> 1) }
 
 pub data DirectoryPage { listings: List<Listing>, next: Page? }
   where listings.size <= listings_per_page

@@ -6,6 +6,7 @@ pub fn fullest_images() -> List<Image> {
     size: 1 << 56,
     checksum: 0xffff_ffff,
     pointers: page,
+    id: Int.max_value(),
   }
 
   listings = List.filled(listings_per_page, listing)

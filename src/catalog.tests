@@ -21,7 +21,7 @@ fn Book.catalog(self) -> Catalog {
 fn Book.grow(edit self, name: Str) -> List<Page> {
   var catalog = @catalog()
   var space = catalog.free_space(@page_count)
-  var recording = catalog.find(name) else Recording { name }
+  var recording = catalog.find(name) else Recording { id: 1, name }
   recording.add_sound(space.allocate(1), List.filled(pages.page_size, u8(1)))
   recording.allocate_pointer_pages(edit space)
   images = catalog.put(recording, edit space)
@@ -84,7 +84,7 @@ test "a directory that goes round in a circle is damage" {
 
 test "a name that's listed twice is damage" {
   var book = Book.new()
-  listing = Recording { name: "a" }.listing()
+  listing = Recording { id: 1, name: "a" }.listing()
   book.images[root_page] = :directory(DirectoryPage { listings: [listing, listing], next: none })
   expect book.catalog() fails Damage.listed_twice("a")
 }
@@ -113,7 +113,7 @@ test "a pointer page that's missing or of the wrong kind loses just its recordin
 
 test "a listing that has a size and no pointer page is damage to the directory" {
   var book = Book.new()
-  listing = Recording { name: "a", size: 1 }.listing()
+  listing = Recording { id: 1, name: "a", size: 1 }.listing()
   book.images[root_page] = :directory(DirectoryPage { listings: [listing], next: none })
   expect book.catalog() fails Damage.wrong_length("a")
 }

@@ -72,7 +72,7 @@ fn create(store: Store, description: Str, name: Name, edit source: any Source) {
   claim before commit(_, _, changed, catalog, _, _) { changed == [name] and catalog.has_name(name) }
 
   if store.catalog.find(name) is not none { fail Refusal.name_taken(name) }
-  _ = record(store, description, Recording { name }, edit source)
+  _ = record(store, description, Recording { id: bookkeeping.new_id(), name }, edit source)
 }
 
 fn extend(store: Store, description: Str, name: Name, edit source: any Source) -> Size {
@@ -158,7 +158,7 @@ fn commit(
 ) {
   proved require _store.journal.is_settled()
 
-  // The other recordings keep their names, sizes, checksums and pages.
+  // The other recordings keep their ids, names, sizes, checksums and pages.
   proved require every other: Recording {
     if not _names.has(other.name) { _catalog.has(other) == _store.catalog.has(other) }
   }

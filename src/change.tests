@@ -154,7 +154,7 @@ fn import_filler(number: Int) {
 // Gives `a` every other page.
 fn import_scattered(sound: [u8]) {
   opened = open_store()
-  var recording = Recording { name: "a" }, volume = copy Fs.files["s/pages"]
+  var recording = Recording { id: 1, name: "a" }, volume = copy Fs.files["s/pages"]
   volume.grow_by(page_size, 0)
   for page in sound.chunks(page_size) {
     volume.grow_by(page_size, 0)

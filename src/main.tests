@@ -1,4 +1,5 @@
 // These tests run the real main on a simulated machine.
+import codec
 import file_details
 import sim
 import tasks
@@ -259,6 +260,48 @@ test "a renamed recording takes its new place, and frees its old name" with scen
       expect_recordings(Map.of_pairs([("a", "jingle"), ("b", "news"), (longest, recorded)]), [])
       expect run_command("s recover").exit_code == 0
     }
+  })
+}
+
+fn page_of(hex: Str) -> List<u8> {
+  var page = codec.from_hex(hex) else panic("it's hex")
+  page.grow_to(page_size, 0)
+  page
+}
+
+// A build from before recordings had ids wrote these pages. `show` holds "jingle", and `other` is
+// empty.
+fn stage_older_store() {
+  root = page_of(
+    "c367d35e2800c11924825ed150e5e0a204df30578f87abfcfa4473686f77021bb417b9ad06456f74686572e00000"
+  )
+  pointers = page_of("aa8103e01100c1578f82805b5ed1a102241ff4610201e0")
+  write_file("s/pages", concat([root, page_of(codec.hex("jingle")), pointers]))
+  write_file("s/journal", page_of("26012ae7070082b81a5e990a03"))
+}
+
+// Returns the recordings' ids, in the order of their names.
+fn read_ids() -> List<Int> {
+  main_host().run_function(() => {
+    opened = Store.open_to_read("s", 0s) catch e { panic("{e}") }
+    opened.recordings_by_name().map(recording => Int(recording.id))
+  })
+}
+
+test "an older store opens, and each recording has an id of its own for life" with scenarios {
+  with_store(() => {
+    stage_older_store()
+    expect_recordings(Map.of_pairs([("other", ""), ("show", "jingle")]), [])
+    older = read_ids()
+    for line in ["rename show filed", "import show -", "extend other -", "recover"] {
+      expect run_command("s {line}", input: "jingle").exit_code == 0
+    }
+
+    ids = read_ids()
+    expect ids[..2] == [older[1], older[0]] and Set.of(ids).size == 3
+    expect run_command("s rename show third") == CommandResult {}
+    expect read_ids() == ids
+    expect_recordings(Map.of(["filed", "other", "third"], name => (Text(name), "jingle")), [])
   })
 }
 
@@ -776,7 +819,7 @@ test "without confirmed, every command refuses the store, whatever state it's in
 // `b` and `c`, with theirs in pages 8 and 12. Returns the sound of each.
 fn prepare_pointer_pages() -> Map<Text, Text> {
   long = "so long ".repeat((extents_per_page + 1) * page_size / 8)
-  var recording = Recording { name: "a", pointer_pages: [2, 4] }
+  var recording = Recording { id: 1, name: "a", pointer_pages: [2, 4] }
   var volume = read_file_bytes("s/pages") else panic("the store exists")
   for page in long.bytes.chunks(page_size) {
     recording.add_sound(Extent.of_page(volume.size / page_size), page)

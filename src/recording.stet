@@ -1,6 +1,6 @@
 // Where one recording's sound is, and the pointer pages that say so.
 import crc
-import ./bookkeeping { Contents, Image, Listing, Name, PointerPage, extents_per_page }
+import ./bookkeeping { Contents, Id, Image, Listing, Name, PointerPage, extents_per_page }
 import ./damage { Damage }
 import ./pages { Extent, Page, page_size }
 import ./space { Space }
@@ -10,6 +10,7 @@ import ./space { Space }
 // A recording is lost if one of its pointer pages is bad. Then it has only what the directory says:
 // its first pointer page, and no extents. Any page that looks free may really be one of its own.
 pub data Recording {
+  id: Id,
   name: Name,
   size: Size = 0,
   checksum: u32 = 0,
@@ -57,7 +58,8 @@ pub spec fn Recording.is_outside(self, space: Space) -> Bool {
 }
 
 pub spec fn Recording.is_listed_as(self, listing: Listing) -> Bool {
-  listing.name == @name
+  listing.recording_id() == @id
+    and listing.name == @name
     and listing.size == @size
     and listing.checksum == @checksum
     and listing.pointers == @pointer_pages.first()
@@ -79,7 +81,8 @@ pub spec fn Recording.fits(self, at: Int, contents: Contents) -> Bool {
 
 // Whether this is `earlier`, with nothing changed but what's been added at its end.
 pub spec fn Recording.extends(self, earlier: Recording) -> Bool {
-  @name == earlier.name
+  @id == earlier.id
+    and @name == earlier.name
     and @is_lost == earlier.is_lost
     and @size >= earlier.size
     and earlier.pointer_pages.is_prefix_of(@pointer_pages)
@@ -100,7 +103,13 @@ pub fn Recording.load<E>(
 ) -> Recording {
   claim if succeeds { result.name == listing.name }
 
-  var recording = Recording { name: listing.name, size: listing.size, checksum: listing.checksum }
+  var recording = Recording {
+    id: listing.recording_id(),
+    name: listing.name,
+    size: listing.size,
+    checksum: listing.checksum,
+  }
+
   var next = listing.pointers, pages_left = listing.size.ceil_div(page_size)
   while next is some(page) {
     pointers = read_page(page)
@@ -124,6 +133,7 @@ pub fn Recording.lost(listing: Listing) -> Recording? {
   claim if result is some(recording) { recording.is_listed_as(listing) }
 
   Recording {
+    id: listing.recording_id(),
     name: listing.name,
     size: listing.size,
     checksum: listing.checksum,
@@ -133,7 +143,13 @@ pub fn Recording.lost(listing: Listing) -> Recording? {
 }
 
 pub fn Recording.listing(self) -> Listing {
-  Listing { name: @name, size: @size, checksum: @checksum, pointers: @pointer_pages.first() }
+  Listing {
+    name: @name,
+    size: @size,
+    checksum: @checksum,
+    pointers: @pointer_pages.first(),
+    id: @id,
+  }
 }
 
 pub fn Recording.pointer_images(self) -> List<Image> {

@@ -1,6 +1,6 @@
 // Has one page of sound at each of the first `count` odd pages, and its pointers at even ones.
 fn scattered(count: Int) -> Recording {
-  var recording = Recording { name: "a" }
+  var recording = Recording { id: 1, name: "a" }
   for at in 0..count {
     recording.add_sound(Extent.of_page(2 * at + 1), List.filled(page_size, u8(1)))
   }
@@ -26,7 +26,7 @@ test "a recording reads back from its pointer pages" {
 }
 
 test "neighboring extents are joined" {
-  var recording = Recording { name: "a" }
+  var recording = Recording { id: 1, name: "a" }
   recording.add_sound(Extent.of_page(1), List.filled(page_size, u8(1)))
   recording.add_sound(Extent.of_page(2), "end")
   expect recording.extents == [Extent { start: 1, end: 3 }]
