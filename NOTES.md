@@ -18,6 +18,7 @@
 12. Whatever else runs meanwhile, no page is given to two recordings, and an export never plays another recording's sound.
 13. After a kill or a power cut, a renamed recording has exactly one of its two names, and the new one if the rename was reported as done.
 14. A rename changes no recording's sound, and no other recording's name.
+15. A deletion that waits for a reader never removes a recording that took the name meanwhile.
 
 ## Other rules
 - A name is 1 to 255 bytes of UTF-8 with no control characters, line separators or marks that change the direction of text, so that it fits in a directory page and on a line. Names are compared and sorted by their bytes.
@@ -52,4 +53,5 @@
 - If the disk loses a commit that was in doubt while an export or a `check` that saw it is still reading, every change and recovery is refused as busy until that reader ends. Saves and deletions wait for it.
 - A rename only finds out that OLD is live once it has the store, and "no recording" and "already" come before that refusal.
 - A rename waits for no export or `check`. One that's under way goes on with the old name. Deleting the recording by its new name still waits for that export, and deleting another that has taken the old name doesn't.
-- If a recording is renamed while its deletion is waiting for an export, that deletion waits on, and then says "no recording", even if another has taken the name.
+- A deletion's wait for readers begins when it first sees the store, which it can't while a change has it. If nothing has the name then, it says "no recording" at once.
+- If a recording is renamed while its deletion is waiting, that deletion waits on until the reader or its `--wait` ends, and then says "no recording". If the recording has its name back by then, it's deleted.

@@ -44,7 +44,7 @@ After a kill, the next import, extend, record, rename or delete recovers by itse
 
 An import or an extension has the store to itself until its input ends, so don't pipe an export of the same store into one. Other commands wait for 30 seconds, or as long as `--wait` says, and are then refused as busy.
 
-`export` and `check` only have the store while they read its bookkeeping. An export writes what the recording held at that moment, and changes go on meanwhile. Only deletions wait: for an export of that recording, even if it has been renamed since, and for any `check`. A deletion that's waiting holds up nobody.
+`export` and `check` only have the store while they read its bookkeeping. An export writes what the recording held at that moment, and changes go on meanwhile. Only deletions wait: for an export of that recording, even if it has been renamed since, and for any `check`. A deletion that's waiting holds up nobody. It's for the recording that had the name when that wait began, and says "no recording" if that one has lost it.
 
 An import takes whatever arrives before its input ends. It can't tell that a pipe's writer died, and it reads a growing file only as far as the size that it had when the command started.
 
@@ -125,6 +125,8 @@ If the settled mark is missing, the next change recovers before it takes any pag
 
 A change locks the store's folder. A `record`, an export and a `check` let go of that lock, and leave a *mark* that says what they're doing (src/marks.stet). It's a lock on a range of `pages`, so it writes nothing and ends with its process. An export's mark goes by the recording's first pointer page, which a rename doesn't change. An older build of reel doesn't heed the same marks, so don't run one beside this one.
 
+Each recording has a random id, which tells it from a later one of the same name. Stores from before there were ids open as they are. But once this build has changed one, an older build calls it damaged.
+
 Every command and every save reads all of the bookkeeping, which took 10 ms for 5,000 recordings in the system's cache. An 8 GB recording goes in or out in under 15 MB of memory, by `record` too. A busy store adds 64 MiB to that, and the largest pieces take about 140 MB in all.
 
 ## What's proved
@@ -148,11 +150,12 @@ Several rules need the store to be *safe* (src/safety.stet): no page has two use
 - **A bad pointer page.** No import, extension, save or rename starts while a recording is known to have one, and none of that recording's sound is played. Deleting it harms no other recording in an otherwise safe store. Noticing a bad page, and blaming the right recording, are only tested.
 - **Saves.** Each save of a `record` is a change, so the rules for changes hold for it. The size that's printed after a save is one that it has committed, and a save that has succeeded isn't repeated. That the pieces are the feed, in order, and that the first printed size is right, are only tested.
 - **Marks.** A deletion only goes ahead once it has found no mark of a `record` or an export of that recording, or of a `check`. `extend`, `rename` and the start of a `record` only go ahead once they've found no mark of a `record` of it. That each export and `check` leaves its mark, that marks are made and looked for while the store is locked, and that they last and are seen by other processes, are only tested.
+- **A waiting deletion.** Once a deletion has seen the store, it only deletes a recording with the id that it first saw under that name. An extension, a save and a rename all keep a recording's id. That no two recordings have the same one is left to chance, at one in 2^63.
 - **Syncs.** A change's sound and journal entries are synced before its commit is written. The commit is synced before it's noted in `confirmed`, and both are synced before the change succeeds. Replayed pages are synced before the journal is emptied, and only `init` and recovery may replace the journal.
 - **The report.** What it concludes about each entry is true, and the images that it calls replayed are the ones that recovery writes, in order. Recovery makes the report after it has written them, and before it empties the journal. Its wording, its totals, and when a change prints it, are only tested.
 - **A damaged journal.** Whatever its bytes are, it's refused if it ends before the last confirmed commit. That commit's number always comes from the length of a file that exists. That the file is `confirmed` is only tested, and so is noticing damage by a checksum.
 
-Nothing proves that a name still means the same recording after a command has let go of the store and taken it again. A deletion that had to wait can take a newer recording of that name. If the store is replaced during a `record`, the saves go into whichever recording has that name. REVIEWS.md shows both.
+Nothing proves that a name still means the same recording after a command has let go of the store and taken it again. If the store is replaced during a `record`, the saves go into whichever recording has that name. REVIEWS.md shows both.
 
 ## What's only tested
 

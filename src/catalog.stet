@@ -1,7 +1,9 @@
 // All of a store's bookkeeping, in memory. A method that changes it returns the images of just the
 // pages that have changed, for the journal.
 import io
-import ./bookkeeping { Contents, DirectoryPage, Image, Listing, Name, listings_per_page, root_page }
+import ./bookkeeping {
+  Contents, DirectoryPage, Id, Image, Listing, Name, listings_per_page, root_page,
+}
 import ./damage { Damage, is_bad_sector }
 import ./pages { Extent, Page, page_size }
 import ./recording { Recording }
@@ -120,6 +122,14 @@ pub fn Catalog.find(self, name: Str) -> Recording? {
 
   (shelf, slot) = try @place_of(name)
   @shelves[shelf].recordings[slot]
+}
+
+pub fn Catalog.id_of(self, name: Str) -> Id? {
+  claim every each: Recording {
+    if @has(each) and each.name == name { result == each.id }
+  }
+
+  @find(name)?.id
 }
 
 // A recording's anchor is its first pointer page. Unlike a name, that stays its own for as long as

@@ -17,7 +17,7 @@ import ./recording { Recording }
 import ./safety { replays_to }
 import ./source { Piece, Source }
 import ./space { Space }
-import ./store { Refusal, Store, check_deletable, check_not_live }
+import ./store { Refusal, Store, check_not_live, check_not_playing }
 import ./volume { Volume }
 
 // How much sound is held in memory at once.
@@ -98,7 +98,8 @@ pub fn delete_recording(take store: Store, name: Name) {
     found_no(marks.live(name)) and found_no(marks.playing(store.catalog.anchor_of(name)))
   }
 
-  check_deletable(store.volume, name, store.catalog.anchor_of(name))
+  check_not_live(store.volume, name)
+  check_not_playing(store.volume, store.catalog.anchor_of(name))
   var catalog = copy store.catalog
   image = catalog.remove(name) else fail Refusal.not_found(name)
   var log = JournalFile.begin(store.folder, store.journal, "delete {name}", spared: 0)

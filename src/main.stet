@@ -2,7 +2,7 @@
 import cli
 import io
 import ./backlog { PieceSize }
-import ./bookkeeping { Name, root_page }
+import ./bookkeeping { Id, Name }
 import ./change
 import ./damage { Damage, is_bad_sector }
 import ./journal { Journal }
@@ -93,19 +93,59 @@ fn open_to_change(folder: Path, wait: Duration, deleting: Str? = none) -> Store 
   Store.open_to_change(folder, wait, print_recovery, deleting: deleting)
 }
 
-// It takes the store once to learn the recording's anchor, and then waits for readers without it.
-fn delete(folder: Path, wait: Duration, name: Name) {
-  var anchor: Page = root_page  // Only a check's mark covers this one.
-  store.retry_while_busy(wait, left => {
-    store.look_ahead(folder, volume => store.check_deletable(volume, name, anchor))
-    opened = open_to_change(folder, left, deleting: name)
+// The recording that a deletion is for, with the anchor that it had when it was last seen.
+data Target { id: Id, anchor: Page }
 
-    // The one that it waited for may have been renamed, and its name given to another.
-    found = opened.catalog.anchor_of(name)
-    if anchor != root_page and found != anchor { fail Refusal.not_found(name) }
-    anchor = found
-    change.delete_recording(opened, name)
+fn find_target(opened: Store, name: Str) -> Target {
+  id = opened.catalog.id_of(name) else fail Refusal.not_found(name)
+  Target { id, anchor: opened.catalog.anchor_of(name) }
+}
+
+// It waits for readers without the store, and the name can change hands meanwhile.
+fn delete(folder: Path, wait: Duration, name: Name) {
+  var target: Target? = none
+  store.retry_while_busy(wait, left => try_to_delete(folder, left, name, edit target))
+}
+
+fn try_to_delete(folder: Path, left: Duration, name: Name, edit target: Target?) {
+  // If it's to wait on, its target is what had the name whenever it has seen the store.
+  claim if old target is some(first) { target?.id == first.id }
+  claim if fails Refusal.busy {
+    (every Store.open_to_read(_, _) returned seen { is_named(target, seen, name) })
+      and every open_to_change(_, _, _) returned seen { is_named(target, seen, name) }
+  }
+
+  // It never deletes another.
+  claim before change.delete_recording(opened, deleted) {
+    old target is none or is_named(old target, opened, deleted)
+  }
+
+  store.look_ahead(folder, volume => {
+    known = target else return store.check_not_live(volume, name)
+
+    // It takes the store to tell whose feed that is, and before it gives up.
+    if left > 0s and not volume.has_mark(marks.live(name)) {
+      store.check_not_playing(volume, known.anchor)
+    }
   })
+
+  opened = open_to_change(folder, if target is none { 0s } else { left }, deleting: name) catch e {
+    // A reader may be what's in the way, so the first look is from beside it.
+    if e is Refusal(:busy) and target is none {
+      target = find_target(Store.open_to_read(folder, left), name)
+    }
+
+    fail e
+  }
+
+  found = find_target(opened, name)
+  if target is some(known) and known.id != found.id { fail Refusal.not_found(name) }
+  target = found
+  change.delete_recording(opened, name)
+}
+
+spec fn is_named(target: Target?, opened: Store, name: Str) -> Bool {
+  target is some(known) and opened.catalog.id_of(name) == known.id
 }
 
 fn list(take opened: Store) {

@@ -1346,6 +1346,7 @@ const handovers: List<List<Meanwhile>> = [
 ]
 
 test "whatever happens while a deletion waits, it removes its own recording or none" (
+  is_older: Bool,
   is_empty: Bool,
   obstacle: Obstacle,
   during: Meanwhiles,
@@ -1355,6 +1356,7 @@ test "whatever happens while a deletion waits, it removes its own recording or n
   set_time_limit(120s)
   handover = each(handovers)
   with_store(() => {
+    if is_older { stage_older_store() }
     for name in ["show", "other"] {
       _ = run_command("s import {name} -", input: if is_empty { "" } else { "jingle" })
     }

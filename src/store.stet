@@ -107,9 +107,7 @@ pub fn check_not_live(volume: Volume, name: Str) {
   if volume.has_mark(marks.live(name)) { fail Refusal.being_recorded(name) }
 }
 
-// Fails if a mark is in the way of deleting this recording.
-pub fn check_deletable(volume: Volume, name: Str, anchor: Page) {
-  check_not_live(volume, name)
+pub fn check_not_playing(volume: Volume, anchor: Page) {
   if volume.has_mark(marks.playing(anchor)) { fail Refusal.busy }
 }
 
@@ -120,13 +118,14 @@ pub fn look_ahead(folder: Path, check: fn(Volume) fails Refusal | io.Error) {
   check(Volume.open_to_read(folder)) catch io.Error(_) {}
 }
 
-// Calls `attempt` with the time that's left of `wait`, until it isn't refused as busy.
+// Calls `attempt` with the time that's left of `wait`, until it isn't refused as busy. It only
+// gives up after an attempt that had none left.
 pub fn retry_while_busy<E>(wait: Duration, attempt: fn(Duration) fails E | Refusal) {
   start = Clock.monotonic()
   loop {
-    attempt(max(wait - (Clock.monotonic() - start), 0s)) catch Refusal(refusal) {
-      has_time = Clock.monotonic() - start < wait
-      if refusal is :busy and has_time and tasks.sleep(retry_interval) is :woke { continue }
+    left = max(wait - (Clock.monotonic() - start), 0s)
+    attempt(left) catch Refusal(refusal) {
+      if refusal is :busy and left > 0s and tasks.sleep(retry_interval) is :woke { continue }
       fail refusal
     }
 
