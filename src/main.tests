@@ -788,8 +788,8 @@ test "however a store was copied, check and a dry run tell what a write will do"
 }
 
 // The name and the bytes of every file in the store's folder.
-fn read_folder() -> List<(Text, List<u8>?)> {
-  names_in("s").map(name => (name, read_file_bytes("s/{name}")))
+fn read_folder(folder: Str = "s") -> List<(Text, List<u8>?)> {
+  names_in("./{folder}").map(name => (name, read_file_bytes("{folder}/{name}")))
 }
 
 test "without confirmed, every command refuses the store, whatever state it's in" (
@@ -1680,14 +1680,84 @@ test "whatever the store holds, a feed that can't be read at all leaves it as it
   })
 }
 
-fn make_link(at: Path, to: Path) {
-  main_host().run_function(() => file_details.make_symlink(to, at) catch e { panic("{e}") })
-}
+fn make_link(at: Path, to: Path) { on_host(() => file_details.make_symlink(to, at)) }
 
 // The next change will recover the store.
 fn tear_journal(folder: Str) {
   journal = read_file_bytes("{folder}/journal") else panic("the store exists")
   write_file("{folder}/journal", concat([journal, "torn"]))
+}
+
+fn on_host(action: fn() fails io.Error) {
+  main_host().run_function(() => action() catch e { panic("{e}") })
+}
+
+// As `cp` does, this writes over any files that are there, and doesn't put new ones in their place.
+fn copy_store(from: Path, to: Path) {
+  on_host(() => {
+    io.make_folders(to)
+    for name in ["pages", "journal", "confirmed"] {
+      file = io.open_to_write("{to}/{name}")
+      file.resize(0)
+      file.write_at(0, io.read("{from}/{name}"))
+    }
+  })
+}
+
+fn move(from: Path, to: Path) { on_host(() => io.rename(from, to)) }
+
+fn switch_link(at: Path, to: Path) {
+  make_link("new-link", to)
+  move("new-link", at)
+}
+
+const replaced = "reel: the store or its recording was replaced, so nothing more was saved\n"
+
+fn expect_replaced(recorder: HostProcess, sizes: Str) {
+  recorder.close_input()
+  expect (recorder.wait_for_exit(1s), recorder.stdout(), recorder.stderr()) == (1, sizes, replaced)
+}
+
+test "a feed leaves no hole in a recording that's been restored to an earlier save" with scenarios {
+  with_store(() => {
+    recorder = start_command("s record show - --every 4")
+    feed(recorder, "aaaa")
+    copy_store("s", to: "backup")
+    feed(recorder, "bbbb")
+    copy_store("backup", to: "s")
+    feed(recorder, "ccccdddd")
+    expect run_command("s export show") == CommandResult { stdout: "aaaa" }
+    expect_replaced(recorder, "0\n4\n8\n")
+  })
+}
+
+test "a feed doesn't follow its link into another store" with scenarios {
+  with_store(() => {
+    _ = run_command("tuesday init")
+    _ = run_command("tuesday import show -", input: "TUESDAY")
+    make_link("current", to: "s")
+    recorder = start_command("current record show - --every 4")
+    feed(recorder, "aaaa")
+    switch_link("current", to: "tuesday")
+    feed(recorder, "bbbbcccc")
+    expect run_command("tuesday export show") == CommandResult { stdout: "TUESDAY" }
+    expect_replaced(recorder, "0\n4\n")
+  })
+}
+
+test "a feed doesn't go on in a backup that's been moved into its folder's place" with scenarios {
+  with_store(() => {
+    recorder = start_command("s record show - --every 4")
+    feed(recorder, "aaaa")
+    copy_store("s", to: "backup")
+    move("s", to: "old")
+    move("backup", to: "s")
+    expect run_command("s rename show monday") == CommandResult {}
+    expect run_command("s import show -", input: "TUESDAY") == CommandResult {}
+    feed(recorder, "bbbb")
+    expect_recordings(Map.of_pairs([("monday", "aaaa"), ("show", "TUESDAY")]), [])
+    expect_replaced(recorder, "0\n4\n")
+  })
 }
 
 test "a reader holds up no save, and doesn't see those that come after its start" with scenarios {
