@@ -323,6 +323,8 @@ fn copy_sound(
   edit recording: Recording,
   edit source: any Source,
 ) {
+  from constants
+
   claim before Volume.write_sound(_, extent, _) {
     every page in extent.start..extent.end { (old space).is_free(page) }
   }

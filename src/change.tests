@@ -171,7 +171,7 @@ fn import_scattered(sound: [u8]) {
   opened.volume.fill_to(page_count)
   opened.volume.sync()
 
-  var log = JournalFile.begin("s", opened.journal, "import a")
+  var log = JournalFile.begin(opened.folder, opened.journal, "import a")
   log.commit(images, page_count)
 }
 
@@ -330,7 +330,7 @@ test "the longest journal can be recovered on a full disk, even if its commit is
 
   // This loses the settled mark, and other programs get its page.
   Fs.files["s/journal"].truncate(256 * page_size)
-  expect journal_file.load("s").has_doubtful_commit()
+  expect journal_file.load(io.Folder.open_to_read("s")).has_doubtful_commit()
   Disk.free_bytes = 0
   store.recover("s", 0s, _ => {})
   expect observe().is_empty() and Fs.files["s/reserve"].size == reserve.full_size - page_size
@@ -566,10 +566,12 @@ test "after a kill or a power cut, the report matches what recovery did" (
   Disk.garbles_torn_writes = true
   store.create("s", 0s)
   for step, action in actions { _ = attempt(action, step, :no_fault) }
-  (before, first_own) = (observe(), journal_file.load("s").emptied().number_at(0))
+  (before, first_own) =
+    (observe(), journal_file.load(io.Folder.open_to_read("s")).emptied().number_at(0))
   _ = attempt(last, actions.size, if seed is some(n) { :power_cut(delay, n) } else { :kill(delay) })
 
-  (file, first_number) = (copy Fs.files["s/journal"], journal_file.load("s").number_at(0))
+  (file, first_number) =
+    (copy Fs.files["s/journal"], journal_file.load(io.Folder.open_to_read("s")).number_at(0))
   var text = "", writes = List<(Int, List<u8>)>()
   earlier_writes = Disk.write_at.calls.size
   store.recover("s", 0s, journal => {

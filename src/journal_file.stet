@@ -11,56 +11,57 @@ import ./journal { Journal }
 import ./pages { Extent, Page, page_size }
 import ./reserve
 
-fn path_in(folder: Path) -> Path { "{folder}/journal" }
-
-fn confirmed_path_in(folder: Path) -> Path { "{folder}/confirmed" }
+const journal_name = "journal"
+const confirmed_name = "confirmed"
 
 // Whether `create` would overwrite nothing of value. A `confirmed` that's all zeros is only what's
 // left of an earlier store in this folder.
-pub fn can_create(folder: Path) -> Bool {
+pub fn can_create(folder: io.Folder) -> Bool {
   if exists(folder) { return false }
-  stat = io.stat(confirmed_path_in(folder)) else return true
+  stat = folder.stat(confirmed_name) else return true
   if stat.kind is not :file { return false }
 
   var is_blank = true
-  io.open(confirmed_path_in(folder)).read_with(chunk => {
+  folder.open(confirmed_name).read_with(chunk => {
     if chunk.any(byte => byte != 0) { is_blank = false }
   })
 
   is_blank
 }
 
-pub fn create(folder: Path) {
-  io.save(confirmed_path_in(folder), [])
+pub fn create(folder: io.Folder) {
+  folder.save(confirmed_name, [])
   save(folder, Journal.new())
 }
 
-pub fn exists(folder: Path) -> Bool { io.exists(path_in(folder)) }
+pub fn exists(folder: io.Folder) -> Bool { folder.exists(journal_name) }
 
-pub fn load(folder: Path) -> Journal {
+pub fn load(folder: io.Folder) -> Journal {
   // The journal is only ever judged by the length of a file that's there.
   claim before Journal.parse(_, number) {
-    last io.stat returned found and found is some(stat) and number == stat.size
+    last io.Folder.stat returned found and found is some(stat) and number == stat.size
   }
 
-  confirmed = io.stat(confirmed_path_in(folder)) else fail Damage.no_confirmed
-  Journal.parse(io.read(path_in(folder)), confirmed.size)
+  confirmed = folder.stat(confirmed_name) else fail Damage.no_confirmed
+  Journal.parse(folder.read(journal_name), confirmed.size)
 }
 
 // Puts a new file in the old one's place, atomically and durably. The reserve gets the space that
 // the old one took.
-pub fn save(folder: Path, journal: Journal) {
-  claim if succeeds { io.save(data: journal.encode(), durable: true) returned _ }
+pub fn save(folder: io.Folder, journal: Journal) {
+  claim if succeeds {
+    io.Folder.save(data: journal.encode(), durable: true) returned _
+  }
 
   file = journal.encode()
-  reserve.spend(folder, step: file.size, keeping: 0, () => io.save(path_in(folder), file))
+  reserve.spend(folder, step: file.size, keeping: 0, () => folder.save(journal_name, file))
   reserve.fill(folder)
 }
 
 // The journal, while one change is being added to it. On a full disk, the change may use the
 // reserve, except for enough to recover and `spared` bytes more.
 pub type JournalFile {
-  folder: Path,
+  folder: read io.Folder,
   spared: Size,
   file: io.File,
   confirmed: io.File,
@@ -72,7 +73,7 @@ pub data CommitInDoubt { cause: io.Error }
 
 // Opening the journal also syncs both files' names, in case the run that made one was killed first.
 pub fn JournalFile.begin(
-  folder: Path,
+  folder: io.Folder,
   journal: Journal,
   description: Str,
   spared: Size = reserve.deletion_room,
@@ -88,11 +89,11 @@ pub fn JournalFile.begin(
     }
   }
 
-  confirmed = io.open_to_write(confirmed_path_in(folder), create: false)
+  confirmed = folder.open_to_write(confirmed_name, create: false)
   var log = JournalFile {
     folder,
     spared,
-    file: io.open_to_write(path_in(folder)),
+    file: folder.open_to_write(journal_name),
     confirmed,
     journal,
   }

@@ -1834,6 +1834,20 @@ test "it says so even if what's in that place is busy, damaged or no store" with
   })
 }
 
+test "a change that waits for the store goes to the one that has taken its place" with scenarios {
+  with_store(() => {
+    _ = run_command("other init")
+    holder = hold_store("slow")
+    importer = start_command("s import late -", piped_input: "news".bytes)
+    wait(1s)
+    swap_in_other(:folder_moved)
+    holder.close_input()
+    expect importer.wait_for_exit(1s) == 0
+    expect run_command("old list") == CommandResult { stdout: "0\tslow\n" }
+    expect run_command("s list") == CommandResult { stdout: "4\tlate\n" }
+  })
+}
+
 // Neither a link nor a folder's name is covered by the store's lock. The save recovers first.
 test "a swap at any moment of a save harms neither store" with scenarios {
   run_as_written()

@@ -1,4 +1,5 @@
 // Writes the journal's images to the volume, and empties the journal.
+import io
 import ./bookkeeping { Image }
 import ./catalog { Catalog }
 import ./damage { Damage }
@@ -14,7 +15,7 @@ import ./volume { Volume }
 // It calls `report` before it empties the journal, so that a kill can repeat a report but can't
 // lose it.
 pub fn replay<E>(
-  folder: Path,
+  folder: io.Folder,
   journal: Journal,
   catalog: Catalog,
   volume: Volume,

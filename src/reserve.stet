@@ -14,40 +14,40 @@ pub const deletion_room = 64 * page_size
 // unlike zeros, a copy can't turn it into a hole that takes no space.
 const label = "reel keeps this file so that a full disk can't stop a deletion.\n"
 
-fn path_in(folder: Path) -> Path { "{folder}/reserve" }
+const name = "reserve"
 
 fn filler(size: Size) -> Text { label.repeat(size / label.size) }
 
-fn is_vacant(folder: Path) -> Bool {
-  stat = io.stat(path_in(folder)) else return true
+fn is_vacant(folder: io.Folder) -> Bool {
+  stat = folder.stat(name) else return true
   stat.kind is :file and stat.size == 0
 }
 
 // Returns none if there's no such file, or if it's someone else's.
-fn size_in(folder: Path) -> Int? {
-  stat = try io.stat(path_in(folder))
+fn size_in(folder: io.Folder) -> Int? {
+  stat = try folder.stat(name)
   if stat.kind is not :file { return none }
-  start = try io.open(path_in(folder)).read_exact(0, page_size)
+  start = try folder.open(name).read_exact(0, page_size)
   if start == filler(page_size).bytes { stat.size } else { none }
 }
 
 // Whether the name is free, or only has what's left of an earlier store.
-pub fn can_create(folder: Path) -> Bool { is_vacant(folder) or size_in(folder) is not none }
+pub fn can_create(folder: io.Folder) -> Bool { is_vacant(folder) or size_in(folder) is not none }
 
 // Whether another change might leave too little to copy a journal of this size.
-pub fn is_low(folder: Path, journal_size: Size) -> Bool {
+pub fn is_low(folder: io.Folder, journal_size: Size) -> Bool {
   size_in(folder) is some(size) and size < journal_size + 2 * deletion_room
 }
 
 // Makes the reserve if there's room for all of it, or else takes back as much as it can.
-pub fn fill(folder: Path) {
-  claim before io.save(path, _, _) { path.display() == path_in(folder).display() }
-  claim before io.File.write_at(file, _, _) { file.name == path_in(folder).display() }
+pub fn fill(folder: io.Folder) {
+  claim before io.Folder.save(_, path, _, _, _) { path == name }
+  claim before io.File.write_at(file, _, _) { file.name == folder.name_of(name) }
 
   if is_vacant(folder) {
-    if_it_fits(() => io.save(path_in(folder), filler(full_size)))
+    if_it_fits(() => folder.save(name, filler(full_size)))
   } else if size_in(folder) is some(size) and size < full_size {
-    file = io.open_to_write(path_in(folder), create: false)
+    file = folder.open_to_write(name, create: false)
     page = filler(page_size)
 
     // A disk may refuse the whole of a long write, when a part would fit.
@@ -67,7 +67,7 @@ fn if_it_fits(write: fn() fails io.Error) {
 
 // Calls `write`, which has to be safe to repeat. Each time that it finds the disk full, this frees
 // `step` more bytes and tries again, until the reserve is down to `keeping`.
-pub fn spend(folder: Path, step: Size, keeping: Size, write: fn() fails io.Error) {
+pub fn spend(folder: io.Folder, step: Size, keeping: Size, write: fn() fails io.Error) {
   loop {
     write() catch e {
       if e.reason is :full and release(folder, step, keeping) { continue }
@@ -79,15 +79,13 @@ pub fn spend(folder: Path, step: Size, keeping: Size, write: fn() fails io.Error
 }
 
 // Returns false if there's nothing to spare. The first page always stays, to say whose file it is.
-fn release(folder: Path, step: Size, keeping: Size) -> Bool {
-  claim before io.File.resize(file, size) {
-    file.name == path_in(folder).display() and size >= keeping
-  }
+fn release(folder: io.Folder, step: Size, keeping: Size) -> Bool {
+  claim before io.File.resize(file, size) { file.name == folder.name_of(name) and size >= keeping }
 
   size = size_in(folder) else return false
   smaller = max(size - step, max(keeping, page_size))
   if smaller >= size { return false }
 
-  io.open_to_write(path_in(folder), create: false).resize(smaller)
+  folder.open_to_write(name, create: false).resize(smaller)
   true
 }

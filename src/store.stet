@@ -26,6 +26,7 @@ pub type Refusal =
   | no_store
   | store_exists
   | busy
+  | replaced
   | name_taken(name: Text)
   | not_found(name: Text)
   | being_recorded(name: Text)
@@ -36,6 +37,7 @@ pub Refusal is Shown {
       :no_store => "there's no store in that folder"
       :store_exists => "that folder already has a store's files"
       :busy => "the store is busy"
+      :replaced => "the store or its recording was replaced, so nothing more was saved"
       :name_taken(name) => "there's already a recording called {name}"
       :not_found(name) => "there's no recording called {name}"
       :being_recorded(name) => "a feed is being recorded to {name}"
@@ -43,10 +45,11 @@ pub Refusal is Shown {
   }
 }
 
-// Holds the store's lock until it's dropped, unless it was opened to play.
+// Holds the store's lock until it's dropped, unless it was opened to play. Its folder stays open,
+// so a change ends in the store that it began in, wherever its path leads by then.
 pub type Store {
   lock: io.Lock?,
-  pub readonly folder: Path,
+  pub readonly folder: io.Folder,
   pub readonly volume: Volume,
   pub readonly journal: Journal,
   pub readonly catalog: Catalog,
@@ -55,21 +58,32 @@ pub type Store {
 pub spec fn Store.is_safe(self) -> Bool { safety.is_safe(@journal, @catalog) }
 
 // The journal comes last, since it's what makes the folder a store.
-pub fn create(folder: Path, wait: Duration) {
-  io.make_folders(folder)
-  _lock = lock_folder(folder, wait, is_shared: false)
+pub fn create(path: Path, wait: Duration) {
+  io.make_folders(path)
+  (folder, _lock) = lock_folder(path, wait, is_shared: false)
   is_free = journal_file.can_create(folder) and reserve.can_create(folder)
-  if not is_free or not volume.create(folder) { fail Refusal.store_exists }
+  if not is_free or not volume.create(path) { fail Refusal.store_exists }
   reserve.fill(folder)
   journal_file.create(folder)
 }
 
-fn lock_folder(folder: Path, wait: Duration, is_shared: Bool) -> io.Lock {
-  io.lock("{folder}/", wait, shared: is_shared) catch e {
-    if e.reason is :busy { fail Refusal.busy }
-    if e.reason is :missing { fail Refusal.no_store }
-    fail e
+// If another folder takes this one's place during the wait, it goes on to that one.
+fn lock_folder(path: Path, wait: Duration, is_shared: Bool) -> (io.Folder, io.Lock) {
+  loop {
+    {
+      folder = if is_shared { io.Folder.open_to_read(path) } else { io.Folder.open_to_edit(path) }
+      lock = folder.lock(wait, shared: is_shared)
+      if leads_to(path, folder) { return (folder, lock) }
+    } catch e {
+      if e.reason is :busy { fail Refusal.busy }
+      if e.reason is :missing { fail Refusal.no_store }
+      fail e
+    }
   }
+}
+
+fn leads_to(path: Path, folder: io.Folder) -> Bool {
+  io.stat(path) is some(found) and folder.stat() is some(own) and found.is_same_file(own)
 }
 
 // Other readers can have the store open too, but nobody can change it meanwhile.
@@ -174,16 +188,22 @@ pub fn Store.open_to_change<E>(
   is_deleting_lost = deleting is some(name) and store.catalog.find(name)?.is_lost == true
   if not is_deleting_lost { store.catalog.check_complete() }
 
-  is_long =
-    store.journal.entries.size >= journal_limit or reserve.is_low(folder, store.journal.file_size())
+  is_long = store.journal.entries.size >= journal_limit
+    or reserve.is_low(store.folder, store.journal.file_size())
   if store.journal.is_settled() and not is_long {
     // A power cut may have kept an unfinished change's sound, and lost its entries.
     store.volume.trim(store.journal.page_count())
-    reserve.fill(folder)
+    reserve.fill(store.folder)
   } else {
-    store.journal = recovery.replay(folder, store.journal, store.catalog, store.volume, journal => {
-      if not journal.is_settled() { report(journal) }
-    })
+    store.journal = recovery.replay(
+      store.folder,
+      store.journal,
+      store.catalog,
+      store.volume,
+      journal => {
+        if not journal.is_settled() { report(journal) }
+      },
+    )
   }
 
   store
@@ -193,12 +213,15 @@ spec fn was_found(journal: Journal, catalog: Catalog) -> Bool {
   any Store.open(_, _, _) returned found { journal == found.journal and catalog == found.catalog }
 }
 
-fn Store.open(folder: Path, wait: Duration, is_shared: Bool) -> Store {
-  lock = lock_folder(folder, wait, is_shared)
+fn Store.open(path: Path, wait: Duration, is_shared: Bool) -> Store {
+  (folder, lock) = lock_folder(path, wait, is_shared)
   if not journal_file.exists(folder) { fail Refusal.no_store }
 
   journal = journal_file.load(folder)
-  volume = if is_shared { Volume.open_to_read(folder) } else { Volume.open_to_write(folder) }
+  volume = if is_shared { Volume.open_to_read(path) } else { Volume.open_to_write(path) }
+
+  // The volume is opened by its path, so that it may be a link.
+  if not leads_to(path, folder) { fail Refusal.replaced }
   catalog = load_catalog(journal, volume)
 
   // If the disk has lost a commit that a reader saw, the pages that it's playing only look free.
@@ -239,5 +262,5 @@ pub fn recover<E>(folder: Path, wait: Duration, report: fn(Journal) fails E) {
   store = Store.open(folder, wait, is_shared: false)
   store.check_bookkeeping()
   store.catalog.check_complete()
-  _ = recovery.replay(folder, store.journal, store.catalog, store.volume, report)
+  _ = recovery.replay(store.folder, store.journal, store.catalog, store.volume, report)
 }
