@@ -1,7 +1,7 @@
 # Notes
 
 ## Open questions
-- May a recording be renamed while a feed is going into it? Here that's refused with exit 1 and "being recorded". Its `record` saves by name, so the rest of the feed would be lost, or go into the next recording of that name, against rule 11.
+None.
 
 ## Rules that must always hold
 1. Recovery never writes an old bookkeeping page over a committed recording.
@@ -19,6 +19,7 @@
 13. After a kill or a power cut, a renamed recording has exactly one of its two names, and the new one if the rename was reported as done.
 14. A rename changes no recording's sound, and no other recording's name.
 15. A deletion that waits for a reader never removes a recording that took the name meanwhile.
+16. A `record` adds only to its own recording, and never leaves a hole in it.
 
 ## Other rules
 - A name is 1 to 255 bytes of UTF-8 with no control characters, line separators or marks that change the direction of text, so that it fits in a directory page and on a line. Names are compared and sorted by their bytes.
@@ -46,12 +47,14 @@
 - After a signal to stop, `record` saves its backlog piece by piece, unless more than 1,000 pieces are waiting. Those go in as one change.
 - A feed that's missing or is a folder, even as standard input, ends `record` with 3 before it looks at the store.
 - If reading its feed fails after that, `record` still saves what it had read, and then exits with 3.
+- A `record` whose store is gone says "replaced" too. So does one whose store is swapped after its last save, though all of its feed is in the old one.
+- A command that's waiting for the store when its folder is swapped goes on to the new one. One that's reading the journal just then says "replaced", and one that's further on ends in the old store.
 - Like an import, `record` reads a growing file only as far as the size that it had at the start.
 - If nobody reads the sizes, and their pipe fills up, `record` waits to print, without holding the store. It reads 4 MiB more meanwhile, or a piece if that's larger.
 - A `record` that's behind leaves the store free for about a tenth of the time, so that other commands get their turn. While a save is waiting for the store, each command that only reads starts up to 100 ms late, so that the save gets its turn too.
 - A deletion's `--wait` covers its waits for the store and for readers together. Every deletion waits for a `check`, and a new export can start while a deletion is waiting.
 - If the disk loses a commit that was in doubt while an export or a `check` that saw it is still reading, every change and recovery is refused as busy until that reader ends. Saves and deletions wait for it.
-- A rename only finds out that OLD is live once it has the store, and "no recording" and "already" come before that refusal.
+- Renaming a live recording is refused with exit 1 and "being recorded". A rename only finds out that OLD is live once it has the store, and "no recording" and "already" come before that refusal.
 - A rename waits for no export or `check`. One that's under way goes on with the old name. Deleting the recording by its new name still waits for that export, and deleting another that has taken the old name doesn't.
 - A deletion's wait for readers begins when it first sees the store, which it can't while a change has it. If nothing has the name then, it says "no recording" at once.
 - If a recording is renamed while its deletion is waiting, that deletion waits on until the reader or its `--wait` ends, and then says "no recording". If the recording has its name back by then, it's deleted.

@@ -48,7 +48,7 @@ An import or an extension has the store to itself until its input ends, so don't
 
 An import takes whatever arrives before its input ends. It can't tell that a pipe's writer died, and it reads a growing file only as far as the size that it had when the command started.
 
-A store's files `pages`, `journal` and `confirmed` only make sense together. Copy them while no change is running, as `flock -s shows cp -a shows backup` does, and restore all three. `reserve` holds no data, and needn't be copied.
+A store's files `pages`, `journal` and `confirmed` only make sense together. Copy them while no change is running, as `flock -s shows cp -a shows backup` does, and restore all three. `reserve` holds no data, and needn't be copied. STORE may be a link, but `journal` and `confirmed` may not.
 
 The exit code is 1 for a refusal, 2 for a bad command line, 3 if reading or writing failed, and 4 for a damaged store. After any of those, no recording has changed, except by the saves that a `record` had made. It's 5 if the disk failed during the commit. Then run `recover`, and `list` will show whether the change was saved.
 
@@ -84,6 +84,14 @@ It skips none of its input. So to carry on from a file, leave out as much as `li
     flock -s shows cp -a shows backup
 
 The copy has each live recording as far as a save, as an ordinary one. Saves wait until the copy is done, so a feed stalls if it sends over 64 MiB in that time, which is six minutes of this one. To copy just a recording, export it, which holds up no save.
+
+**If the store is replaced** during a recording, `record` writes nothing more, says "replaced", and exits with 1. What it hadn't saved is lost. It looks before each save and at its end, for two things: that STORE still leads to the very file `pages` that it started in, and that its recording has the id, size and checksum that it left. It can't notice:
+
+- A swap before it next looks, or one that's undone by then. Meanwhile the recording isn't live in the new store. A save that's under way ends in the old one.
+- A swap after its last save, if the store then stays busy for half a second.
+- A copy that's written over the files, as `cp` does, and has the recording just as it left it. The feed goes on unharmed, whatever else that copy undid.
+- A change to the sound itself, such as restoring `pages` alone. That's for `check` to find.
+- Files that are written or moved one by one during a save. Hold the store's lock for that, as `flock shows cp backup/* shows` does.
 
 ### If the disk is full
 
@@ -149,13 +157,12 @@ Several rules need the store to be *safe* (src/safety.stet): no page has two use
 - **Reuse.** New sound never goes to a page that was in use at the last commit. A change only starts once the one before it has finished or been recovered, and recovery saves an unfinished change's commit again before it replays it. That this keeps a deleted recording's pages safe through a power cut is only tested.
 - **A bad pointer page.** No import, extension, save or rename starts while a recording is known to have one, and none of that recording's sound is played. Deleting it harms no other recording in an otherwise safe store. Noticing a bad page, and blaming the right recording, are only tested.
 - **Saves.** Each save of a `record` is a change, so the rules for changes hold for it. The size that's printed after a save is one that it has committed, and a save that has succeeded isn't repeated. That the pieces are the feed, in order, and that the first printed size is right, are only tested.
+- **A replaced store.** A save only adds to a recording that has the id, size and checksum that the save before it committed, and it doesn't recover or trim a store until it has seen that. That each save starts from what the last one left, that another `pages` is told from its own, and that a swap in the middle of a save harms neither store, are only tested.
 - **Marks.** A deletion only goes ahead once it has found no mark of a `record` or an export of that recording, or of a `check`. `extend`, `rename` and the start of a `record` only go ahead once they've found no mark of a `record` of it. That each export and `check` leaves its mark, that marks are made and looked for while the store is locked, and that they last and are seen by other processes, are only tested.
 - **A waiting deletion.** Once a deletion has seen the store, it only deletes a recording with the id that it first saw under that name. An extension, a save and a rename all keep a recording's id. That no two recordings have the same one is left to chance, at one in 2^63.
 - **Syncs.** A change's sound and journal entries are synced before its commit is written. The commit is synced before it's noted in `confirmed`, and both are synced before the change succeeds. Replayed pages are synced before the journal is emptied, and only `init` and recovery may replace the journal.
 - **The report.** What it concludes about each entry is true, and the images that it calls replayed are the ones that recovery writes, in order. Recovery makes the report after it has written them, and before it empties the journal. Its wording, its totals, and when a change prints it, are only tested.
 - **A damaged journal.** Whatever its bytes are, it's refused if it ends before the last confirmed commit. That commit's number always comes from the length of a file that exists. That the file is `confirmed` is only tested, and so is noticing damage by a checksum.
-
-Nothing proves that a name still means the same recording after a command has let go of the store and taken it again. If the store is replaced during a `record`, the saves go into whichever recording has that name. REVIEWS.md shows both.
 
 ## What's only tested
 

@@ -124,6 +124,13 @@ pub fn Catalog.find(self, name: Str) -> Recording? {
   @shelves[shelf].recordings[slot]
 }
 
+// Whether it has that very recording, under that name, and with that size and checksum.
+pub fn Catalog.lists(self, listing: Listing) -> Bool {
+  claim result == any each: Recording { @has(each) and each.listing() == listing }
+
+  @find(listing.name)?.listing() == listing
+}
+
 pub fn Catalog.id_of(self, name: Str) -> Id? {
   claim every each: Recording {
     if @has(each) and each.name == name { result == each.id }

@@ -7,7 +7,7 @@
 //
 // Bookkeeping pages only reach the volume when the journal is replayed.
 import io
-import ./bookkeeping { Contents, Image, Name }
+import ./bookkeeping { Contents, Image, Listing, Name }
 import ./catalog { Catalog, sound_is_not_bookkeeping, unused_bytes }
 import ./entries { is_shielded }
 import ./journal_file { CommitInDoubt, JournalFile }
@@ -29,7 +29,7 @@ pub fn import_recording(take store: Store, name: Name, edit source: io.Reader) {
   claim if store.catalog.has_name(name) { commit never called }
   claim before commit(_, _, changed, catalog, _, _) { changed == [name] and catalog.has_name(name) }
 
-  create(store, "import {name}", name, edit source)
+  _ = create(store, "import {name}", name, edit source)
 }
 
 pub fn extend_recording(take store: Store, name: Name, edit source: io.Reader) {
@@ -44,17 +44,17 @@ pub fn extend_recording(take store: Store, name: Name, edit source: io.Reader) {
   _ = extend(store, "extend {name}", name, edit source)
 }
 
-// Makes an empty recording for a live feed.
-pub fn start_recording(store: Store, name: Name) {
+// Makes an empty recording for a live feed, and returns its listing.
+pub fn start_recording(store: Store, name: Name) -> Listing {
   proved require store.catalog.is_complete()
-  claim if succeeds { commit returned _ }
+  claim if succeeds { has_committed(name, result) }
 
   var silence = Piece { rest: [] }
   create(store, "record {name}", name, edit silence)
 }
 
-// Adds a piece of a live feed to its recording, and returns that recording's new size.
-pub fn save_piece(take store: Store, name: Name, sound: [u8]) -> Size {
+// Adds a piece of a live feed to its recording, and returns that recording's new listing.
+pub fn save_piece(take store: Store, name: Name, sound: [u8]) -> Listing {
   proved require store.catalog.is_complete()
   claim if succeeds { has_committed(name, result) }
   claim before commit(_, _, changed, catalog, _, _) {
@@ -65,17 +65,17 @@ pub fn save_piece(take store: Store, name: Name, sound: [u8]) -> Size {
   extend(store, "record {name}", name, edit piece)
 }
 
-fn create(store: Store, description: Str, name: Name, edit source: any Source) {
+fn create(store: Store, description: Str, name: Name, edit source: any Source) -> Listing {
   proved require store.catalog.is_complete()
-  claim if succeeds { commit returned _ }
+  claim if succeeds { has_committed(name, result) }
   claim if store.catalog.has_name(name) { commit never called }
   claim before commit(_, _, changed, catalog, _, _) { changed == [name] and catalog.has_name(name) }
 
   if store.catalog.find(name) is not none { fail Refusal.name_taken(name) }
-  _ = record(store, description, Recording { id: bookkeeping.new_id(), name }, edit source)
+  record(store, description, Recording { id: bookkeeping.new_id(), name }, edit source)
 }
 
-fn extend(store: Store, description: Str, name: Name, edit source: any Source) -> Size {
+fn extend(store: Store, description: Str, name: Name, edit source: any Source) -> Listing {
   proved require store.catalog.is_complete()
   claim if succeeds { has_committed(name, result) }
   claim before commit(_, _, changed, catalog, _, _) {
@@ -138,11 +138,11 @@ spec fn is_extended(earlier: Catalog, catalog: Catalog, name: Str) -> Bool {
 
 spec fn found_no(mark: Mark) -> Bool { Volume.has_mark(_, mark) returned false }
 
-// Whether a commit has succeeded that gives the recording this size.
-spec fn has_committed(name: Str, size: Int) -> Bool {
+// Whether a commit has succeeded that gives the recording this listing.
+spec fn has_committed(name: Str, listing: Listing) -> Bool {
   any commit(_, _, _, catalog, _, _) returned _ {
     any saved: Recording {
-      catalog.has(saved) and saved.name == name and saved.size == size
+      catalog.has(saved) and saved.name == name and saved.listing() == listing
     }
   }
 }
@@ -221,13 +221,13 @@ fn commit(
   log.commit(images, page_count)
 }
 
-// Adds all of the source's bytes to the recording, and commits it. Returns its new size.
+// Adds all of the source's bytes to the recording, and commits it. Returns its new listing.
 fn record(
   store: Store,
   description: Str,
   take recording: Recording,
   edit source: any Source,
-) -> Size {
+) -> Listing {
   require store.journal.is_settled()
   proved require store.catalog.has(recording)
     or (recording.size == 0 and recording.extents.is_empty() and recording.pointer_pages.is_empty())
@@ -313,7 +313,7 @@ fn record(
   }
 
   commit(store, edit log, [recording.name], catalog, images, space.page_count)
-  recording.size
+  recording.listing()
 }
 
 fn copy_sound(

@@ -4,15 +4,18 @@ import io
 import sockets
 import tasks
 import ./backlog { Backlog, PieceSize, changed }
-import ./bookkeeping { Name }
+import ./bookkeeping { Listing, Name }
 import ./change
 import ./journal { Journal }
 import ./marks { Mark }
-import ./store { Refusal, Store }
+import ./store { Refusal, Store, Tether }
 import ./volume { Volume }
 
 // A save that has waited this long for the store counts as held up.
 const patience = 10ms
+
+// How long a `record` that has saved everything waits for the store, to see if it was replaced.
+const last_look = 500ms
 
 shared port Feed = Backlog { has_room, add, end, hold_up, hurry, next_piece }
 
@@ -55,10 +58,10 @@ fn record_until_canceled(
     fail e
   }
 
-  _marked = start(plan, opened)
+  (marked, left) = start(plan, opened)
   (failure, _) = tasks.all(
     () => read_feed(edit source),
-    () => tasks.uncanceled(forever, () => save_feed(plan, report)),
+    () => tasks.uncanceled(forever, () => save_feed(plan, Tether { marked, left }, report)),
   )
 
   if failure is some(error) { fail error }
@@ -83,15 +86,22 @@ fn read_feed(edit source: io.Reader) -> io.Error? {
   failure
 }
 
-fn save_feed(plan: Plan, report: fn(Journal)) {
+fn save_feed(plan: Plan, take tether: Tether, report: fn(Journal)) {
   while changed.wait_for_item(() => Feed.next_piece()) is :ok(piece) and not piece.is_empty() {
-    save(plan, piece, report)
+    save(plan, edit tether, piece, report)
   }
+
+  // The last size that was printed may no longer be true. Any other trouble has cost no sound.
+  opened = Store.open_to_read(plan.folder, last_look) catch _ {
+    return tether.check_place(plan.folder)
+  }
+
+  tether.check(opened) catch io.Error(_) {}
 }
 
-// Creates the recording unless it's resumed, and announces its size. It's live until the result is
+// Creates the recording unless it's resumed, and announces its size. It's live until the volume is
 // dropped.
-fn start(plan: Plan, take opened: Store) -> Volume {
+fn start(plan: Plan, take opened: Store) -> (Volume, Listing) {
   proved require opened.catalog.is_complete()
 
   // Only one feed goes into a recording at a time.
@@ -102,34 +112,40 @@ fn start(plan: Plan, take opened: Store) -> Volume {
   claim if succeeds { Volume.mark returned _ }
 
   store.check_not_live(opened.volume, plan.name)
-  size = opened.catalog.find(plan.name)?.size
-  if size is not none and not plan.may_resume { fail Refusal.name_taken(plan.name) }
+  found = opened.catalog.find(plan.name)?.listing()
+  if found is not none and not plan.may_resume { fail Refusal.name_taken(plan.name) }
 
   marked = with_mark(plan.folder, marks.live(plan.name))
-  if size is none {
-    tasks.uncanceled(forever, () => change.start_recording(opened, plan.name))
-  }
+  if not marked.is_same_file(opened.volume) { fail Refusal.replaced }
+  left = found else tasks.uncanceled(forever, () => change.start_recording(opened, plan.name))
 
   // Printing may have to wait, and mustn't keep the store meanwhile.
   _ = take opened
-  tasks.uncanceled(forever, () => announce(size else 0))
-  marked
+  tasks.uncanceled(forever, () => announce(left.size))
+  (marked, left)
 }
 
 // Adds the piece to the recording, however long the store is busy, and announces the new size.
-fn save(plan: Plan, piece: [u8], report: fn(Journal)) {
+fn save(plan: Plan, edit tether: Tether, piece: [u8], report: fn(Journal)) {
   // A size is only printed once it has been saved.
-  claim before announce(size) { last change.save_piece returned size }
+  claim before announce(size) { last change.save_piece returned saved and saved.size == size }
 
   // It saves that very piece, and never twice.
-  claim before change.save_piece(_, name, sound) { name == plan.name and sound == piece }
+  claim before change.save_piece(_, _, sound) { sound == piece }
   claim before change.save_piece(_, _, _) { not change.save_piece returned _ }
-  claim if succeeds { change.save_piece returned _ }
+
+  // It only adds to its own recording, and just where its last save ended.
+  claim before change.save_piece(opened, name, _) {
+    name == old tether.left.name and opened.catalog.lists(old tether.left)
+  }
+
+  claim if succeeds { last change.save_piece returned tether.left }
 
   var waiting: Volume? = none
   store.retry_while_busy(forever, _ => {
     began = Clock.monotonic()
-    opened = Store.open_to_change(plan.folder, patience, report) catch e {
+    opened = Store.open_to_change(plan.folder, patience, report, tether: tether) catch e {
+      tether.check_place(plan.folder)
       if e is Refusal(:busy) and waiting is none {
         Feed.hold_up()
         waiting = with_mark(plan.folder, marks.waiting_save())
@@ -139,9 +155,9 @@ fn save(plan: Plan, piece: [u8], report: fn(Journal)) {
     }
 
     waiting = none
-    size = change.save_piece(opened, plan.name, piece)
+    tether.left = change.save_piece(opened, tether.left.name, piece)
     took = Clock.monotonic() - began
-    announce(size)
+    announce(tether.left.size)
 
     // Those who wait for the store only try it now and then. With no gap between the saves of a
     // backlog, they'd never find it free.

@@ -1517,7 +1517,10 @@ test "whatever fails, a recording has a beginning of its feed, as far as the las
   with_store(() => {
     prepare_gap()
     recorded = simulate(() => run_command("s record {name} in --every 5000 --resume"))
-    was_stopped = scenarios.current_failure() is some(:sigterm)
+
+    // The disk can still fail one of the saves that follow a signal.
+    has_failed = recorded.stderr.contains("the system reported an error")
+    was_stopped = scenarios.current_failure() is some(:sigterm) and not has_failed
     if was_stopped { expect recorded.exit_code == 0 }
     whole = before + sound("new", 3 * page_size)
     printed = recorded.stdout.lines().last()?.to_int()

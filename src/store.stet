@@ -2,7 +2,7 @@
 // journal were replayed, and it can be read without doing that.
 import io
 import tasks
-import ./bookkeeping { Contents, root_page }
+import ./bookkeeping { Contents, Listing, root_page }
 import ./catalog { Catalog }
 import ./entries
 import ./journal { Journal }
@@ -56,6 +56,29 @@ pub type Store {
 }
 
 pub spec fn Store.is_safe(self) -> Bool { safety.is_safe(@journal, @catalog) }
+
+// What ties a `record` to its recording while it doesn't have the store: the volume that it has
+// marked as live, and the listing that it left there.
+pub data Tether { marked: read Volume, left: Listing }
+
+pub fn Tether.check(self, opened: Store) {
+  claim if succeeds {
+    opened.catalog.lists(@left) and Volume.is_same_file(_, _) returned true
+  }
+
+  if not opened.volume.is_same_file(@marked) or not opened.catalog.lists(@left) {
+    fail Refusal.replaced
+  }
+}
+
+// For when the store can't be opened. If it's another by now, or gone, that's what matters.
+pub fn Tether.check_place(self, folder: Path) {
+  is_in_place = Volume.open_to_read(folder).is_same_file(@marked) catch e {
+    e.reason is not (:missing | :not_folder)
+  }
+
+  if not is_in_place { fail Refusal.replaced }
+}
 
 // The journal comes last, since it's what makes the folder a store.
 pub fn create(path: Path, wait: Duration) {
@@ -151,14 +174,24 @@ pub fn retry_while_busy<E>(wait: Duration, attempt: fn(Duration) fails E | Refus
 // journal that has reached `journal_limit` entries, or is outgrowing the reserve, which is routine
 // and isn't reported.
 //
-// While any recording is lost, it only opens the store for `deleting` one of those.
+// While any recording is lost, it only opens the store for `deleting` one of those. With a
+// `tether`, it only opens that one's store.
 pub fn Store.open_to_change<E>(
   folder: Path,
   wait: Duration,
   report: fn(Journal) fails E,
   journal_limit: Size = usual_journal_limit,
   deleting: Str? = none,
+  tether: Tether? = none,
 ) -> Store {
+  // Not even a recovery is written to a store that has been replaced.
+  claim before recovery.replay(_, _, _, _, _) { tether is none or Tether.check returned _ }
+  claim before Volume.trim(_, _) { tether is none or Tether.check returned _ }
+  claim before reserve.fill(_) { tether is none or Tether.check returned _ }
+  claim if succeeds and tether is some(held) {
+    Tether.check returned _ and result.catalog.lists(held.left)
+  }
+
   claim if succeeds { result.journal.is_settled() }
   claim if succeeds and deleting is none { result.catalog.is_complete() }
   claim if succeeds {
@@ -184,6 +217,7 @@ pub fn Store.open_to_change<E>(
   }
 
   var store = Store.open(folder, wait, is_shared: false)
+  if tether is some(held) { held.check(store) }
   store.check_bookkeeping()
   is_deleting_lost = deleting is some(name) and store.catalog.find(name)?.is_lost == true
   if not is_deleting_lost { store.catalog.check_complete() }

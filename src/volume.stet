@@ -28,6 +28,10 @@ pub fn Volume.open_to_write(folder: Path) -> Volume {
   Volume { file: io.open_to_write(path_in(folder), create: false) }
 }
 
+pub fn Volume.is_same_file(self, other: Volume) -> Bool {
+  @file.stat().is_same_file(other.file.stat())
+}
+
 pub fn Volume.read_bookkeeping(self, page: Page) -> Contents {
   sealed = @file.read_exact(page * page_size, page_size) else fail Damage.cut_short
   bookkeeping.decode(page, sealed) else fail Damage.bad_page(page)

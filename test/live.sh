@@ -116,6 +116,39 @@ reel export show | cksum | cmp - expected
 [ "$("$PROGRAM" backup list)" = "$(printf '0\tshow')" ]
 reel delete show
 
+# A copy that's restored over the files ends the feed, and leaves no hole.
+start_recorder show - --every 4 2> errors
+printf aaaa >&3
+await_size 4
+flock -s store cp -a store earlier
+printf bbbb >&3
+await_size 8
+flock store cp earlier/* store
+printf cccc >&3
+if wait $recorder; then exit 1; else [ $? = 1 ]; fi
+grep -q replaced errors
+[ "$(reel export show)" = aaaa ]
+reel delete show
+
+# A link is switched while the saves follow each other closely. The other store keeps every byte.
+for delay in $(seq 0.010 0.003 0.040); do
+  rm -rf monday tuesday
+  "$PROGRAM" monday init
+  ln -sfn monday current
+  : > sizes
+  "$PROGRAM" current record show /dev/zero --every 1000 > sizes 2> errors &
+  recorder=$!
+  until [ -s sizes ]; do sleep 0.01; done
+  flock -s monday cp -a monday tuesday
+  cksum tuesday/* > before
+  sleep "$delay"
+  ln -sfn tuesday current
+  if wait $recorder; then exit 1; else [ $? = 1 ]; fi
+  grep -q replaced errors
+  cksum tuesday/* | cmp - before
+  [ "$("$PROGRAM" monday export show | wc -c)" = "$(tail -n 1 sizes)" ]
+done
+
 # Sizes that can't be printed stop nothing.
 head -c $((3 * mib)) concert > interview
 if [ -w /dev/full ]; then reel record unheard interview --every 100000 > /dev/full; fi
