@@ -280,13 +280,13 @@ fn stage_older_store() {
   write_file("s/journal", page_of("26012ae7070082b81a5e990a03"))
 }
 
-// Returns the recordings' ids, in the order of their names.
-fn read_ids() -> List<Int> {
+fn read_recordings() -> List<Recording> {
   main_host().run_function(() => {
-    opened = Store.open_to_read("s", 0s) catch e { panic("{e}") }
-    opened.recordings_by_name().map(recording => Int(recording.id))
+    Store.open_to_read("s", 0s).recordings_by_name() catch e { panic("{e}") }
   })
 }
+
+fn read_ids() -> List<Int> { read_recordings().map(recording => Int(recording.id)) }
 
 test "an older store opens, and each recording has an id of its own for life" with scenarios {
   with_store(() => {
@@ -1922,6 +1922,23 @@ test "records, exports and deletions at once never mix up their sound" with scen
       or ran[4] == failure(1, "there's no recording called a")
     expect [3, 5, 6].all(at => ran[at].exit_code == 0)
     expect_recordings(Map.of_pairs([("a", a), ("b", b)]), [])
+  })
+}
+
+// Every command and every save reads the whole list of each recording's extents.
+test "two feeds that save in turn don't need an extent for each save" with scenarios {
+  run_as_written()
+  piece_size = each(4096, 16_000, 176_400)
+  with_store(() => {
+    recorders = ["a", "b"].map(name => start_command("s record {name} - --every {piece_size}"))
+    piece = sound("a", piece_size)
+    for _ in 0..120 {
+      for recorder in recorders { feed(recorder, piece) }
+    }
+
+    recordings = read_recordings()
+    expect recordings.map(recording => Int(recording.size)) == [120 * piece_size, 120 * piece_size]
+    expect recordings.all(recording => recording.extents.size <= 20)
   })
 }
 
