@@ -663,3 +663,61 @@ test "a lost commit's pages aren't reused while a reader is still playing them" 
   _ = take player
   expect attempt(:import(:c, :longer), 2, :no_fault) is :done
 }
+
+// A `record` that saves `per_round` pieces of this size each time that its turn comes.
+data Channel { piece_size: Size, per_round: Int }
+  where 1000 <= piece_size <= 20_000, 1 <= per_round <= 2
+
+// The recording is live until the result is dropped.
+fn go_live(name: Name) -> Volume {
+  marked = Volume.open_to_read("s")
+  marked.mark(marks.live(name))
+  _ = start_recording(open_store(), name)
+  marked
+}
+
+// Has the feeds "0", "1" and so on take turns, and adds what they save to the model.
+fn record_rounds(channels: [Channel], rounds: Int, edit model: Model) {
+  for round in 0..rounds {
+    for number, channel in channels {
+      piece = List.filled(channel.piece_size, u8.wrap(4 * round + number))
+      for _ in 0..channel.per_round {
+        _ = save_piece(open_store(), "{number}", piece)
+        model.get_or_insert("{number}", []).extend(piece)
+      }
+    }
+  }
+}
+
+fn count_extents() -> Int {
+  Store.open_to_read("s", 0s).catalog.recordings().sum(recording => recording.extents.size)
+}
+
+type Channels = List<Channel> where 1 <= it.size <= 3
+
+test "however feeds take turns, twice the saves add few extents, and little space is unused" (
+  channels: Channels,
+  has_gap: Bool,
+) {
+  run_as_written()
+  set_time_limit(120s)
+  var model = prepare(:blank)
+  if has_gap {
+    for action in [Action.import(:a, :chunks), :import(:b, :short), :delete(:a)] {
+      perform(action, 0)
+    }
+
+    model["b"] = sound_for(0, :short)
+  }
+
+  size_before = Fs.files["s/pages"].size
+  _marks = List.filled_by(channels.size, number => go_live("{number}"))
+  record_rounds(channels, 40, edit model)
+  halfway = count_extents()
+  record_rounds(channels, 40, edit model)
+  expect count_extents() - halfway <= 5 * channels.size
+
+  needed = page_size + model.values().sum(sound => sound.size.round_up(page_size) + page_size)
+  expect Fs.files["s/pages"].size <= max(size_before, needed * 5 / 4)
+  expect observe() == model
+}
