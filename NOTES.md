@@ -24,7 +24,7 @@ None.
 ## Other rules
 - A name is 1 to 255 bytes of UTF-8 with no control characters, line separators or marks that change the direction of text, so that it fits in a directory page and on a line. Names are compared and sorted by their bytes.
 - A recording may be empty. Importing a name that's taken is refused.
-- The lowest free pages are used first. A deletion doesn't shrink the file of pages, or erase the sound in it.
+- The lowest free pages are used first, except that a save passes over the room after another live recording, as README.md says. A feed fills small gaps too, so that no space is wasted. A deletion doesn't shrink the file of pages, or erase the sound in it.
 - A cancellation is logged by the change that reuses the page, and not by the deletion that freed it. So a page that's never reused is never cancelled.
 - Commands that only read see the recovered state, but write nothing and report nothing.
 - The journal outlives each command. The first change that finds 256 entries or more in it replays and empties it, without a report. So does one that finds the reserve less than 512 KiB larger than the journal. A kill during that replay isn't reported either, and the next change just does it again.

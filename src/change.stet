@@ -62,7 +62,7 @@ pub fn save_piece(take store: Store, name: Name, sound: [u8]) -> Listing {
   }
 
   var piece = Piece { rest: sound }
-  extend(store, "record {name}", name, edit piece)
+  extend(store, "record {name}", name, edit piece, is_feed: true)
 }
 
 fn create(store: Store, description: Str, name: Name, edit source: any Source) -> Listing {
@@ -75,7 +75,13 @@ fn create(store: Store, description: Str, name: Name, edit source: any Source) -
   record(store, description, Recording { id: bookkeeping.new_id(), name }, edit source)
 }
 
-fn extend(store: Store, description: Str, name: Name, edit source: any Source) -> Listing {
+fn extend(
+  store: Store,
+  description: Str,
+  name: Name,
+  edit source: any Source,
+  is_feed: Bool = false,
+) -> Listing {
   proved require store.catalog.is_complete()
   claim if succeeds { has_committed(name, result) }
   claim before commit(_, _, changed, catalog, _, _) {
@@ -83,7 +89,7 @@ fn extend(store: Store, description: Str, name: Name, edit source: any Source) -
   }
 
   recording = store.catalog.find(name) else fail Refusal.not_found(name)
-  record(store, description, recording, edit source)
+  record(store, description, recording, edit source, is_feed)
 }
 
 // The pages that this frees are left as they are, and only a later change can take them.
@@ -227,6 +233,7 @@ fn record(
   description: Str,
   take recording: Recording,
   edit source: any Source,
+  is_feed: Bool = false,
 ) -> Listing {
   require store.journal.is_settled()
   proved require store.catalog.has(recording)
@@ -262,6 +269,7 @@ fn record(
   claim before JournalFile.commit(_, _, _) {
     (after Volume.write_sound(_, _, _) returned _ { Volume.sync returned _ })
       and (after Volume.top_up(_, _, _, _) returned _ { Volume.sync returned _ })
+      and (after Volume.write_zeros(_, _, _) returned _ { Volume.sync returned _ })
       and (after Volume.fill_to(_, _) returned _ { Volume.sync returned _ })
   }
 
@@ -276,6 +284,10 @@ fn record(
 
   var catalog = copy store.catalog
   var space = catalog.free_space(store.journal.page_count())
+  if is_feed {
+    leave_room_for_other_feeds(store, recording.name, edit space)
+  }
+
   var log = JournalFile.begin(store.folder, store.journal, description)
 
   // Neither the catalog nor the recording has a free page, and their sound is shielded already.
@@ -296,6 +308,8 @@ fn record(
     fail e
   }
 
+  // One page of bookkeeping isn't worth growing the store for.
+  _ = space.give_up_rooms()
   recording.allocate_pointer_pages(edit space)
 
   // The recording's new pages were all free, so it still shares none.
@@ -314,6 +328,22 @@ fn record(
 
   commit(store, edit log, [recording.name], catalog, images, space.page_count)
   recording.listing()
+}
+
+fn leave_room_for_other_feeds(store: Store, name: Str, edit space: Space) {
+  claim space.page_count == old space.page_count
+  claim every page: Int { space.is_free(page) == (old space).is_free(page) }
+
+  for shelf in store.catalog.shelves {
+    for other in shelf.recordings {
+      end = other.extents.last()?.end else continue
+      if other.name != name
+          and space.has_gap_at(end)
+          and store.volume.has_mark(marks.live(other.name)) {
+        space.leave_room(end, other.room_to_grow())
+      }
+    }
+  }
 }
 
 fn copy_sound(
@@ -338,6 +368,12 @@ fn copy_sound(
             and not (old recording).holds_byte(byte))
       }
     }
+  }
+
+  // It only cuts off pages that are still free, so none of the sound that it has written.
+  claim before Volume.trim(_, page_count) {
+    page_count >= old space.page_count
+      and every Volume.write_sound(_, extent, _) returned _ { extent.end <= page_count }
   }
 
   claim every page: Int {
@@ -401,10 +437,21 @@ fn copy_sound(
       continue
     }
 
-    extent = space.allocate(available.ceil_div(page_size))
+    wanted = available.ceil_div(page_size)
+    extent = space.next_extent(wanted)
     sound = source.buffered().first_items(extent.page_count() * page_size)
     log.cancel_images(extent)
-    volume.write_sound(extent, sound)
+    {
+      volume.write_zeros(space.page_count, extent.start)
+      volume.write_sound(extent, sound)
+    } catch e {
+      // If the store can't grow, the other feeds' rooms are better than no save.
+      if e.reason is not (:full | :too_large) or not space.give_up_rooms() { fail e }
+      volume.trim(space.page_count)
+      continue
+    }
+
+    _ = space.allocate(wanted)
     recording.add_sound(extent, sound)
     prove recording.extents.last()?.end == extent.end and (old space).is_free(extent.end - 1)
     source.skip(sound.size)

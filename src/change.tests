@@ -76,6 +76,13 @@ fn open_store() -> Store {
   Store.open_to_change("s", 0s, _ => {}, journal_limit: 30)
 }
 
+// The recording is live until the result is dropped.
+fn mark_live(name: Str) -> Volume {
+  marked = Volume.open_to_read("s")
+  marked.mark(marks.live(name))
+  marked
+}
+
 fn perform(action: Action, step: Int) {
   match action {
     :import(title, length) | :extend(title, length) => {
@@ -87,7 +94,10 @@ fn perform(action: Action, step: Int) {
         extend_recording(open_store(), title.name, edit source)
       }
     }
-    :save(title, length) => _ = save_piece(open_store(), title.name, sound_for(step, length))
+    :save(title, length) => {
+      _marked = mark_live("feed")
+      _ = save_piece(open_store(), title.name, sound_for(step, length))
+    }
     :rename(from, to) => rename_recording(open_store(), from.name, to.name)
     :delete(title) => delete_recording(open_store(), title.name)
     :recover => store.recover("s", 0s, _ => {})
@@ -140,10 +150,11 @@ fn attempt(action: Action, step: Int, fault: Fault, head_start: Size = 0) -> Out
 // The stores that a history starts from. The later ones would take many steps to reach.
 type Start =
   | blank
-  | no_reserve      // Someone else's file has that name.
+  | no_reserve  // Someone else's file has that name.
   | full_directory  // The next import needs a second directory page.
-  | lone_listing    // `a` is alone on the second of three directory pages.
-  | scattered       // `a` fills a pointer page, and so would the gaps between its pages.
+  | lone_listing  // `a` is alone on the second of three directory pages.
+  | scattered  // `a` fills a pointer page, and so would the gaps between its pages.
+  | beside_feed  // A save to `a` that needs a page leaves room after `feed`, which ends the store.
 
 fn import_filler(number: Int) {
   Fs.files["in"] = []
@@ -203,6 +214,15 @@ fn prepare(start: Start) -> Model {
     :scattered => {
       model["a"] = copy sound_for(-1, :chunks)[..extents_per_page * page_size - 50]
       import_scattered(model["a"])
+    }
+    :beside_feed => {
+      perform(:import(:a, :short), -1)
+      model["a"] = sound_for(-1, :short)
+      model["feed"] = copy sound_for(-2, :chunks)[..40 * page_size]
+      _ = start_recording(open_store(), "feed")
+      for piece in model["feed"].chunks(20 * page_size) {
+        _ = save_piece(open_store(), "feed", piece)
+      }
     }
   }
 
@@ -366,6 +386,7 @@ test "a rename works on a full disk, but leaves enough of the reserve for a dele
 }
 
 // Histories that add and drop a directory or a pointer page, and then record over the freed pages.
+// The last leaves room for a feed, and then puts sound and a pointer page there.
 // `shapes` has the numbers of directory pages and of pointer pages after each action.
 data Story { start: Start, actions: List<Action>, shapes: List<(Size, Size)>, head_start: Size = 0 }
 
@@ -387,6 +408,11 @@ const stories: List<Story> = [
   },
   Story { start: :scattered, actions: [:extend(:a, :long), :recover], shapes: [(1, 2), (1, 2)] },
   Story { start: :scattered, actions: [:import(:b, :chunks)], shapes: [(1, 3)], head_start: 190 },
+  Story {
+    start: :beside_feed,
+    actions: [:save(:a, :long), :import(:b, :long), :recover],
+    shapes: [(1, 2), (1, 3), (1, 3)],
+  },
 ]
 
 test "each story has the pages that it's about, and faults reach its last writes" {
@@ -668,12 +694,9 @@ test "a lost commit's pages aren't reused while a reader is still playing them" 
 data Channel { piece_size: Size, per_round: Int }
   where 1000 <= piece_size <= 20_000, 1 <= per_round <= 2
 
-// The recording is live until the result is dropped.
 fn go_live(name: Name) -> Volume {
-  marked = Volume.open_to_read("s")
-  marked.mark(marks.live(name))
   _ = start_recording(open_store(), name)
-  marked
+  mark_live(name)
 }
 
 // Has the feeds "0", "1" and so on take turns, and adds what they save to the model.
@@ -719,5 +742,78 @@ test "however feeds take turns, twice the saves add few extents, and little spac
 
   needed = page_size + model.values().sum(sound => sound.size.round_up(page_size) + page_size)
   expect Fs.files["s/pages"].size <= max(size_before, needed * 5 / 4)
+  expect observe() == model
+}
+
+// "0" ends the store, and has a room of four pages when "1" next needs a page.
+fn start_two_feeds() -> (Model, List<Volume>) {
+  var model = Model()
+  live = List.filled_by(2, number => go_live("{number}"))
+  for (name, page_count) in [("1", 1), ("0", 1), ("0", 31)] {
+    piece = List.filled(page_count * page_size, u8(page_count))
+    _ = save_piece(open_store(), name, piece)
+    model.get_or_insert(name, []).extend(piece)
+  }
+
+  (model, live)
+}
+
+fn count_pages() -> Int { Fs.files["s/pages"].size / page_size }
+
+test "only a feed leaves room, and only for another that's live" {
+  run_as_written()
+  store.create("s", 0s)
+  var (_, live) = start_two_feeds()
+  before = count_pages()
+  match each("live", "ended", "extension") {
+    "live" => {
+      _ = save_piece(open_store(), "1", "more")
+      expect count_pages() == before + 5
+
+      // An import takes the lowest free pages as ever.
+      perform(:import(:a, :long), 0)
+      expect count_pages() == before + 5
+    }
+    "ended" => {
+      _ = live.remove(0)
+      _ = save_piece(open_store(), "1", "more")
+      expect count_pages() == before + 1
+    }
+    else => {
+      _ = live.remove(1)
+      Fs.files["in"] = copy "more".bytes
+      var source = io.reader("in")
+      extend_recording(open_store(), "1", edit source)
+      expect count_pages() == before + 1
+    }
+  }
+}
+
+test "on a disk that's nearly full, no save fails while a page is free or can be added" {
+  run_as_written()
+  (spare, has_size_limit) = (each(0..12), each(false, true))
+  store.create("s", 0s)
+  var (model, _live) = start_two_feeds()
+  limit = count_pages() + spare
+  if has_size_limit { Disk.max_file_size = limit * page_size }
+
+  for step in 0..=spare {
+    if has_size_limit {
+      store.recover("s", 0s, _ => {})
+    }
+
+    opened = open_store()
+
+    // The change's first entry takes a page too. The others come out of the reserve.
+    if not has_size_limit { Disk.free_bytes = (limit - count_pages() + 1) * page_size }
+    piece = sound_for(step, :page)
+    if step == spare {
+      expect save_piece(opened, "1", piece) fails io.Error { reason: :full | :too_large, .. }
+    } else {
+      _ = save_piece(opened, "1", piece)
+      model["1"].extend(piece)
+    }
+  }
+
   expect observe() == model
 }

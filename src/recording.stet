@@ -5,6 +5,9 @@ import ./damage { Damage }
 import ./pages { Extent, Page, page_size }
 import ./space { Space }
 
+// 16 MiB, which takes a moment to fill with zeros.
+const max_room_to_grow = 4096
+
 // The sound fills `extents` in order, and only its last page may be partly full.
 //
 // A recording is lost if one of its pointer pages is bad. Then it has only what the directory says:
@@ -192,6 +195,10 @@ pub fn Recording.add_sound(edit self, extent: Extent, sound: [u8]) {
     @extents.push(extent)
   }
 }
+
+// How many free pages other feeds leave after this one's sound while it's live. Without that, feeds
+// that take turns would need an extent for each save, and every command reads every extent.
+pub fn Recording.room_to_grow(self) -> Page { min(@size / page_size / 8, max_room_to_grow) }
 
 // How many more bytes fit in the last page of sound.
 pub fn Recording.room(self) -> Size { @size.round_up(page_size) - @size }

@@ -3,7 +3,8 @@
 import ./pages { Extent, Page }
 
 // `gaps` are the free extents below `page_count`, highest first. All pages after that are free.
-pub type Space { gaps: List<Extent>, pub readonly page_count: Page }
+// `rooms` are runs of free pages that are being left for live feeds, by their first pages.
+pub type Space { gaps: List<Extent>, pub readonly page_count: Page, rooms: Map<Page, Page> = Map() }
   claim every gap in @gaps { gap.end <= @page_count }
   claim every high in 0..@gaps.size {
     every low in high + 1..@gaps.size { @gaps[low].end <= @gaps[high].start }
@@ -48,23 +49,61 @@ pub fn Space.around(used: [Extent], page_count: Page) -> Space? {
   Space { gaps, page_count }
 }
 
-// Takes up to `wanted` pages from the lowest gap, or grows the store if there's no gap.
+// Whether a gap, or the free end of the store, starts at this page.
+pub fn Space.has_gap_at(self, page: Page) -> Bool {
+  page == @page_count or @gaps.get(@gaps.partition_point(gap => gap.start > page))?.start == page
+}
+
+// Passes over the first `count` pages of the gap that starts at this page, so that the sound before
+// it can go on there.
+pub fn Space.leave_room(edit self, start: Page, count: Page) { @rooms[start] = count }
+
+// Returns false if there were none.
+pub fn Space.give_up_rooms(edit self) -> Bool { not replace(edit @rooms, Map()).is_empty() }
+
+fn Space.skip_room(self, start: Page) -> Page { start + (@rooms.get(start) else 0) }
+
+// Returns up to `wanted` pages from the lowest gap that isn't all room, or else from past the end.
+pub fn Space.next_extent(self, wanted: Page) -> Extent {
+  require wanted > 0
+  claim result.page_count() <= wanted
+  claim result.start >= @page_count
+    or any gap in @gaps { gap.start <= result.start and result.end <= gap.end }
+
+  for gap in reverse @gaps {
+    start = @skip_room(gap.start)
+    if start < gap.end { return Extent { start, end: min(start + wanted, gap.end) } }
+  }
+
+  start = @skip_room(@page_count)
+  Extent { start, end: start + wanted }
+}
+
+// Takes the next extent, and grows the store if it's past the end.
 pub fn Space.allocate(edit self, wanted: Page) -> Extent {
   require wanted > 0
+  claim result == (old self).next_extent(wanted)
   claim result.page_count() <= wanted
   claim every page in result.start..result.end { (old self).is_free(page) }
   claim every page: Int {
     @is_free(page) == ((old self).is_free(page) and not result.has(page))
   }
 
-  gap = @gaps.pop() else {
-    start = @page_count
-    @page_count += wanted
-    return Extent { start, end: @page_count }
+  taken = @next_extent(wanted)
+  at = @gaps.find_last_where(gap => gap.has(taken.start)) else {
+    if @page_count < taken.start {
+      @gaps.insert(0, Extent { start: @page_count, end: taken.start })
+    }
+
+    @page_count = taken.end
+    return taken
   }
 
-  if gap.page_count() <= wanted { return gap }
-  end = gap.start + wanted
-  @gaps.push(Extent { start: end, end: gap.end })
-  Extent { start: gap.start, end }
+  gap = @gaps.remove(at)
+  if gap.start < taken.start {
+    @gaps.insert(at, Extent { start: gap.start, end: taken.start })
+  }
+
+  if taken.end < gap.end { @gaps.insert(at, Extent { start: taken.end, end: gap.end }) }
+  taken
 }

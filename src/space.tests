@@ -24,3 +24,17 @@ test "every free page is handed out, once and in order" (is_used: List<Bool>) {
   var space = Space.around(used, is_used.size) else panic("no overlap")
   for page in free + [is_used.size] { expect space.allocate(1) == Extent.of_page(page) }
 }
+
+test "a room is passed over, in a gap or at the end, until it's given up" {
+  var space = Space.around([extent(0, 1), extent(3, 4), extent(9, 10)], 10) else panic("no overlap")
+  for start in [1, 4, 10] { space.leave_room(start, 3) }
+  for page in 0..12 { expect space.has_gap_at(page) == (page is 1 | 4 | 10) }
+  expect space.allocate(4) == extent(7, 9)
+  expect space.allocate(2) == extent(13, 15)
+  expect space.allocate(2) == extent(15, 17)
+
+  expect space.give_up_rooms() and not space.give_up_rooms()
+  for free in [extent(1, 3), extent(4, 7), extent(10, 13), extent(17, 21)] {
+    expect space.allocate(4) == free
+  }
+}

@@ -6,6 +6,8 @@ import ./damage { Damage }
 import ./marks { Mark }
 import ./pages { Extent, Page, page_size }
 
+const zeros_at_once = 256
+
 pub type Volume { file: io.File }
 
 fn path_in(folder: Path) -> Path { "{folder}/pages" }
@@ -59,6 +61,18 @@ pub fn Volume.top_up(self, extent: Extent, room: Size, sound: [u8]) {
   require sound.size <= room < page_size
 
   @write(extent.end * page_size - room, sound)
+}
+
+// Writes zeros to the pages from `start` up to `end`, if there are any. A hole in their place could
+// be spoiled for good by one failed sync, and would need new space on a full disk.
+pub fn Volume.write_zeros(self, start: Page, end: Page) {
+  claim before Volume.write(_, offset, bytes) {
+    start * page_size <= offset and offset + bytes.size <= end * page_size
+  }
+
+  for page in start..end by zeros_at_once {
+    @write(page * page_size, List.filled(min(end - page, zeros_at_once) * page_size, u8(0)))
+  }
 }
 
 // Writes zeros to the rest of the last page of sound, and to any new bookkeeping pages after it.
