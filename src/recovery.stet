@@ -97,8 +97,10 @@ pub fn images_to_write(journal: Journal, catalog: Catalog) -> List<Image> {
   }
 
   images = entries.replayed_images(journal.entries)
-  for image in images {
-    if catalog.has_sound_at(image.page) { fail Damage.image_over_sound(image.page) }
+
+  // Saves log the same few pages over and over, and each search goes through every extent.
+  for page in Set.of(images.map(image => image.page)) {
+    if catalog.has_sound_at(page) { fail Damage.image_over_sound(page) }
   }
 
   images
