@@ -60,7 +60,7 @@ This creates `breakfast` and prints `0`. Each time that another 176,400 bytes ha
 
 At the input's end, or on SIGINT, SIGTERM, SIGHUP, SIGQUIT, SIGUSR1, SIGUSR2 or SIGALRM, it saves the rest of what it has read, and exits with 0. Under `nohup`, a hangup does nothing. Any other signal that ends it counts as a kill.
 
-If reading or a save fails, it exits with the usual code, and the earlier saves stay. If only printing fails, it goes on. A feed that's missing or is a folder creates nothing.
+If reading or a save fails, it exits with the usual code, and the earlier saves stay. If only printing fails, it goes on. A feed that's missing or is a folder exits with 3, and creates nothing.
 
 Between saves every other command works, including other `record`s. But deleting, extending, renaming or recording `breakfast` is refused until this one ends. Then it can be filed, which frees its name for the next show:
 
@@ -92,6 +92,27 @@ The copy has each live recording as far as a save, as an ordinary one. Saves wai
 - A copy that's written over the files, as `cp` does, and has the recording just as it left it. The feed goes on unharmed, whatever else that copy undid.
 - A change to the sound itself, such as restoring `pages` alone. That's for `check` to find.
 - Files that are written or moved one by one during a save. Hold the store's lock for that, as `flock shows cp backup/* shows` does.
+
+### Several feeds at once
+
+A recording's sound lies in *extents*, which are runs of pages, and every command and every save reads the list of all of them. So that feeds don't cut each other into an extent for each save, a save leaves room after every other live recording: an eighth of that one's size, up to 16 MiB. A show of three hours then has about 85 extents at `--every 176400`, and 40 at `--every 16000`.
+
+A room is only free pages. Imports use it, as does any feed once its own has ended or the disk is full. Where it makes the store grow, it's first written as zeros. That adds half to what two feeds write, and nearly doubles it for many. One feed writes no zeros, and nor do feeds in the space of deleted shows.
+
+These stores were laid out by a script, and timed in the system's cache, on a disk with quick syncs:
+
+| Two feeds, filed every three hours | Extents | A save | Its memory |
+|-|-|-|-|
+| 30 days | 40,000 | 3 ms | 12 MB |
+| 30 days, after two years of deleting shows at random (as modeled) | 260,000 | 12 ms | 32 MB |
+| 14 days, recorded by an older build | 2,400,000 | 140 ms | 220 MB |
+| 30 days, recorded by an older build | 5,200,000 | 270 ms | 450 MB |
+
+The limits that remain:
+
+- Saves take turns, so all the feeds' saves together have to fit in each second. That last store only just keeps up with two a second, and wouldn't on a machine half as fast. A feed that falls behind gives no warning but its late sizes.
+- Nothing moves sound that's already saved. A store that an older build has cut up stays slow until those shows are deleted. Delete both channels' shows of the same hours together, or new feeds fill the small gaps and are cut up just as badly. Or copy each show to a new store, by `reel old export NAME | reel new import NAME -`, and compare their lists.
+- Only a live recording gets a room, and only saves leave one. Recordings that grow in turn by `extend`, or by short runs of `record --resume`, still get an extent each time. So does a feed for each import or extension that comes between its saves.
 
 ### If the disk is full
 
@@ -169,11 +190,13 @@ Several rules need the store to be *safe* (src/safety.stet): no page has two use
 - Recordings read back exactly, and each change is whole or absent after kills, power cuts, torn writes and disk errors, including several in a row and during recovery. Those faults also meet a directory page that's added or dropped, and a second pointer page.
 - After those faults, a renamed recording has exactly one of its two names, and the new one if the rename was reported as done.
 - Sound is written once, and never enters the journal.
+- Feeds that take turns need few extents and leave little space unused, and no save fails on a full disk for the sake of a room.
 - After a kill or a power cut, the report's text matches the writes that recovery made, and what became of the last change.
 - Deletions and recoveries succeed on a full disk, with those faults too, and the reserve grows back. Only the journal's writes can spend it, which the compiler checks.
 - A bad or unreadable pointer page costs only its own recording, and the commands that are refused because of it write nothing.
 - Commands that run at once act as if they took turns, and a `record` takes a turn for each save. No page goes to two recordings, and an export plays only its own sound, even if its recording is renamed or the disk loses a commit that it saw.
 - After a kill, a power cut or a disk error, a recording has what it had before and then an exact beginning of its feed, at least as far as the last printed size.
+- A waiting deletion removes its own recording or none, whatever else changes meanwhile. A `record` writes nothing to a store that has taken its own one's place, and creates nothing for a feed that's a folder.
 - A `record` saves what it has read after a signal, keeps reading while the store is busy, and keeps within its memory. Neither its saves nor a stream of readers starve the other. test/live.sh tries real pipes, signals and kills.
 - In a store whose files are cut short or of different ages, recovery does what its dry run said, and only refuses what `check` calls damaged. It leaves playable whatever was playable. Such a store can still pass for an older state of itself.
 - `init` refuses a folder where it would overwrite someone's data.
