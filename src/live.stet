@@ -109,7 +109,7 @@ fn start(plan: Plan, take opened: Store) -> (Volume, Listing) {
     mark == marks.live(plan.name) and Volume.has_mark(_, mark) returned false
   }
 
-  claim if succeeds { Volume.mark returned _ }
+  claim if succeeds { Volume.mark returned _ and result.1.name == plan.name }
 
   store.check_not_live(opened.volume, plan.name)
   found = opened.catalog.find(plan.name)?.listing()
