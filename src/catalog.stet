@@ -404,6 +404,12 @@ pub fn Catalog.put(edit self, recording: Recording, edit space: Space) -> List<I
     images.push(@image_of(at))
   } else {
     @shelves.push(Shelf { page: space.allocate(1).start, recordings: [recording] })
+    spec added = @shelves[@shelves.size - 1].page
+    prove if is_ready { not (old self).holds(added) and not recording.holds(added) }
+    prove every each: Recording {
+      if is_ready and @has(each) { not each.holds(added) and @has_room_for(each) }
+    }
+
     images.extend([@image_of(@shelves.size - 2), @image_of(@shelves.size - 1)])
   }
 
