@@ -178,9 +178,9 @@ Several rules need the store to be *safe* (src/safety.stet): no page has two use
 - **Reuse.** New sound never goes to a page that was in use at the last commit. A change only starts once the one before it has finished or been recovered, and recovery saves an unfinished change's commit again before it replays it. That this keeps a deleted recording's pages safe through a power cut is only tested.
 - **A bad pointer page.** No import, extension, save or rename starts while a recording is known to have one, and none of that recording's sound is played. Deleting it harms no other recording in an otherwise safe store. Noticing a bad page, and blaming the right recording, are only tested.
 - **Saves.** Each save of a `record` is a change, so the rules for changes hold for it. The size that's printed after a save is one that it has committed, and a save that has succeeded isn't repeated. That the pieces are the feed, in order, and that the first printed size is right, are only tested.
-- **A replaced store.** A save only adds to a recording that has the id, size and checksum that the save before it committed, and it doesn't recover or trim a store until it has seen that. That each save starts from what the last one left, that another `pages` is told from its own, and that a swap in the middle of a save harms neither store, are only tested.
+- **A replaced store.** A save only adds to a recording that has the id, size and checksum that it expects, and it doesn't recover or trim a store until it has checked that. What it then expects is what it committed. That this is carried on to the next save, that another `pages` is told from its own, and that a swap in the middle of a save harms neither store, are only tested.
 - **Marks.** A deletion only goes ahead once it has found no mark of a `record` or an export of that recording, or of a `check`. `extend`, `rename` and the start of a `record` only go ahead once they've found no mark of a `record` of it. That each export and `check` leaves its mark, that marks are made and looked for while the store is locked, and that they last and are seen by other processes, are only tested.
-- **A waiting deletion.** Once a deletion has seen the store, it only deletes a recording with the id that it first saw under that name. An extension, a save and a rename all keep a recording's id. That no two recordings have the same one is left to chance, at one in 2^63.
+- **A waiting deletion.** An attempt that has seen the store, and has to wait, notes the id that it found under the name. That note never changes, and an attempt that has one deletes no recording with another id. An extension, a save and a rename all keep a recording's id. That the note is carried on to the next attempt is only tested, and that no two recordings have the same id is left to chance, at one in 2^63.
 - **Syncs.** A change's sound and journal entries are synced before its commit is written. The commit is synced before it's noted in `confirmed`, and both are synced before the change succeeds. Replayed pages are synced before the journal is emptied, and only `init` and recovery may replace the journal.
 - **The report.** What it concludes about each entry is true, and the images that it calls replayed are the ones that recovery writes, in order. Recovery makes the report after it has written them, and before it empties the journal. Its wording, its totals, and when a change prints it, are only tested.
 - **A damaged journal.** Whatever its bytes are, it's refused if it ends before the last confirmed commit. That commit's number always comes from the length of a file that exists. That the file is `confirmed` is only tested, and so is noticing damage by a checksum.
