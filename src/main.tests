@@ -395,6 +395,36 @@ test "sound in a freed pointer page survives a replay" with scenarios {
   })
 }
 
+test "an extension cancels the freed pointer page that it takes, as a dry run says" with scenarios {
+  more = List.filled_by(1024, number => "{number.zero_pad(7)}\n").join("")
+  with_store(() => {
+    expect run_command("s import news -", input: "news") == CommandResult {}
+    expect run_command("s import jingle -", input: "ding") == CommandResult {}
+    expect run_command("s delete jingle") == CommandResult {}
+    write_file("more.raw", more)
+    expect run_command("s extend news more.raw") == CommandResult {}
+    replay = """
+      import news (committed)
+        entry 2: replayed pointer page 2
+        entry 3: replayed directory page 0
+      import jingle (committed)
+        entry 7: skipped pointer page 4, cancelled by entry 16
+        entry 8: replayed directory page 0
+      delete jingle (committed)
+        entry 12: replayed directory page 0
+      extend news (committed)
+        entry 16: honored the cancellation of page 4
+        entry 17: replayed pointer page 2
+        entry 18: replayed directory page 0
+      6 replayed, 1 skipped
+      """
+    expect run_command("s recover --dry-run")
+      == CommandResult { stdout: "{replay}\nThis was a dry run, so nothing was written.\n" }
+    expect run_command("s recover") == CommandResult { stdout: "{replay}\n" }
+    expect run_command("s export news") == CommandResult { stdout: "news{more}" }
+  })
+}
+
 test "sound in a freed directory page survives a replay" with scenarios {
   with_store(() => {
     for number in 0..13 { _ = run_command("s import empty{number} -") }
