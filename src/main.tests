@@ -57,9 +57,7 @@ test "init doesn't empty someone else's file called confirmed" with scenarios {
   })
 }
 
-fn names_in(folder: Path) -> List<Text> {
-  main_host().run_function(() => io.list_names(folder) catch e { panic("{e}") })
-}
+fn names_in(folder: Path) -> List<Text> { on_host(() => io.list_names(folder)) }
 
 type NotBlank = List<u8> where it.any(byte => byte != 0)
 
@@ -100,7 +98,7 @@ test "init forgets what an earlier store confirmed" with scenarios {
 // Gives the store a recording in page 1, whose bookkeeping is only in the journal, as a kill just
 // after its commit would. `earlier` are entries that come before that bookkeeping.
 fn stage_recording(earlier: List<Entry>) {
-  root = read_file_bytes("s/pages") else panic("the store exists")
+  root = bytes_of("s/pages")
   write_file("s/pages", root + List.filled(page_size, u8('x')) + List.filled(page_size, u8(0)))
 
   pointers = PointerPage { extents: [Extent.of_page(1)], next: none }
@@ -281,9 +279,7 @@ fn stage_older_store() {
 }
 
 fn read_recordings() -> List<Recording> {
-  main_host().run_function(() => {
-    Store.open_to_read("s", 0s).recordings_by_name() catch e { panic("{e}") }
-  })
+  on_host(() => Store.open_to_read("s", 0s).recordings_by_name())
 }
 
 fn read_ids() -> List<Int> { read_recordings().map(recording => Int(recording.id)) }
@@ -447,8 +443,10 @@ test "a cancelled page can hold pointers again" with scenarios {
   })
 }
 
+fn bytes_of(path: Str) -> List<u8> { read_file_bytes(path) else panic("{path} is missing") }
+
 fn flip_bit(path: Str, at: Int) {
-  var contents = read_file_bytes(path) else panic("the file exists")
+  var contents = bytes_of(path)
   contents[at] ^= 1
   write_file(path, contents)
 }
@@ -532,7 +530,7 @@ test "a damaged commit is reported even if a power cut took its mark" with scena
 test "an older copy of the journal is damage" with scenarios {
   with_store(() => {
     _ = run_command("s import a -", input: "jingle")
-    older = read_file_bytes("s/journal") else panic("the store exists")
+    older = bytes_of("s/journal")
     _ = run_command("s recover")
     _ = run_command("s import b -", input: "news")
     write_file("s/journal", older)
@@ -717,7 +715,7 @@ test "a recording whose pointer page is unreadable can be deleted" with scenario
 
 test "a volume that has lost its end isn't changed" with scenarios {
   with_store(() => {
-    blank = read_file_bytes("s/pages") else panic("the store exists")
+    blank = bytes_of("s/pages")
     _ = run_command("s import a -", input: "jingle")
     write_file("s/pages", blank)
     expect run_command(each("s export a", "s import b -", "s recover"))
@@ -728,7 +726,7 @@ test "a volume that has lost its end isn't changed" with scenarios {
 test "check and a dry run notice a lost end that holds no sound" with scenarios {
   with_store(() => {
     _ = run_command("s import a -", input: "jingle")
-    volume = read_file_bytes("s/pages") else panic("the store exists")
+    volume = bytes_of("s/pages")
     write_file("s/pages", volume[..2 * page_size])
 
     too_short = failure(4, "the store is damaged: the file of pages is too short")
@@ -742,7 +740,7 @@ test "check and a dry run notice a lost end that holds no sound" with scenarios 
 test "sound that's past the end of an older journal isn't cut off" with scenarios {
   command = each("recover", "import b -", "extend a -", "delete a", "delete missing", "rename a b")
   with_store(() => {
-    older = read_file_bytes("s/journal") else panic("the store exists")
+    older = bytes_of("s/journal")
     _ = run_command("s import a -", input: "jingle")
     _ = run_command("s recover")
     write_file("s/journal", older)
@@ -770,9 +768,7 @@ type Steps = List<Step> where it.size <= 6
 // A copy of one file, made `age` steps ago, that has lost this many half pages from its end.
 data BadCopy { age: Int, lost: Int } where 0 <= age <= 6, 0 <= lost <= 4
 
-fn read_store() -> List<List<u8>> {
-  store_files.map(path => read_file_bytes(path) else panic("the store exists"))
-}
+fn read_store() -> List<List<u8>> { store_files.map(name => bytes_of("s/{name}")) }
 
 // Takes the steps, and then puts one of the copies in the place of each of the store's files.
 fn restore_badly(steps: Steps, copies: [BadCopy; 3]) {
@@ -785,7 +781,7 @@ fn restore_badly(steps: Steps, copies: [BadCopy; 3]) {
 
   for at, bad in copies {
     file = history[max(steps.size - bad.age, 0)][at]
-    write_file(store_files[at], file[..max(file.size - bad.lost * page_size / 2, 0)])
+    write_file("s/{store_files[at]}", file[..max(file.size - bad.lost * page_size / 2, 0)])
   }
 }
 
@@ -819,9 +815,7 @@ test "however a store was copied, check and a dry run tell what a write will do"
 
 // The name and the bytes of every file in the store's folder.
 fn read_folder(folder: Path = "s") -> List<(Text, List<u8>)> {
-  main_host().run_function(() => {
-    io.list_names(folder).map(name => (name, io.read("{folder}/{name}"))) catch e { panic("{e}") }
-  })
+  on_host(() => io.list_names(folder).map(name => (name, io.read("{folder}/{name}"))))
 }
 
 test "without confirmed, every command refuses the store, whatever state it's in" (
@@ -852,7 +846,7 @@ test "without confirmed, every command refuses the store, whatever state it's in
 fn prepare_pointer_pages() -> Map<Text, Text> {
   long = "so long ".repeat((extents_per_page + 1) * page_size / 8)
   var recording = Recording { id: 1, name: "a", pointer_pages: [2, 4] }
-  var volume = read_file_bytes("s/pages") else panic("the store exists")
+  var volume = bytes_of("s/pages")
   for page in long.bytes.chunks(page_size) {
     recording.add_sound(Extent.of_page(volume.size / page_size), page)
     volume.extend(page)
@@ -898,7 +892,7 @@ fn spoil(page: Page, flaw: Flaw) {
 }
 
 fn overwrite_page(page: Page, bytes: [u8]) {
-  volume = read_file_bytes("s/pages") else panic("the store exists")
+  volume = bytes_of("s/pages")
   write_file("s/pages", concat([
     volume[..page * page_size],
     bytes,
@@ -931,7 +925,7 @@ test "whichever pointer pages are bad, only their recordings are lost, and each 
     expect run_command("s import d -", input: "weather") == CommandResult {}
     sounds["d"] = "weather"
     if was_interrupted {
-      journal = read_file_bytes("s/journal") else panic("the store exists")
+      journal = bytes_of("s/journal")
       write_file("s/journal", journal[..journal.size - page_size])
     }
 
@@ -964,7 +958,7 @@ test "whichever pointer pages are bad, only their recordings are lost, and each 
     }
 
     // This takes every page that should be free, with two of them at most for its pointers.
-    size = read_file_bytes("s/pages")?.size else panic("the store exists")
+    size = bytes_of("s/pages").size
     used = 1 + sounds.keys().sum(name => if name == "a" { extents_per_page + 3 } else { 2 })
     sounds["e"] = "e".repeat(size - (used + 2) * page_size)
     expect run_command("s import e -", input: sounds["e"]).exit_code == 0
@@ -993,15 +987,18 @@ table Writer | arguments: Str {
 
 const reads: List<Text> = ["s list", "s check", "s export kept", "s export new"]
 
-// The files' bytes depend on whether there was a recovery, so only the recordings are compared.
-const store_files: List<Text> = ["s/pages", "s/journal", "s/confirmed"]
+// The files that hold a store's data, which are all but its reserve.
+const store_files: List<Text> = ["pages", "journal", "confirmed"]
 
 test "whatever fails, a change happens whole or not at all" with scenarios {
   set_time_limit(120s)
   writer = each(Writer.all)
   with_store(() => {
     prepare_gap()
-    check_all_or_nothing(writer.arguments, reads: reads, ignored_files: store_files)
+
+    // The files' bytes depend on whether there was a recovery, so only the recordings are compared.
+    ignored = store_files.map(name => "s/{name}")
+    check_all_or_nothing(writer.arguments, reads: reads, ignored_files: ignored)
   })
 }
 
@@ -1035,7 +1032,7 @@ test "whatever fails in init, the store has its whole reserve after its first ch
 test "init makes the reserve if all of it fits, and a store either way" with scenarios {
   (room, reserved) = each((8_000_000, some(4_194_304)), (100 * page_size, none))
   with_store(() => {
-    main_host().edit_disk((edit disk) => { disk.free_bytes = room })
+    set_free_bytes(room)
     expect run_command("other init") == CommandResult {}
     expect run_command("other list") == CommandResult {}
     expect read_file_bytes("other/reserve")?.size == reserved
@@ -1053,11 +1050,10 @@ test "two commands at once act as if one ran after the other" with scenarios {
 
 test "a command gives up if the store stays busy" with scenarios {
   with_store(() => {
-    recorder = start_command("s import live -")
-    wait(1s)
+    importer = hold_store("slow")
     expect run_command("s --wait 2s list") == failure(1, "the store is busy")
-    recorder.close_input()
-    expect run_command("s list") == CommandResult { stdout: "0\tlive\n" }
+    importer.close_input()
+    expect run_command("s list") == CommandResult { stdout: "0\tslow\n" }
   })
 }
 
@@ -1081,7 +1077,7 @@ test "wherever a deletion is killed, its pages aren't reused until it's safe" wi
 test "a recording that fills the disk gives the space back" with scenarios {
   with_store(() => {
     write_file("in", sound("a", 100 * page_size))
-    main_host().edit_disk((edit disk) => { disk.free_bytes = 50 * page_size })
+    set_free_bytes(50 * page_size)
     refused = run_command("s import a in")
     expect refused.exit_code == 3 and refused.stderr.contains("full")
     expect read_file_bytes("s/pages")?.size == page_size
@@ -1091,9 +1087,13 @@ test "a recording that fills the disk gives the space back" with scenarios {
   })
 }
 
+fn set_free_bytes(count: Size) {
+  main_host().edit_disk((edit disk) => { disk.free_bytes = count })
+}
+
 // Other files take every free byte first.
 fn run_on_full_disk(line: Str) -> CommandResult {
-  main_host().edit_disk((edit disk) => { disk.free_bytes = 0 })
+  set_free_bytes(0)
   run_command(line)
 }
 
@@ -1115,11 +1115,11 @@ test "on a full disk, deleting an old show makes room for the next" with scenari
 test "a store without a reserve gets one at its next change that has room" with scenarios {
   with_store(() => {
     remove_file("s/reserve")
-    main_host().edit_disk((edit disk) => { disk.free_bytes = 100 * page_size })
+    set_free_bytes(100 * page_size)
     import_three()
     expect read_file_bytes("s/reserve") is none
 
-    main_host().edit_disk((edit disk) => { disk.free_bytes = 8_000_000 })
+    set_free_bytes(8_000_000)
     expect run_command(each("s import d -", "s extend a -", "s delete a")) == CommandResult {}
     expect run_on_full_disk("s delete b") == CommandResult {}
   })
@@ -1219,9 +1219,7 @@ test "a waiting deletion spares the recording that has taken its name" with scen
 }
 
 // Reads as an export of that recording does, or with no name as a check does, until it's dropped.
-fn start_reader(name: Str?) -> Store {
-  main_host().run_function(() => Store.open_to_play("s", 0s, name) catch e { panic("{e}") })
-}
+fn start_reader(name: Str?) -> Store { on_host(() => Store.open_to_play("s", 0s, name)) }
 
 // Starts `delete show`, and stops it once it has been waiting for a reader for a while.
 fn start_waiting_deletion() -> HostProcess {
@@ -1338,11 +1336,7 @@ fn expect_right_deletion(
 
   is_exported = obstacle is :export and library.sounds["show"] != ""
   var reader: Store? = start_reader(if is_exported { "show" } else { none })
-  opening = main_host().run_function(() => {
-    if obstacle is not :opening_check { return none }
-    some(io.lock("s/", shared: true) catch e { panic("{e}") })
-  })
-
+  opening: io.Lock? = if obstacle is :opening_check { share_store() } else { none }
   deleter = start_waiting_deletion()
   _ = take opening
   for change in during { library.run(change) }
@@ -1531,7 +1525,7 @@ test "a save that doesn't fit ends the recording, and the earlier ones stay" wit
   recorded = sound("a", 300 * page_size)
   with_store(() => {
     recorder = start_command("s record show - --every {100 * page_size}")
-    main_host().edit_disk((edit disk) => { disk.free_bytes = 150 * page_size })
+    set_free_bytes(150 * page_size)
     feed(recorder, recorded)
     expect recorder.exit_code() == 3 and recorder.stderr().contains("full")
     expect recorder.stdout() == "0\n409600\n"
@@ -1612,8 +1606,7 @@ test "a change to a live recording is refused at once, even if the store is busy
   with_store(() => {
     _ = start_command("s record show -")
     wait(1s)
-    _ = start_command("s import slow -")
-    wait(1s)
+    _ = hold_store("slow")
 
     refused = start_command(each(changes_to_show))
     expect refused.wait_for_exit(100ms) == 1
@@ -1652,8 +1645,7 @@ test "a busy store only ends a record at its start" with scenarios {
   with_store(() => {
     recorder = start_command("s --wait 1s record show - --every 4")
     wait(1s)
-    importer = start_command("s import slow -")
-    wait(1s)
+    importer = hold_store("slow")
     expect run_command("s --wait 1s record late -") == failure(1, "the store is busy")
 
     feed(recorder, "abcdefghij")
@@ -1719,11 +1711,12 @@ fn make_link(at: Path, to: Path) { on_host(() => file_details.make_symlink(to, a
 
 // The next change will recover the store.
 fn tear_journal(folder: Str) {
-  journal = read_file_bytes("{folder}/journal") else panic("the store exists")
+  journal = bytes_of("{folder}/journal")
   write_file("{folder}/journal", concat([journal, "torn"]))
 }
 
-fn on_host(action: fn() fails io.Error) {
+// Runs code of the test's own on the simulated machine, where it has to succeed.
+fn on_host<T: Owned>(action: fn() -> T fails io.Error | Refusal | Damage) -> T {
   main_host().run_function(() => action() catch e { panic("{e}") })
 }
 
@@ -1731,7 +1724,7 @@ fn on_host(action: fn() fails io.Error) {
 fn copy_store(from: Path, to: Path) {
   on_host(() => {
     io.make_folders(to)
-    for name in ["pages", "journal", "confirmed"] {
+    for name in store_files {
       file = io.open_to_write("{to}/{name}")
       file.resize(0)
       file.write_at(0, io.read("{from}/{name}"))
@@ -2018,6 +2011,9 @@ fn stop_recorder(name: Str, phase: Phase, signal: SignalKind) -> (Int?, Text, Te
   (exit_code, recorder.stdout(), recorder.stderr(), run_command("s export {name}").stdout)
 }
 
+// Takes the store's lock as a reader or a copy does, until the result is dropped.
+fn share_store() -> io.Lock { on_host(() => io.lock("s/", shared: true)) }
+
 // Starts an import, which has the store until its input is closed.
 fn hold_store(name: Str) -> HostProcess {
   importer = start_command("s import {name} -")
@@ -2041,8 +2037,7 @@ test "no number of signals loses what was read while the store was busy" with sc
   with_store(() => {
     recorder = start_command("s record show - --every 4")
     wait(1s)
-    importer = start_command("s import slow -")
-    wait(1s)
+    importer = hold_store("slow")
     for part in ["abcde", "fghij"] { feed(recorder, part) }
     for _ in 0..3 {
       recorder.signal(each(:int, :term))
@@ -2073,8 +2068,7 @@ test "a signal at any moment of a start or a save harms neither" with scenarios 
 
 test "a signal ends a record that's still waiting to start" with scenarios {
   with_store(() => {
-    importer = start_command("s import slow -")
-    wait(1s)
+    importer = hold_store("slow")
     recorder = start_command("s record show -")
     wait(1s)
     recorder.signal(:term)
@@ -2133,7 +2127,7 @@ test "a copy that holds up a save doesn't keep readers out" with scenarios {
   with_store(() => {
     recorder = start_command("s record show - --every 4")
     wait(1s)
-    copying = main_host().run_function(() => io.lock("s/", shared: true) catch e { panic("{e}") })
+    copying = share_store()
     feed(recorder, "abcd")
     expect run_command(each("s list", "s --wait 0s list")).stdout == "0\tshow\tlive\n"
 
