@@ -468,17 +468,25 @@ test "damaged sound is reported, and the other recordings are still good" with s
   })
 }
 
-test "a damaged cancellation stops every command, and nothing is written" with scenarios {
-  command = each(
+// Every command but `init`, for a store that has the recording `on`, and none called `new`.
+fn every_command(on: Str) -> List<Text> {
+  [
     "list",
     "check",
-    "export b",
+    "export {on}",
     "recover",
-    "import c -",
-    "extend b -",
-    "delete b",
-    "rename b c",
-  )
+    "recover --dry-run",
+    "import new -",
+    "extend {on} -",
+    "record new -",
+    "record {on} - --resume",
+    "rename {on} new",
+    "delete {on}",
+  ]
+}
+
+test "a damaged cancellation stops every command, and nothing is written" with scenarios {
+  command = each(every_command(on: "b"))
   with_store(() => {
     _ = run_command("s import a -", input: "jingle")
     _ = run_command("s delete a")
@@ -493,16 +501,7 @@ test "a damaged cancellation stops every command, and nothing is written" with s
 }
 
 test "damage across the last commit and its mark isn't taken for a crash" with scenarios {
-  command = each(
-    "list",
-    "check",
-    "export a",
-    "recover",
-    "import c -",
-    "extend a -",
-    "delete a",
-    "rename a c",
-  )
+  command = each(every_command(on: "a"))
   with_store(() => {
     _ = run_command("s import a -", input: "jingle")
     _ = run_command("s import b -", input: "news")
@@ -581,16 +580,7 @@ test "losing confirmed doesn't make a damaged commit pass for a crash" with scen
 }
 
 test "a damaged directory page stops every command" with scenarios {
-  command = each(
-    "list",
-    "check",
-    "export a",
-    "recover",
-    "import b -",
-    "extend a -",
-    "delete a",
-    "rename a c",
-  )
+  command = each(every_command(on: "a"))
   with_store(() => {
     _ = run_command("s import a -", input: "jingle")
     _ = run_command("s recover")
@@ -754,13 +744,13 @@ test "sound that's past the end of an older journal isn't cut off" with scenario
 }
 
 table Step | arguments: Str {
-  import_a | "s import a in"
-  import_b | "s import b in"
-  extend_a | "s extend a in"
-  delete_a | "s delete a"
-  delete_b | "s delete b"
-  rename_a | "s rename a b"
-  recover  | "s recover"
+  import_a | "import a in"
+  import_b | "import b in"
+  extend_a | "extend a in"
+  delete_a | "delete a"
+  delete_b | "delete b"
+  rename_a | "rename a b"
+  recover  | "recover"
 }
 
 type Steps = List<Step> where it.size <= 6
@@ -775,7 +765,7 @@ fn restore_badly(steps: Steps, copies: [BadCopy; 3]) {
   var history: List<List<List<u8>>> = [read_store()]
   for number, step in steps {
     write_file("in", sound("{number}", (number + 1) * 3000))
-    _ = run_command(step.arguments)
+    _ = run_command("s {step.arguments}")
     history.push(read_store())
   }
 
@@ -830,9 +820,8 @@ test "without confirmed, every command refuses the store, whatever state it's in
     if has_lost_pages { remove_file("s/pages") }
 
     files = read_folder()
-    readers = ["s list", "s check", "s export a", "s recover --dry-run"]
-    for line in Step.all.map(step => step.arguments) + readers {
-      expect run_command(line)
+    for line in Step.all.map(step => Text(step.arguments)) + every_command(on: "a") {
+      expect run_command("s {line}")
         == failure(4, "the store is damaged: the file called confirmed is missing")
     }
 
@@ -1697,7 +1686,7 @@ test "whatever the store holds, a feed that can't be read at all leaves it as it
     write_file("in", "jingle")
     write_file("tapes/monday.raw", "good morning")
     make_link("shelf", to: "tapes")
-    for step in steps { _ = run_command(step.arguments) }
+    for step in steps { _ = run_command("s {step.arguments}") }
     if was_interrupted { tear_journal("s") }
 
     files = read_folder()
