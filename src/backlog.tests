@@ -37,7 +37,7 @@ fn fill_up(edit backlog: Backlog) -> Int {
   count
 }
 
-test "it takes 64 MiB from when the store is busy until the saves have caught up" {
+test "a backlog takes 64 MiB from when the store is busy until the saves have caught up" {
   var backlog = Backlog.new(1 << 20)
   expect fill_up(edit backlog) == 4
   backlog.hold_up()
@@ -49,7 +49,7 @@ test "it takes 64 MiB from when the store is busy until the saves have caught up
   expect fill_up(edit backlog) == 4
 }
 
-test "it always has room for a whole piece" {
+test "a backlog always takes a whole piece" {
   var backlog = Backlog.new(max_piece_size)
   if each(false, true) { backlog.hold_up() }
   expect fill_up(edit backlog) == 64

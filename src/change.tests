@@ -291,7 +291,7 @@ test "whatever fails, and however often, each change is whole and lasts" (
 
 type Few = List<(Action, Fault)> where it.size <= 6
 
-test "that goes for a store with several directory or pointer pages too" (
+test "whatever fails, each change is whole and lasts with several directory or pointer pages" (
   start: Start,
   history: Few,
 ) {
@@ -487,6 +487,12 @@ test "a deletion that's in doubt is saved before its pages are reused" {
   run_history(doubtful_deletion(), :no_reserve)
 }
 
+test "with a reserve, a deletion that's in doubt is saved before its pages are reused" {
+  run_as_written()
+  set_time_limit(120s)
+  run_history(doubtful_deletion())
+}
+
 // A failed sync can spoil a new page of the file for good, unless that page is cut off.
 fn failed_import() -> List<(Action, Fault)> {
   [
@@ -500,6 +506,12 @@ test "an import that failed doesn't spoil the next one" {
   run_history(failed_import(), :no_reserve)
 }
 
+test "with a reserve, an import that failed doesn't spoil the next one" {
+  run_as_written()
+  set_time_limit(120s)
+  run_history(failed_import())
+}
+
 // If the replay is cut short and the commit is lost too, the directory would list a recording whose
 // pointer page was never written.
 fn doubtful_commit() -> List<(Action, Fault)> {
@@ -511,6 +523,12 @@ fn doubtful_commit() -> List<(Action, Fault)> {
 
 test "a commit that's in doubt is saved before it's replayed" {
   run_history(doubtful_commit(), :no_reserve)
+}
+
+test "with a reserve, a commit that's in doubt is saved before it's replayed" {
+  run_as_written()
+  set_time_limit(120s)
+  run_history(doubtful_commit())
 }
 
 // If the old journal came back, it would lose the import, and have no cancellation for its pages.
@@ -527,15 +545,10 @@ test "an emptied journal is saved before it's added to" {
   run_history(emptied_journal(), :no_reserve)
 }
 
-test "those four hold in a store with a reserve too" {
+test "with a reserve, an emptied journal is saved before it's added to" {
   run_as_written()
   set_time_limit(120s)
-  run_history(match each(0..4) {
-    0 => doubtful_deletion()
-    1 => failed_import()
-    2 => doubtful_commit()
-    else => emptied_journal()
-  })
+  run_history(emptied_journal())
 }
 
 test "each byte of sound is written once, however it's split up" {

@@ -1239,7 +1239,8 @@ test "a deletion that waits for a check spares the next show of that name" with 
   })
 }
 
-test "one that waits for an export spares a show that has taken the same pages" with scenarios {
+test "a deletion that waits for an export spares a show that has taken the same pages"
+    with scenarios {
   with_store(() => {
     _ = run_command("s import show -", input: "monday")
     reader = start_reader("show")
@@ -1417,7 +1418,8 @@ test "wherever an export is, it never plays the sound that takes its pages" with
   })
 }
 
-test "that goes for one that's renamed and then deleted too" with scenarios {
+test "wherever an export is, a rename and a deletion never make it play other sound"
+    with scenarios {
   run_as_written()
   operation = each(1..=30)
   with_store(() => {
@@ -1834,7 +1836,8 @@ test "whatever takes its store's place, and however, a record writes nothing mor
   })
 }
 
-test "it says so even if what's in that place is busy, damaged or no store" with scenarios {
+test "a record says replaced even if what's in its store's place is busy, damaged or no store"
+    with scenarios {
   (trouble, rest) = (each("busy", "damaged", "a file", "gone"), each("", "bbbb"))
   with_store(() => {
     recorder = start_command("s record show - --every 4")
