@@ -1,29 +1,30 @@
 // These tests run the real main on a simulated machine.
-import codec
-import file_details
+import io
 import sim
 import tasks
 import unix { SignalKind }
 import server/scenarios {
   CommandResult, HostProcess, check_all_or_nothing, check_concurrent, main_host, power_loss,
-  set_disk_fault, start_command, wait, read_file_bytes, remove_file, run_command, write_file,
+  read_file_bytes, remove_file, run_command, set_disk_fault, start_command, wait, write_file,
 }
 import ./bookkeeping { Contents, DirectoryPage, Image, Listing, PointerPage, extents_per_page }
 import ./entries { Entry }
 import ./journal { journal_of }
 import ./pages { Extent, Page, page_size }
 import ./recording { Recording }
+import ./end_to_end/helpers {
+  Step, Steps, Writer, bad_pointers, bytes_of, expect_recordings, failure, feed, flip_bit,
+  hold_store, import_three, make_link, names_in, on_host, prepare_gap, read_folder, read_recordings,
+  reads, run_on_full_disk, set_free_bytes, share_store, sound, stage_older_store, store_files,
+  tear_journal, while_playing, with_pause,
+}
 
 // Runs a scene on a machine that has an empty store in the folder s.
-fn with_store(scene: fn()) {
+pub fn with_store(scene: fn()) {
   scenarios.run(main, autostart: false, () => {
     expect run_command("s init") == CommandResult {}
     scene()
   })
-}
-
-fn failure(exit_code: Int, message: Str) -> CommandResult {
-  CommandResult { exit_code, stderr: "reel: {message}\n" }
 }
 
 test "a new store is empty" with scenarios {
@@ -56,8 +57,6 @@ test "init doesn't empty someone else's file called confirmed" with scenarios {
     expect outcome == failure(1, "that folder already has a store's files")
   })
 }
-
-fn names_in(folder: Path) -> List<Text> { on_host(() => io.list_names(folder)) }
 
 type NotBlank = List<u8> where it.any(byte => byte != 0)
 
@@ -141,14 +140,6 @@ test "recovery refuses a journal that lacks a cancellation" with scenarios {
     expect read_file_bytes("s/pages") == before
     expect run_command("s check").exit_code == 4
   })
-}
-
-// Text in which no two pages are alike.
-fn sound(tag: Str, size: Size) -> Text {
-  var text = ""
-  while text.size < size { text.add("{tag}{text.size} ") }
-  text.truncate(size)
-  text
 }
 
 test "a recording comes back as it went in" with scenarios {
@@ -259,27 +250,6 @@ test "a renamed recording takes its new place, and frees its old name" with scen
       expect run_command("s recover").exit_code == 0
     }
   })
-}
-
-fn page_of(hex: Str) -> List<u8> {
-  var page = codec.from_hex(hex) else panic("it's hex")
-  page.grow_to(page_size, 0)
-  page
-}
-
-// A build from before recordings had ids wrote these pages. `show` holds "jingle", and `other` is
-// empty.
-fn stage_older_store() {
-  root = page_of(
-    "c367d35e2800c11924825ed150e5e0a204df30578f87abfcfa4473686f77021bb417b9ad06456f74686572e00000"
-  )
-  pointers = page_of("aa8103e01100c1578f82805b5ed1a102241ff4610201e0")
-  write_file("s/pages", concat([root, page_of(codec.hex("jingle")), pointers]))
-  write_file("s/journal", page_of("26012ae7070082b81a5e990a03"))
-}
-
-fn read_recordings() -> List<Recording> {
-  on_host(() => Store.open_to_read("s", 0s).recordings_by_name())
 }
 
 fn read_ids() -> List<Int> { read_recordings().map(recording => Int(recording.id)) }
@@ -443,14 +413,6 @@ test "a cancelled page can hold pointers again" with scenarios {
   })
 }
 
-fn bytes_of(path: Str) -> List<u8> { read_file_bytes(path) else panic("{path} is missing") }
-
-fn flip_bit(path: Str, at: Int) {
-  var contents = bytes_of(path)
-  contents[at] ^= 1
-  write_file(path, contents)
-}
-
 test "damaged sound is reported, and the other recordings are still good" with scenarios {
   with_store(() => {
     _ = run_command("s import a -", input: "jingle")
@@ -559,12 +521,6 @@ test "a missing confirmed is named even if the other files are junk" with scenar
   })
 }
 
-fn import_three() {
-  for name in ["a", "b", "c"] {
-    expect run_command("s import {name} -", input: "this is {name}\n") == CommandResult {}
-  }
-}
-
 test "losing confirmed doesn't make a damaged commit pass for a crash" with scenarios {
   with_store(() => {
     import_three()
@@ -591,13 +547,6 @@ test "a damaged directory page stops every command" with scenarios {
       == failure(4, "the store is damaged: bookkeeping page 0 isn't valid")
     expect read_folder() == files
   })
-}
-
-fn bad_pointers(name: Str) -> CommandResult {
-  failure(
-    4,
-    "the store is damaged: a pointer page of {name} is bad, so that recording can only be deleted",
-  )
 }
 
 test "a bad pointer page costs only its own recording" with scenarios {
@@ -743,18 +692,6 @@ test "sound that's past the end of an older journal isn't cut off" with scenario
   })
 }
 
-table Step | arguments: Str {
-  import_a | "import a in"
-  import_b | "import b in"
-  extend_a | "extend a in"
-  delete_a | "delete a"
-  delete_b | "delete b"
-  rename_a | "rename a b"
-  recover  | "recover"
-}
-
-type Steps = List<Step> where it.size <= 6
-
 // A copy of one file, made `age` steps ago, that has lost this many half pages from its end.
 data BadCopy { age: Int, lost: Int } where 0 <= age <= 6, 0 <= lost <= 4
 
@@ -801,11 +738,6 @@ test "however a store was copied, check and a dry run tell what a write will do"
       if exports[at].exit_code == 0 { expect run_command(line) == exports[at] }
     }
   })
-}
-
-// The name and the bytes of every file in the store's folder.
-fn read_folder(folder: Path = "s") -> List<(Text, List<u8>)> {
-  on_host(() => io.list_names(folder).map(name => (name, io.read("{folder}/{name}"))))
 }
 
 test "without confirmed, every command refuses the store, whatever state it's in" (
@@ -889,21 +821,6 @@ fn overwrite_page(page: Page, bytes: [u8]) {
   ]))
 }
 
-// Expects that the store has just these recordings, and that all but the `lost` ones play.
-fn expect_recordings(sounds: Map<Text, Text>, lost: [Text]) {
-  var listed = "", verdicts = ""
-  for name in sounds.keys().sorted() {
-    listed.add("{sounds[name].size}\t{name}\n")
-    verdicts.add(if lost.has(name) { "damaged\t{name}\n" } else { "ok\t{name}\n" })
-    expect run_command("s export {name}")
-      == if lost.has(name) { bad_pointers(name) } else { CommandResult { stdout: sounds[name] } }
-  }
-
-  expect run_command("s list") == CommandResult { stdout: listed }
-  checked = run_command("s check")
-  expect (checked.stdout, checked.exit_code) == (verdicts, if lost.is_empty() { 0 } else { 4 })
-}
-
 test "whichever pointer pages are bad, only their recordings are lost, and each can be deleted" (
   flaws: Map<Pointers, Flaw>,
   was_interrupted: Bool,
@@ -956,28 +873,6 @@ test "whichever pointer pages are bad, only their recordings are lost, and each 
     expect_recordings(sounds, [])
   })
 }
-
-// Leaves the recording `kept`, and a gap whose last page has an image in the journal. The file `in`
-// is long enough to fill that gap and grow the store.
-fn prepare_gap() {
-  _ = run_command("s import old -", input: "jingle")
-  _ = run_command("s import kept -", input: "news")
-  expect run_command("s delete old") == CommandResult {}
-  write_file("in", sound("new", 3 * page_size))
-}
-
-table Writer | arguments: Str {
-  import     | "s import new in"
-  extend     | "s extend kept in"
-  rename     | "s rename kept new"
-  delete     | "s delete kept"
-  recover    | "s recover"
-}
-
-const reads: List<Text> = ["s list", "s check", "s export kept", "s export new"]
-
-// The files that hold a store's data, which are all but its reserve.
-const store_files: List<Text> = ["pages", "journal", "confirmed"]
 
 test "whatever fails, a change happens whole or not at all" with scenarios {
   set_time_limit(120s)
@@ -1076,16 +971,6 @@ test "a recording that fills the disk gives the space back" with scenarios {
   })
 }
 
-fn set_free_bytes(count: Size) {
-  main_host().edit_disk((edit disk) => { disk.free_bytes = count })
-}
-
-// Other files take every free byte first.
-fn run_on_full_disk(line: Str) -> CommandResult {
-  set_free_bytes(0)
-  run_command(line)
-}
-
 test "on a full disk, deleting an old show makes room for the next" with scenarios {
   with_store(() => {
     import_three()
@@ -1121,23 +1006,6 @@ test "a commit that the disk doesn't confirm has its own exit code" with scenari
     doubtful = run_command("s delete a")
     expect doubtful.exit_code == 5 and doubtful.stderr.contains("may or may not be saved")
   })
-}
-
-// Runs the command, and stops it for `meanwhile` just before its file operation with this number.
-// Any that's already running stops too. The second result is none if there's no such operation.
-fn with_pause<T: Owned>(
-  line: Str,
-  operation: Int,
-  meanwhile: concurrent fn() -> T,
-) -> (CommandResult, T?) {
-  sim.pause_at_file_operation(operation, 1h, () => run_command(line), _ => meanwhile())
-}
-
-// Runs `meanwhile` while the command is stopped at its last read of sound.
-fn while_playing(line: Str, meanwhile: concurrent fn()) -> CommandResult {
-  var count = 0
-  while with_pause(line, count + 1, () => true).1 is not none { count += 1 }
-  with_pause(line, count, meanwhile).0
 }
 
 test "changes go on during an export, which writes what the recording held at its start"
@@ -1471,12 +1339,6 @@ test "a piece is from a byte to 64 MiB, and 1 MiB by default" with scenarios {
   })
 }
 
-// Gives a `record` more of its feed, and time to save it.
-fn feed(recorder: HostProcess, text: Str) {
-  recorder.type_text(text)
-  wait(1s)
-}
-
 test "a piece is saved as soon as it's whole, and a report names each save" with scenarios {
   with_store(() => {
     recorder = start_command("s record show - --every 4")
@@ -1696,19 +1558,6 @@ test "whatever the store holds, a feed that can't be read at all leaves it as it
       is CommandResult { exit_code: 3, stdout: "", .. }
     expect read_folder() == files
   })
-}
-
-fn make_link(at: Path, to: Path) { on_host(() => file_details.make_symlink(to, at)) }
-
-// The next change will recover the store.
-fn tear_journal(folder: Str) {
-  journal = bytes_of("{folder}/journal")
-  write_file("{folder}/journal", concat([journal, "torn"]))
-}
-
-// Runs code of the test's own on the simulated machine, where it has to succeed.
-fn on_host<T: Owned>(action: fn() -> T fails io.Error | Refusal | Damage) -> T {
-  main_host().run_function(() => action() catch e { panic("{e}") })
 }
 
 // As `cp` does, this writes over any files that are there, and doesn't put new ones in their place.
@@ -2001,16 +1850,6 @@ fn stop_recorder(name: Str, phase: Phase, signal: SignalKind) -> (Int?, Text, Te
   if importer is some(holder) { holder.close_input() }
   exit_code = recorder.wait_for_exit(1s)
   (exit_code, recorder.stdout(), recorder.stderr(), run_command("s export {name}").stdout)
-}
-
-// Takes the store's lock as a reader or a copy does, until the result is dropped.
-fn share_store() -> io.Lock { on_host(() => io.lock("s/", shared: true)) }
-
-// Starts an import, which has the store until its input is closed.
-fn hold_store(name: Str) -> HostProcess {
-  importer = start_command("s import {name} -")
-  wait(1s)
-  importer
 }
 
 test "whatever a record is doing, each signal that asks it to stop acts as SIGTERM does"
