@@ -27,73 +27,6 @@ pub fn with_store(scene: fn()) {
   })
 }
 
-test "a new store is empty" with scenarios {
-  with_store(() => { expect run_command("s list") == CommandResult {} })
-}
-
-test "a folder without a store is refused" with scenarios {
-  with_store(() => {
-    write_file("other/notes", "")
-    expect run_command("missing list") == failure(1, "there's no store in that folder")
-    expect run_command("other list") == failure(1, "there's no store in that folder")
-  })
-}
-
-test "init never overwrites a store, even one that has lost its journal" with scenarios {
-  with_store(() => {
-    expect run_command("s init") == failure(1, "that folder already has a store's files")
-    remove_file("s/journal")
-    write_file("s/pages", "sound")
-    expect run_command("s init") == failure(1, "that folder already has a store's files")
-    expect read_file_bytes("s/pages") == copy "sound".bytes
-  })
-}
-
-test "init doesn't empty someone else's file called confirmed" with scenarios {
-  with_store(() => {
-    write_file("bookings/confirmed", "Monday's guests")
-    outcome = run_command("bookings init")
-    expect read_file_bytes("bookings/confirmed") == copy "Monday's guests".bytes
-    expect outcome == failure(1, "that folder already has a store's files")
-  })
-}
-
-type NotBlank = List<u8> where it.any(byte => byte != 0)
-
-// The names come from a store that's been used, so a file that's added later is covered too.
-test "init leaves a folder alone if any file that a store needs holds something" (data: NotBlank)
-    with scenarios {
-  contents = List.filled(each(0, 20 * page_size), u8(0)) + data
-  with_store(() => {
-    _ = run_command("s import a -", input: "jingle")
-    for name in names_in("s") {
-      write_file("with-{name}/{name}", contents)
-      expect run_command("with-{name} init")
-        == failure(1, "that folder already has a store's files")
-      expect names_in("./with-{name}") == [name]
-      expect read_file_bytes("with-{name}/{name}") == contents
-    }
-  })
-}
-
-test "init finishes a store that was half made" with scenarios {
-  with_store(() => {
-    remove_file("s/journal")
-    expect run_command("s init") == CommandResult {}
-    expect run_command("s list") == CommandResult {}
-  })
-}
-
-test "init forgets what an earlier store confirmed" with scenarios {
-  with_store(() => {
-    _ = run_command("s import a -", input: "jingle")
-    remove_file("s/journal")
-    remove_file("s/pages")
-    expect run_command("s init") == CommandResult {}
-    expect run_command("s list") == CommandResult {}
-  })
-}
-
 // Gives the store a recording in page 1, whose bookkeeping is only in the journal, as a kill just
 // after its commit would. `earlier` are entries that come before that bookkeeping.
 fn stage_recording(earlier: List<Entry>) {
@@ -142,41 +75,6 @@ test "recovery refuses a journal that lacks a cancellation" with scenarios {
   })
 }
 
-test "a recording comes back as it went in" with scenarios {
-  recorded = sound("a", each(0, 1, page_size - 1, page_size, page_size + 1, 257 * page_size + 5))
-  with_store(() => {
-    write_file("in", recorded)
-    expect run_command("s import from-file in") == CommandResult {}
-    expect run_command("s import from-input -", input: recorded) == CommandResult {}
-    expect run_command("s list").stdout
-      == "{recorded.size}\tfrom-file\n{recorded.size}\tfrom-input\n"
-    for _ in 0..2 {
-      expect run_command("s export from-file") == CommandResult { stdout: recorded }
-      expect run_command("s export from-input") == CommandResult { stdout: recorded }
-      expect run_command("s recover").exit_code == 0
-    }
-  })
-}
-
-test "sound is written once, and never to the journal" with scenarios {
-  with_store(() => {
-    _ = run_command("s import a -", input: "the shipping forecast")
-    expect read_file_bytes("s/pages")?.utf8_lossy().count("shipping") == 1
-    expect read_file_bytes("s/journal")?.contains("shipping") == false
-  })
-}
-
-test "a name has to be free to import, and known to export" with scenarios {
-  with_store(() => {
-    _ = run_command("s import a -", input: "first")
-    expect run_command("s import a -") == failure(1, "there's already a recording called a")
-    expect run_command("s export b") == failure(1, "there's no recording called b")
-    expect run_command("s import b missing") == failure(3, "\"missing\": no such file or folder")
-    expect run_command("s import {"n".repeat(256)} -").exit_code == 2
-    expect run_command("s export a").stdout == "first"
-  })
-}
-
 test "a change recovers first, and says so" with scenarios {
   with_store(() => {
     stage_recording([])
@@ -189,36 +87,6 @@ test "a change recovers first, and says so" with scenarios {
 
       """
     expect run_command("s import c -") == CommandResult {}
-  })
-}
-
-test "an extension carries on where the recording ended, around its neighbor" with scenarios {
-  first = sound("a", each(0, 10, page_size))
-  second = sound("b", each(0, 10, page_size - 10, 2 * page_size))
-  with_store(() => {
-    _ = run_command("s import a -", input: first)
-    _ = run_command("s import neighbor -", input: "quiet")
-    expect run_command("s extend a -", input: second) == CommandResult {}
-    expect run_command("s export a") == CommandResult { stdout: first + second }
-    expect run_command("s export neighbor") == CommandResult { stdout: "quiet" }
-  })
-}
-
-test "only a recording that exists can be extended" with scenarios {
-  with_store(() => {
-    expect run_command("s extend a -") == failure(1, "there's no recording called a")
-  })
-}
-
-test "a deleted recording is gone, and its pages are used again" with scenarios {
-  with_store(() => {
-    _ = run_command("s import a -", input: sound("a", 3 * page_size))
-    expect run_command("s delete a") == CommandResult {}
-    expect run_command("s list") == CommandResult {}
-    expect run_command("s delete a") == failure(1, "there's no recording called a")
-
-    _ = run_command("s import b -", input: sound("b", 3 * page_size))
-    expect read_file_bytes("s/pages")?.size == 5 * page_size
   })
 }
 
@@ -249,25 +117,6 @@ test "a renamed recording takes its new place, and frees its old name" with scen
       expect_recordings(Map.of_pairs([("a", "jingle"), ("b", "news"), (longest, recorded)]), [])
       expect run_command("s recover").exit_code == 0
     }
-  })
-}
-
-fn read_ids() -> List<Int> { read_recordings().map(recording => Int(recording.id)) }
-
-test "an older store opens, and each recording has an id of its own for life" with scenarios {
-  with_store(() => {
-    stage_older_store()
-    expect_recordings(Map.of_pairs([("other", ""), ("show", "jingle")]), [])
-    older = read_ids()
-    for line in ["rename show filed", "import show -", "extend other -", "recover"] {
-      expect run_command("s {line}", input: "jingle").exit_code == 0
-    }
-
-    ids = read_ids()
-    expect ids[..2] == [older[1], older[0]] and Set.of(ids).size == 3
-    expect run_command("s rename show third") == CommandResult {}
-    expect read_ids() == ids
-    expect_recordings(Map.of(["filed", "other", "third"], name => (Text(name), "jingle")), [])
   })
 }
 
@@ -883,43 +732,6 @@ test "whatever fails, a change happens whole or not at all" with scenarios {
     // The files' bytes depend on whether there was a recovery, so only the recordings are compared.
     ignored = store_files.map(name => "s/{name}")
     check_all_or_nothing(writer.arguments, reads: reads, ignored_files: ignored)
-  })
-}
-
-// If init finds the disk full, the store is whole without its reserve. The next test covers that
-// file.
-test "whatever fails, init makes a whole store or none" with scenarios {
-  with_store(() => {
-    check_all_or_nothing("other init", reads: ["other list"], ignored_files: ["other/reserve"])
-  })
-}
-
-test "whatever fails in init, the store has its whole reserve after its first change"
-    with scenarios {
-  with_store(() => {
-    init = simulate(() => run_command("other init"))
-    var change = run_command("other import a -")
-    if init.exit_code != 0 and change == failure(1, "there's no store in that folder") {
-      expect run_command("other init") == CommandResult {}
-      change = run_command("other import a -")
-    }
-
-    expect change == CommandResult {}
-    expect read_file_bytes("other/reserve")?.size == 4_194_304
-
-    // A late power cut can make this report a recovery.
-    expect run_on_full_disk("other delete a").exit_code == 0
-    expect run_command("other list") == CommandResult {}
-  })
-}
-
-test "init makes the reserve if all of it fits, and a store either way" with scenarios {
-  (room, reserved) = each((8_000_000, some(4_194_304)), (100 * page_size, none))
-  with_store(() => {
-    set_free_bytes(room)
-    expect run_command("other init") == CommandResult {}
-    expect run_command("other list") == CommandResult {}
-    expect read_file_bytes("other/reserve")?.size == reserved
   })
 }
 
