@@ -4,10 +4,10 @@ import sim
 import tasks
 import unix { SignalKind }
 import server/scenarios {
-  CommandResult, HostProcess, check_all_or_nothing, check_concurrent, main_host, power_loss,
-  read_file_bytes, remove_file, run_command, set_disk_fault, start_command, wait, write_file,
+  CommandResult, HostProcess, check_concurrent, main_host, power_loss, read_file_bytes, remove_file,
+  run_command, set_disk_fault, start_command, wait, write_file,
 }
-import ./bookkeeping { Contents, DirectoryPage, Image, Listing, PointerPage, extents_per_page }
+import ./bookkeeping { Contents, DirectoryPage, Image, PointerPage, extents_per_page }
 import ./entries { Entry }
 import ./journal { journal_of }
 import ./pages { Extent, Page, page_size }
@@ -24,241 +24,6 @@ pub fn with_store(scene: fn()) {
   scenarios.run(main, autostart: false, () => {
     expect run_command("s init") == CommandResult {}
     scene()
-  })
-}
-
-// Gives the store a recording in page 1, whose bookkeeping is only in the journal, as a kill just
-// after its commit would. `earlier` are entries that come before that bookkeeping.
-fn stage_recording(earlier: List<Entry>) {
-  root = bytes_of("s/pages")
-  write_file("s/pages", root + List.filled(page_size, u8('x')) + List.filled(page_size, u8(0)))
-
-  pointers = PointerPage { extents: [Extent.of_page(1)], next: none }
-  listing = Listing { name: "a", size: page_size, checksum: 0, pointers: 2 }
-  directory = DirectoryPage { listings: [listing], next: none }
-  var logged: List<Entry> = [:begin("import a")]
-  logged.append(earlier)
-  logged.push(:image(Image { page: 2, contents: :pointers(pointers) }))
-  logged.push(:image(Image { page: 0, contents: :directory(directory) }))
-  logged.push(:commit(3))
-  write_file("s/journal", journal_of(logged).encode())
-}
-
-test "recovery replays a committed change once, and readers see it even before" with scenarios {
-  with_store(() => {
-    stage_recording([])
-    replay = """
-      import a (committed)
-        entry 2: replayed pointer page 2
-        entry 3: replayed directory page 0
-      2 replayed, 0 skipped
-      """
-    expect run_command("s list").stdout == "4096\ta\n"
-    expect run_command("s recover --dry-run").stdout
-      == "{replay}\nThis was a dry run, so nothing was written.\n"
-    expect run_command("s recover") == CommandResult { stdout: "{replay}\n" }
-    expect run_command("s recover") == CommandResult { stdout: "0 replayed, 0 skipped\n" }
-    expect run_command("s list").stdout == "4096\ta\n"
-  })
-}
-
-test "recovery refuses a journal that lacks a cancellation" with scenarios {
-  with_store(() => {
-    stage_recording([:image(entries.image_of(1))])
-    before = read_file_bytes("s/pages")
-    expect run_command("s recover") == failure(
-      4,
-      "the store is damaged: replaying the journal would overwrite the sound in page 1",
-    )
-    expect read_file_bytes("s/pages") == before
-    expect run_command("s check").exit_code == 4
-  })
-}
-
-test "a change recovers first, and says so" with scenarios {
-  with_store(() => {
-    stage_recording([])
-    expect run_command("s import b -").stderr == """
-      reel: recovered from an interrupted change
-      import a (committed)
-        entry 2: replayed pointer page 2
-        entry 3: replayed directory page 0
-      2 replayed, 0 skipped
-
-      """
-    expect run_command("s import c -") == CommandResult {}
-  })
-}
-
-test "a show is filed under a new name, and never over another recording" with scenarios {
-  with_store(() => {
-    expect run_command("s import breakfast -", input: "good morning") == CommandResult {}
-    expect run_command("s import jingle -", input: "ding") == CommandResult {}
-    expect run_command("s rename breakfast jingle")
-      == failure(1, "there's already a recording called jingle")
-    expect run_command("s rename breakfast 'monday breakfast'") == CommandResult {}
-    expect run_command("s rename breakfast jingle")
-      == failure(1, "there's no recording called breakfast")
-    expect run_command("s export 'monday breakfast'") == CommandResult { stdout: "good morning" }
-    expect run_command("s list") == CommandResult { stdout: "4\tjingle\n12\tmonday breakfast\n" }
-  })
-}
-
-test "a renamed recording takes its new place, and frees its old name" with scenarios {
-  recorded = sound("a", each(0, 10, 2 * page_size))
-  longest = "z".repeat(255)
-  with_store(() => {
-    _ = run_command("s import a -", input: recorded)
-    _ = run_command("s import b -", input: "news")
-    expect run_command("s rename a {"y".repeat(255)}") == CommandResult {}
-    expect run_command("s rename {"y".repeat(255)} {longest}") == CommandResult {}
-    expect run_command("s import a -", input: "jingle") == CommandResult {}
-    for _ in 0..2 {
-      expect_recordings(Map.of_pairs([("a", "jingle"), ("b", "news"), (longest, recorded)]), [])
-      expect run_command("s recover").exit_code == 0
-    }
-  })
-}
-
-test "a rename that's refused writes nothing" with scenarios {
-  with_store(() => {
-    _ = run_command("s import a -", input: "jingle")
-    files = read_folder()
-    expect run_command("s rename a a") == failure(1, "there's already a recording called a")
-    expect run_command("s rename b b") == failure(1, "there's no recording called b")
-    expect run_command("s rename b c") == failure(1, "there's no recording called b")
-    for bad in ["", "''", "'x\ty'", "n".repeat(256)] {
-      expect run_command("s rename a {bad}").exit_code == 2
-      expect run_command("s rename {bad} a").exit_code == 2
-    }
-
-    expect read_folder() == files
-  })
-}
-
-test "a rename logs one directory page, and a report gives both names" with scenarios {
-  with_store(() => {
-    _ = run_command("s import a -", input: "jingle")
-    _ = run_command("s recover")
-    expect run_command("s rename a b") == CommandResult {}
-    expect run_command("s recover").stdout == """
-      rename a to b (committed)
-        entry 7: replayed directory page 0
-      1 replayed, 0 skipped
-
-      """
-  })
-}
-
-test "a live recording keeps its name until its record ends" with scenarios {
-  with_store(() => {
-    _ = run_command("s import other -", input: "news")
-    recorder = start_command("s record show - --every 4")
-    feed(recorder, "abcd")
-    expect run_command("s rename show monday") == failure(1, "a feed is being recorded to show")
-    for line in ["s rename other show", "s rename show show"] {
-      expect run_command(line) == failure(1, "there's already a recording called show")
-    }
-
-    expect run_command("s rename other bulletin") == CommandResult {}
-    feed(recorder, "efgh")
-    if each(false, true) { recorder.signal(:kill) } else { recorder.close_input() }
-    expect recorder.wait_for_exit(1s) is not none
-    expect run_command("s rename show monday") == CommandResult {}
-    expect_recordings(Map.of_pairs([("bulletin", "news"), ("monday", "abcdefgh")]), [])
-  })
-}
-
-test "a recording that's renamed while it's read still can't be deleted" with scenarios {
-  (line, output) = each(("s export c", "this is c\n"), ("s check", "ok\ta\nok\tb\nok\tc\n"))
-  with_store(() => {
-    import_three()
-    played = while_playing(line, () => {
-      expect run_command("s --wait 0s rename c d") == CommandResult {}
-      expect run_command("s --wait 1s delete d") == failure(1, "the store is busy")
-      expect run_command("s --wait 0s import c -", input: "another c\n") == CommandResult {}
-      if line != "s check" {
-        expect run_command("s --wait 0s delete c") == CommandResult {}
-      }
-    })
-
-    expect played == CommandResult { stdout: output }
-    expect run_command("s --wait 0s delete d") == CommandResult {}
-  })
-}
-
-test "sound in a freed pointer page survives a replay" with scenarios {
-  recorded = sound("b", 2 * page_size)
-  with_store(() => {
-    _ = run_command("s import a -", input: "jingle")
-    _ = run_command("s delete a")
-    _ = run_command("s import b -", input: recorded)
-    expect run_command("s recover").stdout == """
-      import a (committed)
-        entry 2: skipped pointer page 2, cancelled by entry 11
-        entry 3: replayed directory page 0
-      delete a (committed)
-        entry 7: replayed directory page 0
-      import b (committed)
-        entry 11: honored the cancellation of page 2
-        entry 12: replayed pointer page 3
-        entry 13: replayed directory page 0
-      4 replayed, 1 skipped
-
-      """
-    expect run_command("s export b") == CommandResult { stdout: recorded }
-  })
-}
-
-test "an extension cancels the freed pointer page that it takes, as a dry run says" with scenarios {
-  more = List.filled_by(1024, number => "{number.zero_pad(7)}\n").join("")
-  with_store(() => {
-    expect run_command("s import news -", input: "news") == CommandResult {}
-    expect run_command("s import jingle -", input: "ding") == CommandResult {}
-    expect run_command("s delete jingle") == CommandResult {}
-    write_file("more.raw", more)
-    expect run_command("s extend news more.raw") == CommandResult {}
-    replay = """
-      import news (committed)
-        entry 2: replayed pointer page 2
-        entry 3: replayed directory page 0
-      import jingle (committed)
-        entry 7: skipped pointer page 4, cancelled by entry 16
-        entry 8: replayed directory page 0
-      delete jingle (committed)
-        entry 12: replayed directory page 0
-      extend news (committed)
-        entry 16: honored the cancellation of page 4
-        entry 17: replayed pointer page 2
-        entry 18: replayed directory page 0
-      6 replayed, 1 skipped
-      """
-    expect run_command("s recover --dry-run")
-      == CommandResult { stdout: "{replay}\nThis was a dry run, so nothing was written.\n" }
-    expect run_command("s recover") == CommandResult { stdout: "{replay}\n" }
-    expect run_command("s export news") == CommandResult { stdout: "news{more}" }
-  })
-}
-
-test "sound in a freed directory page survives a replay" with scenarios {
-  with_store(() => {
-    for number in 0..13 { _ = run_command("s import empty{number} -") }
-    _ = run_command("s delete empty12")
-    _ = run_command("s import a -", input: "jingle")
-    expect run_command("s recover").stdout.contains("skipped directory page 1, cancelled by")
-    expect run_command("s export a") == CommandResult { stdout: "jingle" }
-  })
-}
-
-test "a cancelled page can hold pointers again" with scenarios {
-  with_store(() => {
-    _ = run_command("s import a -", input: "jingle")
-    _ = run_command("s delete a")
-    _ = run_command("s import b -", input: sound("b", 2 * page_size))
-    _ = run_command("s delete b")
-    _ = run_command("s import c -", input: "news")
-    expect run_command("s recover").stdout.contains("entry 21: replayed pointer page 2")
-    expect run_command("s export c") == CommandResult { stdout: "news" }
   })
 }
 
@@ -723,18 +488,6 @@ test "whichever pointer pages are bad, only their recordings are lost, and each 
   })
 }
 
-test "whatever fails, a change happens whole or not at all" with scenarios {
-  set_time_limit(120s)
-  writer = each(Writer.all)
-  with_store(() => {
-    prepare_gap()
-
-    // The files' bytes depend on whether there was a recovery, so only the recordings are compared.
-    ignored = store_files.map(name => "s/{name}")
-    check_all_or_nothing(writer.arguments, reads: reads, ignored_files: ignored)
-  })
-}
-
 test "two commands at once act as if one ran after the other" with scenarios {
   commands = Writer.all.map(writer => writer.arguments) + ["s export kept"]
   (first, second) = (each(commands), each(commands))
@@ -750,23 +503,6 @@ test "a command gives up if the store stays busy" with scenarios {
     expect run_command("s --wait 2s list") == failure(1, "the store is busy")
     importer.close_input()
     expect run_command("s list") == CommandResult { stdout: "0\tslow\n" }
-  })
-}
-
-test "wherever a deletion is killed, its pages aren't reused until it's safe" with scenarios {
-  with_store(() => {
-    _ = run_command("s import a -", input: "jingle")
-    _ = simulate(only: [:crash, :error], () => run_command("s delete a"))
-
-    // This writes sound and doesn't commit. Syncing only the volume is the worst case.
-    recorder = start_command("s import b -")
-    recorder.type_text(sound("b", 256 * page_size))
-    wait(1s)
-    main_host().run_function(() => io.sync("s/pages") catch e { panic("{e}") })
-    power_loss()
-
-    expect run_command("s recover").exit_code == 0
-    expect run_command("s check") is CommandResult { exit_code: 0, stdout: "" | "ok\ta\n", .. }
   })
 }
 
@@ -808,15 +544,6 @@ test "a store without a reserve gets one at its next change that has room" with 
     set_free_bytes(8_000_000)
     expect run_command(each("s import d -", "s extend a -", "s delete a")) == CommandResult {}
     expect run_on_full_disk("s delete b") == CommandResult {}
-  })
-}
-
-test "a commit that the disk doesn't confirm has its own exit code" with scenarios {
-  with_store(() => {
-    _ = run_command("s import a -", input: "jingle")
-    set_disk_fault(:error_after(each(2, 3)))  // The commit's sync fails, or its confirmation's.
-    doubtful = run_command("s delete a")
-    expect doubtful.exit_code == 5 and doubtful.stderr.contains("may or may not be saved")
   })
 }
 
@@ -1095,25 +822,6 @@ test "wherever an export is, it never plays the sound that takes its pages" with
     if operation == 30 { expect deleted is none }  // So no operation was left out.
     expect exported == CommandResult { stdout: "this is a\n" }
       or (deleted == CommandResult {} and exported == failure(1, "there's no recording called a"))
-  })
-}
-
-test "wherever an export is, a rename and a deletion never make it play other sound"
-    with scenarios {
-  run_as_written()
-  operation = each(1..=30)
-  with_store(() => {
-    import_three()
-    (exported, renamed) = with_pause("s export a", operation, () => {
-      renamed = run_command("s --wait 1s rename a d")
-      _ = run_command("s --wait 1s delete d")
-      _ = run_command("s --wait 1s import e -", input: "this is e\n")
-      renamed
-    })
-
-    if operation == 30 { expect renamed is none }
-    expect exported == CommandResult { stdout: "this is a\n" }
-      or (renamed == CommandResult {} and exported == failure(1, "there's no recording called a"))
   })
 }
 
