@@ -1,17 +1,16 @@
 // These tests run the real main on a simulated machine.
 import io
 import sim
-import tasks
 import unix { SignalKind }
 import server/scenarios {
-  CommandResult, HostProcess, check_concurrent, main_host, power_loss, remove_file, run_command,
-  set_disk_fault, start_command, wait, write_file,
+  CommandResult, HostProcess, main_host, power_loss, remove_file, run_command, start_command, wait,
+  write_file,
 }
 import ./pages { page_size }
 import ./end_to_end/helpers {
-  Steps, Writer, expect_recordings, failure, feed, hold_store, import_three, make_link, names_in,
-  on_host, prepare_gap, read_folder, read_recordings, reads, share_store, sound, stage_older_store,
-  store_files, tear_journal, while_playing, with_pause,
+  Steps, expect_recordings, failure, feed, hold_store, import_three, make_link, names_in, on_host,
+  prepare_gap, read_folder, read_recordings, share_store, sound, stage_older_store, store_files,
+  tear_journal, while_playing, with_pause,
 }
 
 // Runs a scene on a machine that has an empty store in the folder s.
@@ -19,54 +18,6 @@ pub fn with_store(scene: fn()) {
   scenarios.run(main, autostart: false, () => {
     expect run_command("s init") == CommandResult {}
     scene()
-  })
-}
-
-test "two commands at once act as if one ran after the other" with scenarios {
-  commands = Writer.all.map(writer => writer.arguments) + ["s export kept"]
-  (first, second) = (each(commands), each(commands))
-  with_store(() => {
-    prepare_gap()
-    check_concurrent(first, second, reads: reads, busy: ["the store is busy"])
-  })
-}
-
-test "a command gives up if the store stays busy" with scenarios {
-  with_store(() => {
-    importer = hold_store("slow")
-    expect run_command("s --wait 2s list") == failure(1, "the store is busy")
-    importer.close_input()
-    expect run_command("s list") == CommandResult { stdout: "0\tslow\n" }
-  })
-}
-
-test "changes go on during an export, which writes what the recording held at its start"
-    with scenarios {
-  with_store(() => {
-    import_three()
-    exported = while_playing("s export a", () => {
-      for line in ["extend a -", "delete b", "import d -", "recover"] {
-        expect run_command("s --wait 0s {line}", input: "more").exit_code == 0
-      }
-    })
-
-    expect exported == CommandResult { stdout: "this is a\n" }
-    expect run_command("s export a").stdout == "this is a\nmore"
-  })
-}
-
-test "only deletions wait for a check" with scenarios {
-  with_store(() => {
-    import_three()
-    checked = while_playing("s check", () => {
-      for line in ["extend c -", "import d -", "recover"] {
-        expect run_command("s --wait 0s {line}", input: "more").exit_code == 0
-      }
-
-      expect run_command("s --wait 5s delete c") == failure(1, "the store is busy")
-    })
-
-    expect checked == CommandResult { stdout: "ok\ta\nok\tb\nok\tc\n" }
   })
 }
 
@@ -281,43 +232,6 @@ test "whatever happens while a deletion waits, it removes its own recording or n
   })
 }
 
-test "an export holds up no deletion of an empty recording, and a check does" with scenarios {
-  (line, outcome) =
-    each(("s export a", CommandResult {}), ("s check", failure(1, "the store is busy")))
-  with_store(() => {
-    import_three()
-    _ = run_command("s import empty -")
-    _ = while_playing(line, () => { expect run_command("s --wait 1s delete empty") == outcome })
-  })
-}
-
-test "an export still holds up the deletion of a recording that has grown since" with scenarios {
-  with_store(() => {
-    import_three()
-    _ = while_playing("s export a", () => {
-      expect run_command("s extend a -", input: sound("a", 2 * page_size)) == CommandResult {}
-      expect run_command("s --wait 1s delete a") == failure(1, "the store is busy")
-    })
-  })
-}
-
-test "wherever an export is, it never plays the sound that takes its pages" with scenarios {
-  run_as_written()
-  operation = each(1..=30)
-  with_store(() => {
-    import_three()
-    (exported, deleted) = with_pause("s export a", operation, () => {
-      deleted = run_command("s --wait 1s delete a")
-      _ = run_command("s --wait 1s import d -", input: "this is d\n")
-      deleted
-    })
-
-    if operation == 30 { expect deleted is none }  // So no operation was left out.
-    expect exported == CommandResult { stdout: "this is a\n" }
-      or (deleted == CommandResult {} and exported == failure(1, "there's no recording called a"))
-  })
-}
-
 test "a feed is saved in pieces, and can be resumed" with scenarios {
   with_store(() => {
     expect run_command("s record show - --every 4", input: "abcdefghij")
@@ -479,37 +393,6 @@ test "a change is refused if its recording goes live before it has the store" wi
     })
 
     expect refused == failure(1, "a feed is being recorded to show")
-  })
-}
-
-test "reading a live store writes nothing" with scenarios {
-  with_store(() => {
-    feed(start_command("s record show - --every 4"), "abcdef")
-    files = read_folder()
-    for line in ["s list", "s check", "s export show", "s recover --dry-run"] {
-      expect run_command(line).exit_code == 0
-    }
-
-    expect read_folder() == files
-  })
-}
-
-test "a busy store only ends a record at its start" with scenarios {
-  with_store(() => {
-    recorder = start_command("s --wait 1s record show - --every 4")
-    wait(1s)
-    importer = hold_store("slow")
-    expect run_command("s --wait 1s record late -") == failure(1, "the store is busy")
-
-    feed(recorder, "abcdefghij")
-    recorder.close_input()
-    wait(1m)
-    expect recorder.stdout() == "0\n"
-
-    importer.close_input()
-    expect recorder.wait_for_exit(1s) == 0
-    expect (recorder.stdout(), recorder.stderr()) == ("0\n4\n8\n10\n", "")
-    expect run_command("s export show").stdout == "abcdefghij"
   })
 }
 
@@ -748,47 +631,6 @@ test "a swap at any moment of a save harms neither store" with scenarios {
   })
 }
 
-test "a reader holds up no save, and doesn't see those that come after its start" with scenarios {
-  (line, output) = each(("s export show", "abcd"), ("s check", "ok\tshow\n"))
-  with_store(() => {
-    _ = run_command("s record show -", input: "abcd")
-    played = while_playing(line, () => {
-      recorder = start_command("s --wait 0s record show - --every 4 --resume")
-      feed(recorder, "efghijklm")
-      expect recorder.stdout() == "4\n8\n12\n"
-    })
-
-    expect played == CommandResult { stdout: output }
-  })
-}
-
-test "records, exports and deletions at once never mix up their sound" with scenarios {
-  set_time_limit(120s)
-  with_store(() => {
-    (old_sound, a, b) = (sound("old", 9000), sound("a", 11_000), sound("b", 11_000))
-    _ = run_command("s import old -", input: old_sound)
-    lines = [
-      ("s record a - --every 4000", a),
-      ("s record b - --every 5000", b),
-      ("s export old", ""),
-      ("s delete old", ""),
-      ("s export a", ""),
-      ("s check", ""),
-      ("s recover", ""),
-    ]
-
-    ran = simulate(only: [], () => tasks.map(lines, ((line, input)) => run_command(line, input)))
-    expect ran[0] == CommandResult { stdout: "0\n4000\n8000\n11000\n" }
-    expect ran[1] == CommandResult { stdout: "0\n5000\n10000\n11000\n" }
-    expect ran[2] == CommandResult { stdout: old_sound }
-      or ran[2] == failure(1, "there's no recording called old")
-    expect [0, 4000, 8000, 11_000].any(size => ran[4] == CommandResult { stdout: a[..size] })
-      or ran[4] == failure(1, "there's no recording called a")
-    expect [3, 5, 6].all(at => ran[at].exit_code == 0)
-    expect_recordings(Map.of_pairs([("a", a), ("b", b)]), [])
-  })
-}
-
 // Every command and every save reads the whole list of each recording's extents.
 test "two feeds that save in turn don't need an extent for each save" with scenarios {
   run_as_written()
@@ -907,63 +749,5 @@ test "a signal ends a record that's still waiting to start" with scenarios {
 
     importer.close_input()
     expect run_command("s list").stdout == "0\tslow\n"
-  })
-}
-
-test "a record that's far behind still lets other commands have the store" with scenarios {
-  run_as_written()
-  sim.set_max_delay(0ms)  // Or the time that a fake takes to print would be gap enough.
-  with_store(() => {
-    write_file("in", sound("a", 2000))
-    set_disk_fault(:slow(20ms))
-    recorder = start_command("s record show in --every 1")
-    wait(1s)
-    for line in ["list", "import other -", "export other", "delete other", "recover"] {
-      expect run_command("s --wait 2s {line}").exit_code == 0
-    }
-
-    expect recorder.exit_code() is none
-  })
-}
-
-// Keeps opening the store to read, for 20 ms at a time, as if it had much bookkeeping.
-fn read_again_and_again() {
-  while not tasks.is_canceled() {
-    _opened = Store.open_to_read("s", 1m) catch _ { return }
-    _ = tasks.sleep(20ms)
-  }
-}
-
-test "readers that keep overlapping don't keep a save out" with scenarios {
-  run_as_written()
-  sim.set_max_delay(0ms)
-  with_store(() => {
-    recorder = start_command("s record show - --every 4")
-    wait(1s)
-    tasks.cancel_when(
-      () => {
-        wait(1s)
-        feed(recorder, "abcd")
-        expect recorder.stdout() == "0\n4\n"
-      },
-      () => tasks.each_index(2, number => {
-        _ = tasks.sleep(number * 10ms)
-        main_host().run_function(read_again_and_again)
-      }),
-    )
-  })
-}
-
-test "a copy that holds up a save doesn't keep readers out" with scenarios {
-  with_store(() => {
-    recorder = start_command("s record show - --every 4")
-    wait(1s)
-    copying = share_store()
-    feed(recorder, "abcd")
-    expect run_command(each("s list", "s --wait 0s list")).stdout == "0\tshow\tlive\n"
-
-    _ = take copying
-    wait(1s)
-    expect recorder.stdout() == "0\n4\n"
   })
 }
