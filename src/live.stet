@@ -8,6 +8,7 @@ import ./bookkeeping { Listing, Name }
 import ./change
 import ./journal { Journal }
 import ./marks { Mark }
+import ./retries { Retries }
 import ./store { Refusal, Store, Tether }
 import ./volume { Volume }
 
@@ -141,8 +142,8 @@ fn save(plan: Plan, edit tether: Tether, piece: [u8], report: fn(Journal)) {
 
   claim if succeeds { last change.save_piece returned tether.left }
 
-  var waiting: Volume? = none
-  store.retry_while_busy(forever, _ => {
+  var waiting: Volume? = none, retries = Retries.new(forever)
+  retries.while_busy(_ => {
     began = Clock.monotonic()
     opened = Store.open_to_change(plan.folder, patience, report, tether: tether) catch e {
       tether.check_place(plan.folder)

@@ -2,14 +2,14 @@
 import cli
 import io
 import ./backlog { PieceSize }
-import ./bookkeeping { Id, Name }
+import ./bookkeeping { Name }
 import ./change
 import ./damage { Damage, is_bad_sector }
+import ./deletion
 import ./journal { Journal }
 import ./journal_file { CommitInDoubt, JournalFile }
 import ./live
 import ./marks
-import ./pages { Page }
 import ./playback
 import ./recovery
 import ./report
@@ -89,63 +89,8 @@ fn print_recovery(journal: Journal) {
   io.print_error("reel: recovered from an interrupted change\n{report.describe(journal)}")
 }
 
-fn open_to_change(folder: Path, wait: Duration, deleting: Str? = none) -> Store {
-  Store.open_to_change(folder, wait, print_recovery, deleting: deleting)
-}
-
-// The recording that a deletion is for, with the anchor that it had when it was last seen.
-data Target { id: Id, anchor: Page }
-
-fn find_target(opened: Store, name: Str) -> Target {
-  id = opened.catalog.id_of(name) else fail Refusal.not_found(name)
-  Target { id, anchor: opened.catalog.anchor_of(name) }
-}
-
-// It waits for readers without the store, and the name can change hands meanwhile.
-fn delete(folder: Path, wait: Duration, name: Name) {
-  var target: Target? = none
-  store.retry_while_busy(wait, left => try_to_delete(folder, left, name, edit target))
-}
-
-fn try_to_delete(folder: Path, left: Duration, name: Name, edit target: Target?) {
-  // If it's to wait on, its target is what had the name whenever it has seen the store.
-  claim if old target is some(first) { target?.id == first.id }
-  claim if fails Refusal.busy {
-    (every Store.open_to_read(_, _) returned seen { is_named(target, seen, name) })
-      and every open_to_change(_, _, _) returned seen { is_named(target, seen, name) }
-  }
-
-  // It never deletes another.
-  claim before change.delete_recording(opened, deleted) {
-    old target is none or is_named(old target, opened, deleted)
-  }
-
-  store.look_ahead(folder, volume => {
-    known = target else return store.check_not_live(volume, name)
-
-    // It takes the store to tell whose feed that is, and before it gives up.
-    if left > 0s and not volume.has_mark(marks.live(name)) {
-      store.check_not_playing(volume, known.anchor)
-    }
-  })
-
-  opened = open_to_change(folder, if target is none { 0s } else { left }, deleting: name) catch e {
-    // A reader may be what's in the way, so the first look is from beside it.
-    if e is Refusal(:busy) and target is none {
-      target = find_target(Store.open_to_read(folder, left), name)
-    }
-
-    fail e
-  }
-
-  found = find_target(opened, name)
-  if target is some(known) and known.id != found.id { fail Refusal.not_found(name) }
-  target = found
-  change.delete_recording(opened, name)
-}
-
-spec fn is_named(target: Target?, opened: Store, name: Str) -> Bool {
-  target is some(known) and opened.catalog.id_of(name) == known.id
+fn open_to_change(folder: Path, wait: Duration) -> Store {
+  Store.open_to_change(folder, wait, print_recovery)
 }
 
 fn list(take opened: Store) {
@@ -200,7 +145,7 @@ fn run(options: Options) {
       live.record(plan, options.wait, edit source, print_recovery)
     }
     :rename(from, to) => change.rename_recording(open_to_change(folder, options.wait), from, to)
-    :delete(name) => delete(folder, options.wait, name)
+    :delete(name) => deletion.delete(folder, options.wait, name, print_recovery)
     :export(name) => {
       opened = Store.open_to_play(folder, options.wait, name)
       recording = opened.catalog.find(name) else fail Refusal.not_found(name)

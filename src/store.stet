@@ -18,7 +18,6 @@ import ./volume { Volume }
 // A journal of a megabyte holds about 50 changes.
 const usual_journal_limit = 256
 
-const retry_interval = 10ms
 const courtesy = 100ms
 
 // The reasons to turn a request down. None of them changes any recording.
@@ -153,21 +152,6 @@ pub fn check_not_playing(volume: Volume, anchor: Page) {
 // any trouble with the files is reported.
 pub fn look_ahead(folder: Path, check: fn(Volume) fails Refusal | io.Error) {
   check(Volume.open_to_read(folder)) catch io.Error(_) {}
-}
-
-// Calls `attempt` with the time that's left of `wait`, until it isn't refused as busy. It only
-// gives up after an attempt that had none left.
-pub fn retry_while_busy<E>(wait: Duration, attempt: fn(Duration) fails E | Refusal) {
-  start = Clock.monotonic()
-  loop {
-    left = max(wait - (Clock.monotonic() - start), 0s)
-    attempt(left) catch Refusal(refusal) {
-      if refusal is :busy and left > 0s and tasks.sleep(retry_interval) is :woke { continue }
-      fail refusal
-    }
-
-    return
-  }
 }
 
 // If the last change was interrupted, this recovers first, and calls `report`. It also replays a
