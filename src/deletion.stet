@@ -15,7 +15,7 @@ data Target { id: Id, anchor: Page }
 
 type Progress = deleted | waiting_for(Target)
 
-// `report` is for any recovery, as in `Store.open_to_change`.
+// `report` is for any recovery, as in `Store.settle`.
 pub fn delete(folder: Path, wait: Duration, name: Name, report: fn(Journal)) {
   var retries = Retries.new(wait)
   progress = retries.while_busy(left => choose_and_try(folder, left, name, report))
@@ -83,8 +83,17 @@ fn try_again(folder: Path, wait: Duration, name: Name, edit target: Target, repo
   change.delete_recording(opened, name)
 }
 
+// Like `Store.open_to_change`, except that a lost recording may be deleted. That's the only way for
+// its store to take changes again.
 fn open_to_delete(folder: Path, wait: Duration, name: Str, report: fn(Journal)) -> Store {
-  Store.open_to_change(folder, wait, report, deleting: name)
+  claim before Store.settle(found, _, _) { store.was_found(found.journal, found.catalog) }
+  claim if succeeds { store.is_ready(result) }
+
+  var opened = Store.open_alone(folder, wait)
+  is_lost = opened.catalog.find(name)?.is_lost == true
+  if is_lost { opened.check_bookkeeping() } else { opened.check_fit_to_change() }
+  opened.settle(report)
+  opened
 }
 
 fn find_target(opened: Store, name: Str) -> Target {

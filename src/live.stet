@@ -33,7 +33,7 @@ pub fn open_feed(file: Path?) -> io.Reader {
   source
 }
 
-// `wait` only limits the start. `report` is for any recovery, as in `Store.open_to_change`.
+// `wait` only limits the start. `report` is for any recovery, as in `Store.settle`.
 pub fn record(plan: Plan, wait: Duration, edit source: io.Reader, report: concurrent fn(Journal)) {
   with Feed = Backlog.new(plan.piece_size) {
     sockets.receive_signals(

@@ -23,7 +23,11 @@ claim never uses JournalFile.commit except [change.commit]
 // Nothing writes to the volume or shortens it but the functions whose claims say where they may.
 claim never uses Volume.write except [change.record, Volume.write_image]
 claim never uses Volume.write_image except [recovery.replay]
-claim never uses Volume.trim except [change.record, recovery.replay, Store.open_to_change]
+claim never uses Volume.trim except [change.record, recovery.replay, Store.settle]
+
+// Nothing recovers or settles a store but the functions whose claims say that it's the one on disk.
+claim never uses recovery.replay except [Store.settle, store.recover]
+claim never uses Store.settle except [Store.open_to_change, deletion.open_to_delete]
 
 // Nothing replaces the journal but `init`, and the recovery that has replayed it.
 claim never uses journal_file.save except [store.create, recovery.replay]
@@ -155,8 +159,7 @@ fn run(options: Options) {
     :check => check(Store.open_to_play(folder, options.wait, none))
     :recover(recover) => if recover.dry_run {
       opened = Store.open_to_read(folder, options.wait)
-      opened.check_bookkeeping()
-      opened.catalog.check_complete()
+      opened.check_fit_to_change()
       print("{report.describe(opened.journal)}\nThis was a dry run, so nothing was written.")
     } else {
       store.recover(folder, options.wait, journal => print(report.describe(journal)))

@@ -1,5 +1,6 @@
-// A store is a folder with a volume and a journal. Its state is what the volume would hold if the
-// journal were replayed, and it can be read without doing that.
+// A store is a folder of four files: `pages` (src/volume.stet), `journal` and `confirmed`
+// (src/journal_file.stet), and `reserve` (src/reserve.stet). Its state is what the volume would
+// hold if the journal were replayed, and it can be read without doing that.
 import io
 import tasks
 import ./bookkeeping { Contents, Listing, root_page }
@@ -154,18 +155,13 @@ pub fn look_ahead(folder: Path, check: fn(Volume) fails Refusal | io.Error) {
   check(Volume.open_to_read(folder)) catch io.Error(_) {}
 }
 
-// If the last change was interrupted, this recovers first, and calls `report`. It also replays a
-// journal that has reached `journal_limit` entries, or is outgrowing the reserve, which is routine
-// and isn't reported.
-//
-// While any recording is lost, it only opens the store for `deleting` one of those. With a
-// `tether`, it only opens that one's store.
+// Opens the store, checks it, and only then writes to it. A deletion takes the same three steps in
+// src/deletion.stet, with a check of its own. With a `tether`, it only opens that one's store.
 pub fn Store.open_to_change<E>(
   folder: Path,
   wait: Duration,
   report: fn(Journal) fails E,
   journal_limit: Size = usual_journal_limit,
-  deleting: Str? = none,
   tether: Tether? = none,
 ) -> Store {
   // Not even a recovery is written to a store that has been replaced.
@@ -176,59 +172,80 @@ pub fn Store.open_to_change<E>(
     Tether.check returned _ and result.catalog.lists(held.left)
   }
 
-  claim if succeeds { result.journal.is_settled() }
-  claim if succeeds and deleting is none { result.catalog.is_complete() }
-  claim if succeeds {
-    any Store.open(_, _, _) returned found {
-      result.catalog == found.catalog and (not found.is_safe() or result.is_safe())
-    }
-  }
+  claim before Store.settle(opened, _, _) { was_found(opened.journal, opened.catalog) }
+  claim if succeeds { is_ready(result) and result.catalog.is_complete() }
 
-  // The journal is the one that was found, or what recovery made of that one.
-  claim before recovery.replay(_, journal, catalog, _, _) { was_found(journal, catalog) }
-  claim if succeeds {
-    was_found(result.journal, result.catalog)
-      or any recovery.replay(_, _, _, _, _) returned emptied { result.journal == emptied }
-  }
-
-  // Trimming cuts off no page that's in use, whatever state the files were found in.
-  claim before Volume.trim(_, page_count) {
-    any Store.open(_, _, _) returned found { found.catalog.ends_before(page_count) }
-  }
-
-  claim before Volume.trim(_, page_count) {
-    any Store.open(_, _, _) returned found { page_count == found.journal.page_count() }
-  }
-
-  var store = Store.open(folder, wait, is_shared: false)
+  var store = Store.open_alone(folder, wait)
   if tether is some(held) { held.check(store) }
-  store.check_bookkeeping()
-  is_deleting_lost = deleting is some(name) and store.catalog.find(name)?.is_lost == true
-  if not is_deleting_lost { store.catalog.check_complete() }
-
-  is_long = store.journal.entries.size >= journal_limit
-    or reserve.is_low(store.folder, store.journal.file_size())
-  if store.journal.is_settled() and not is_long {
-    // A power cut may have kept an unfinished change's sound, and lost its entries.
-    store.volume.trim(store.journal.page_count())
-    reserve.fill(store.folder)
-  } else {
-    store.journal = recovery.replay(
-      store.folder,
-      store.journal,
-      store.catalog,
-      store.volume,
-      journal => {
-        if not journal.is_settled() { report(journal) }
-      },
-    )
-  }
-
+  store.check_fit_to_change()
+  store.settle(report, journal_limit)
   store
 }
 
-spec fn was_found(journal: Journal, catalog: Catalog) -> Bool {
+// Keeps every other command out of the store, but writes nothing to it.
+pub fn Store.open_alone(folder: Path, wait: Duration) -> Store {
+  store = Store.open(folder, wait, is_shared: false)
+
+  // If the disk has lost a commit that a reader saw, the pages that it's playing only look free.
+  first_missing = store.journal.number_at(store.journal.entries.size)
+  if store.volume.has_mark(marks.relying_from(first_missing)) { fail Refusal.busy }
+  store
+}
+
+// Clears up after earlier changes, so that another can begin. If the last one was interrupted, this
+// recovers, and calls `report`. It also replays a journal that has reached `journal_limit` entries,
+// or is outgrowing the reserve, which is routine and isn't reported.
+pub fn Store.settle<E>(
+  edit self,
+  report: fn(Journal) fails E,
+  journal_limit: Size = usual_journal_limit,
+) {
+  proved require @catalog.ends_before(@journal.page_count())
+
+  claim @catalog == old @catalog
+  claim if succeeds {
+    @journal.is_settled() and (not (old self).is_safe() or @is_safe())
+  }
+
+  // The journal stays as it is, or becomes what recovery made of it.
+  claim before recovery.replay(_, journal, catalog, _, _) {
+    journal == old @journal and catalog == old @catalog
+  }
+
+  claim if succeeds {
+    @journal == old @journal
+      or any recovery.replay(_, _, _, _, _) returned emptied { @journal == emptied }
+  }
+
+  // Trimming cuts off no page that's in use, whatever state the files were found in.
+  claim before Volume.trim(_, page_count) { (old @catalog).ends_before(page_count) }
+  claim before Volume.trim(_, page_count) { page_count == (old @journal).page_count() }
+
+  is_long = @journal.entries.size >= journal_limit or reserve.is_low(@folder, @journal.file_size())
+  if @journal.is_settled() and not is_long {
+    // A power cut may have kept an unfinished change's sound, and lost its entries.
+    @volume.trim(@journal.page_count())
+    reserve.fill(@folder)
+  } else {
+    @journal = recovery.replay(@folder, @journal, @catalog, @volume, journal => {
+      if not journal.is_settled() { report(journal) }
+    })
+  }
+}
+
+pub spec fn was_found(journal: Journal, catalog: Catalog) -> Bool {
   any Store.open(_, _, _) returned found { journal == found.journal and catalog == found.catalog }
+}
+
+// Whether a change can begin in this store. It's settled, it holds what was found on disk and is as
+// safe, and its journal is the one that was found, or what recovery made of that one.
+pub spec fn is_ready(store: Store) -> Bool {
+  store.journal.is_settled()
+    and (any Store.open(_, _, _) returned found {
+      store.catalog == found.catalog and (not found.is_safe() or store.is_safe())
+    })
+    and (was_found(store.journal, store.catalog)
+      or any recovery.replay(_, _, _, _, _) returned emptied { store.journal == emptied })
 }
 
 fn Store.open(path: Path, wait: Duration, is_shared: Bool) -> Store {
@@ -241,13 +258,6 @@ fn Store.open(path: Path, wait: Duration, is_shared: Bool) -> Store {
   // The volume is opened by its path, so that it may be a link.
   if not leads_to(path, folder) { fail Refusal.replaced }
   catalog = load_catalog(journal, volume)
-
-  // If the disk has lost a commit that a reader saw, the pages that it's playing only look free.
-  if not is_shared
-      and volume.has_mark(marks.relying_from(journal.number_at(journal.entries.size))) {
-    fail Refusal.busy
-  }
-
   Store { lock, folder, volume, journal, catalog }
 }
 
@@ -272,13 +282,22 @@ pub fn Store.check_bookkeeping(self) {
   @volume.check_length(@journal.page_count())
 }
 
+// Also refuses a store that has lost a recording, since its pages would be taken for free ones.
+pub fn Store.check_fit_to_change(self) {
+  claim if succeeds {
+    @catalog.ends_before(@journal.page_count()) and @catalog.is_complete()
+  }
+
+  @check_bookkeeping()
+  @catalog.check_complete()
+}
+
 // Replays the journal and empties it, whether or not the last change was interrupted.
 pub fn recover<E>(folder: Path, wait: Duration, report: fn(Journal) fails E) {
   claim before recovery.replay(_, journal, catalog, _, _) { was_found(journal, catalog) }
   claim if succeeds { recovery.replay returned _ }
 
-  store = Store.open(folder, wait, is_shared: false)
-  store.check_bookkeeping()
-  store.catalog.check_complete()
+  store = Store.open_alone(folder, wait)
+  store.check_fit_to_change()
   _ = recovery.replay(store.folder, store.journal, store.catalog, store.volume, report)
 }
