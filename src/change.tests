@@ -77,11 +77,7 @@ fn open_store() -> Store {
 }
 
 // The recording is live until the result is dropped.
-fn mark_live(name: Str) -> Volume {
-  marked = Volume.open_to_read("s")
-  marked.mark(marks.live(name))
-  marked
-}
+fn mark_live(name: Str) -> Volume { Volume.open_marked("s", marks.live(name)) }
 
 fn perform(action: Action, step: Int) {
   match action {

@@ -7,9 +7,10 @@ import ./backlog { Backlog, PieceSize, changed }
 import ./bookkeeping { Listing, Name }
 import ./change
 import ./journal { Journal }
-import ./marks { Mark }
+import ./marks
 import ./retries { Retries }
-import ./store { Refusal, Store, Tether }
+import ./store { Refusal, Store }
+import ./tether { Tether, mark_live }
 import ./volume { Volume }
 
 // A save that has waited this long for the store counts as held up.
@@ -59,10 +60,10 @@ fn record_until_canceled(
     fail e
   }
 
-  (marked, left) = start(plan, opened)
+  (marked, listing) = start(plan, opened)
   (failure, _) = tasks.all(
     () => read_feed(edit source),
-    () => tasks.uncanceled(forever, () => save_feed(plan, Tether { marked, left }, report)),
+    () => tasks.uncanceled(forever, () => save_feed(plan, Tether { marked, listing }, report)),
   )
 
   if failure is some(error) { fail error }
@@ -92,12 +93,7 @@ fn save_feed(plan: Plan, take tether: Tether, report: fn(Journal)) {
     save(plan, edit tether, piece, report)
   }
 
-  // The last size that was printed may no longer be true. Any other trouble has cost no sound.
-  opened = Store.open_to_read(plan.folder, last_look) catch _ {
-    return tether.check_place(plan.folder)
-  }
-
-  tether.check(opened) catch io.Error(_) {}
+  tether.check_at_end(plan.folder, last_look)
 }
 
 // Creates the recording unless it's resumed, and announces its size. It's live until the volume is
@@ -116,14 +112,13 @@ fn start(plan: Plan, take opened: Store) -> (Volume, Listing) {
   found = opened.catalog.find(plan.name)?.listing()
   if found is not none and not plan.may_resume { fail Refusal.name_taken(plan.name) }
 
-  marked = with_mark(plan.folder, marks.live(plan.name))
-  if not marked.is_same_file(opened.volume) { fail Refusal.replaced }
-  left = found else tasks.uncanceled(forever, () => change.start_recording(opened, plan.name))
+  marked = mark_live(plan.folder, opened, plan.name)
+  listing = found else tasks.uncanceled(forever, () => change.start_recording(opened, plan.name))
 
   // Printing may have to wait, and mustn't keep the store meanwhile.
   _ = take opened
-  tasks.uncanceled(forever, () => announce(left.size))
-  (marked, left)
+  tasks.uncanceled(forever, () => announce(listing.size))
+  (marked, listing)
 }
 
 // Adds the piece to the recording, however long the store is busy, and announces the new size.
@@ -137,40 +132,32 @@ fn save(plan: Plan, edit tether: Tether, piece: [u8], report: fn(Journal)) {
 
   // It only adds to its own recording, and just where its last save ended.
   claim before change.save_piece(opened, name, _) {
-    name == old tether.left.name and opened.catalog.lists(old tether.left)
+    name == old tether.listing.name and opened.catalog.lists(old tether.listing)
   }
 
-  claim if succeeds { last change.save_piece returned tether.left }
+  claim if succeeds { last change.save_piece returned tether.listing }
 
   var waiting: Volume? = none, retries = Retries.new(forever)
   retries.while_busy(_ => {
     began = Clock.monotonic()
-    opened = Store.open_to_change(plan.folder, patience, report, tether: tether) catch e {
-      tether.check_place(plan.folder)
+    opened = tether.open_to_save(plan.folder, patience, report) catch e {
       if e is Refusal(:busy) and waiting is none {
         Feed.hold_up()
-        waiting = with_mark(plan.folder, marks.waiting_save())
+        waiting = Volume.open_marked(plan.folder, marks.waiting_save())
       }
 
       fail e
     }
 
     waiting = none
-    tether.left = change.save_piece(opened, tether.left.name, piece)
+    tether.listing = change.save_piece(opened, tether.listing.name, piece)
     took = Clock.monotonic() - began
-    announce(tether.left.size)
+    announce(tether.listing.size)
 
     // Those who wait for the store only try it now and then. With no gap between the saves of a
     // backlog, they'd never find it free.
     _ = tasks.sleep(took / 10)
   })
-}
-
-// The mark lasts until the result is dropped.
-fn with_mark(folder: Path, mark: Mark) -> Volume {
-  volume = Volume.open_to_read(folder)
-  volume.mark(mark)
-  volume
 }
 
 // The show goes on even if nobody can be told.

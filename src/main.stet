@@ -15,6 +15,7 @@ import ./recovery
 import ./report
 import ./reserve
 import ./store { Refusal, Store }
+import ./tether { Tether }
 import ./volume { Volume }
 
 // Nothing commits without meeting the conditions of `change.commit`.
@@ -27,7 +28,12 @@ claim never uses Volume.trim except [change.record, recovery.replay, Store.settl
 
 // Nothing recovers or settles a store but the functions whose claims say that it's the one on disk.
 claim never uses recovery.replay except [Store.settle, store.recover]
-claim never uses Store.settle except [Store.open_to_change, deletion.open_to_delete]
+
+claim never uses Store.settle except [
+  Store.open_to_change,
+  deletion.open_to_delete,
+  Tether.open_to_save,
+]
 
 // Nothing replaces the journal but `init`, and the recovery that has replayed it.
 claim never uses journal_file.save except [store.create, recovery.replay]

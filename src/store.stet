@@ -3,7 +3,7 @@
 // hold if the journal were replayed, and it can be read without doing that.
 import io
 import tasks
-import ./bookkeeping { Contents, Listing, root_page }
+import ./bookkeeping { Contents, root_page }
 import ./catalog { Catalog }
 import ./entries
 import ./journal { Journal }
@@ -56,29 +56,6 @@ pub type Store {
 }
 
 pub spec fn Store.is_safe(self) -> Bool { safety.is_safe(@journal, @catalog) }
-
-// What ties a `record` to its recording while it doesn't have the store: the volume that it has
-// marked as live, and the listing that it left there.
-pub data Tether { marked: read Volume, left: Listing }
-
-pub fn Tether.check(self, opened: Store) {
-  claim if succeeds {
-    opened.catalog.lists(@left) and Volume.is_same_file(_, _) returned true
-  }
-
-  if not opened.volume.is_same_file(@marked) or not opened.catalog.lists(@left) {
-    fail Refusal.replaced
-  }
-}
-
-// For when the store can't be opened. If it's another by now, or gone, that's what matters.
-pub fn Tether.check_place(self, folder: Path) {
-  is_in_place = Volume.open_to_read(folder).is_same_file(@marked) catch e {
-    e.reason is not (:missing | :not_folder)
-  }
-
-  if not is_in_place { fail Refusal.replaced }
-}
 
 // The journal comes last, since it's what makes the folder a store.
 pub fn create(path: Path, wait: Duration) {
@@ -155,28 +132,18 @@ pub fn look_ahead(folder: Path, check: fn(Volume) fails Refusal | io.Error) {
   check(Volume.open_to_read(folder)) catch io.Error(_) {}
 }
 
-// Opens the store, checks it, and only then writes to it. A deletion takes the same three steps in
-// src/deletion.stet, with a check of its own. With a `tether`, it only opens that one's store.
+// Opens the store, checks it, and only then writes to it. A deletion and a save take the same three
+// steps with checks of their own, in src/deletion.stet and src/tether.stet.
 pub fn Store.open_to_change<E>(
   folder: Path,
   wait: Duration,
   report: fn(Journal) fails E,
   journal_limit: Size = usual_journal_limit,
-  tether: Tether? = none,
 ) -> Store {
-  // Not even a recovery is written to a store that has been replaced.
-  claim before recovery.replay(_, _, _, _, _) { tether is none or Tether.check returned _ }
-  claim before Volume.trim(_, _) { tether is none or Tether.check returned _ }
-  claim before reserve.fill(_) { tether is none or Tether.check returned _ }
-  claim if succeeds and tether is some(held) {
-    Tether.check returned _ and result.catalog.lists(held.left)
-  }
-
   claim before Store.settle(opened, _, _) { was_found(opened.journal, opened.catalog) }
   claim if succeeds { is_ready(result) and result.catalog.is_complete() }
 
   var store = Store.open_alone(folder, wait)
-  if tether is some(held) { held.check(store) }
   store.check_fit_to_change()
   store.settle(report, journal_limit)
   store
@@ -255,7 +222,8 @@ fn Store.open(path: Path, wait: Duration, is_shared: Bool) -> Store {
   journal = journal_file.load(folder)
   volume = if is_shared { Volume.open_to_read(path) } else { Volume.open_to_write(path) }
 
-  // The volume is opened by its path, so that it may be a link.
+  // The volume is opened by its path, so that it may be a link. If the folder has been swapped just
+  // now, it's another store's. src/tether.stet says how this fits with the checks of a `record`.
   if not leads_to(path, folder) { fail Refusal.replaced }
   catalog = load_catalog(journal, volume)
   Store { lock, folder, volume, journal, catalog }

@@ -120,6 +120,13 @@ pub fn Volume.mark(self, mark: Mark) {
   }
 }
 
+// Opens the volume just to hold a mark, which lasts until the result is dropped.
+pub fn Volume.open_marked(folder: Path, mark: Mark) -> Volume {
+  volume = Volume.open_to_read(folder)
+  volume.mark(mark)
+  volume
+}
+
 // Whether this meets a mark that was made through another Volume.
 pub fn Volume.has_mark(self, mark: Mark) -> Bool {
   match Disk.is_locked(@file.handle, mark.start, mark.count) {
