@@ -140,13 +140,13 @@ pub fn Catalog.id_of(self, name: Str) -> Id? {
 }
 
 // A recording's anchor is its first pointer page. Unlike a name, that stays its own for as long as
-// its sound does. If there's no sound by this name, it's the root page, which is no recording's.
-pub fn Catalog.anchor_of(self, name: Str) -> Page {
+// its sound does. Returns none if there's no sound by this name.
+pub fn Catalog.anchor_of(self, name: Str) -> Page? {
   claim every each: Recording {
-    if @has(each) and each.name == name { result == (each.pointer_pages.first() else root_page) }
+    if @has(each) and each.name == name { result == each.pointer_pages.first() }
   }
 
-  @find(name)?.pointer_pages.first() else root_page
+  @find(name)?.pointer_pages.first()
 }
 
 fn Catalog.place_of(self, name: Str) -> (Size, Size)? {

@@ -101,7 +101,7 @@ pub fn delete_recording(take store: Store, name: Name) {
 
   // Nothing is deleted from under a `record` or a reader.
   claim before JournalFile.begin(_, _, _, _) {
-    found_no(marks.live(name)) and found_no(marks.playing(store.catalog.anchor_of(name)))
+    found_no(marks.live(name)) and found_no(marks.readers_of(store.catalog.anchor_of(name)))
   }
 
   check_not_live(store.volume, name)

@@ -682,7 +682,8 @@ test "a lost commit's pages aren't reused while a reader is still playing them" 
   run_as_written()
   store.create("s", 0s)
   if attempt(:import(:a, :long), 0, :disk_error(each(0..14))) is not :in_doubt { return }
-  player = Store.open_to_play("s", 0s, each<Str?>("a", none))
+  is_export = each(true, false)
+  player = if is_export { Store.open_to_export("s", 0s, "a") } else { Store.open_to_check("s", 0s) }
   recording = player.catalog.find("a") else return
   Disk.drop_cache()
 

@@ -11,7 +11,7 @@ import ./retries { Retries }
 import ./store { Refusal, Store }
 
 // The recording that a deletion is for, with the anchor that it had when it was last seen.
-data Target { id: Id, anchor: Page }
+data Target { id: Id, anchor: Page? }
 
 type Progress = deleted | waiting_for(Target)
 

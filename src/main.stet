@@ -104,7 +104,7 @@ fn open_to_change(folder: Path, wait: Duration) -> Store {
 }
 
 fn list(take opened: Store) {
-  is_any_live = opened.volume.has_mark(marks.live(none))
+  is_any_live = opened.volume.has_mark(marks.any_live())
   var lines = ""
   for each in opened.recordings_by_name() {
     is_live = is_any_live and opened.volume.has_mark(marks.live(each.name))
@@ -157,12 +157,12 @@ fn run(options: Options) {
     :rename(from, to) => change.rename_recording(open_to_change(folder, options.wait), from, to)
     :delete(name) => deletion.delete(folder, options.wait, name, print_recovery)
     :export(name) => {
-      opened = Store.open_to_play(folder, options.wait, name)
+      opened = Store.open_to_export(folder, options.wait, name)
       recording = opened.catalog.find(name) else fail Refusal.not_found(name)
       playback.play(opened.volume, recording, sound => io.write_stdout(sound))
     }
     :list => list(Store.open_to_read(folder, options.wait))
-    :check => check(Store.open_to_play(folder, options.wait, none))
+    :check => check(Store.open_to_check(folder, options.wait))
     :recover(recover) => if recover.dry_run {
       opened = Store.open_to_read(folder, options.wait)
       opened.check_fit_to_change()

@@ -14,20 +14,27 @@ const region_size = 1 << 60
 pub type Mark { pub readonly start: Int, pub readonly count: Int }
   where 0 <= start <= 1 << 62, 0 < count <= region_size
 
-// A feed is going into this recording, or with no name into any.
+// A feed is going into this recording.
 //
 // Two names share an offset by a chance of one in 2^60. Then each is held up by the other's marks,
 // which harms neither.
-pub fn live(name: Str?) -> Mark {
-  start = 3 * region_size
-  one = name else return Mark { start, count: region_size }
-  Mark { start: start + Int(sha256.sha256(one).load_be64(0) >> 4), count: 1 }
+pub fn live(name: Str) -> Mark {
+  Mark { start: 3 * region_size + Int(sha256.sha256(name).load_be64(0) >> 4), count: 1 }
 }
 
-// The sound of the recording with this anchor, or with none of all of them, is being read.
-pub fn playing(anchor: Page?) -> Mark {
-  page = anchor else return Mark { start: region_size, count: region_size }
-  Mark { start: region_size + page, count: 1 }
+// Meets the mark of every feed.
+pub fn any_live() -> Mark { Mark { start: 3 * region_size, count: region_size } }
+
+// An export is reading the sound of the recording with this anchor.
+pub fn exporting(anchor: Page) -> Mark { Mark { start: region_size + anchor, count: 1 } }
+
+// A check is reading every recording.
+pub fn checking() -> Mark { Mark { start: region_size, count: region_size } }
+
+// Meets the marks of a recording's readers. One with no anchor has no sound for an export to read,
+// so it gets an offset that only a check's mark covers.
+pub fn readers_of(anchor: Page?) -> Mark {
+  if anchor is some(page) { exporting(page) } else { Mark { start: 2 * region_size - 1, count: 1 } }
 }
 
 // A reader is relying on the commit with this number, which may not have reached the disk.
@@ -47,22 +54,20 @@ spec fn meet(a: Mark, b: Mark) -> Bool {
 
 pub proof fn marks_meet_as_they_should(
   name: Str,
-  anchor: Page,
-  other_name: Str?,
-  other_anchor: Page?,
+  anchor: Page?,
+  exported: Page,
   number: Size,
   from: Size,
 ) {
   // A check is in the way of every deletion, and a list notices every feed.
-  claim meet(playing(anchor), playing(none)) and meet(live(name), live(none))
-  claim if other_anchor is some(other) {
-    meet(playing(anchor), playing(other)) == (anchor == other)
-  }
-
+  claim meet(readers_of(anchor), checking()) and meet(live(name), any_live())
+  claim meet(readers_of(anchor), exporting(exported)) == (anchor == exported)
   claim meet(relying_on(number), relying_from(from)) == (number >= from)
 
   // No kind is taken for another, so a reader never makes a recording look live.
-  claim not meet(live(name), playing(other_anchor))
-  claim not meet(relying_from(from), playing(other_anchor))
-  claim not meet(relying_from(from), live(other_name))
+  claim every reader in [exporting(exported), checking(), readers_of(anchor)] {
+    not meet(live(name), reader) and not meet(relying_from(from), reader)
+  }
+
+  claim not meet(relying_from(from), live(name)) and not meet(relying_from(from), any_live())
 }

@@ -3,7 +3,7 @@
 // hold if the journal were replayed, and it can be read without doing that.
 import io
 import tasks
-import ./bookkeeping { Contents, root_page }
+import ./bookkeeping { Contents }
 import ./catalog { Catalog }
 import ./entries
 import ./journal { Journal }
@@ -45,8 +45,8 @@ pub Refusal is Shown {
   }
 }
 
-// Holds the store's lock until it's dropped, unless it was opened to play. Its folder stays open,
-// so a change ends in the store that it began in, wherever its path leads by then.
+// Holds the store's lock until it's dropped, unless it was opened to export or check. Its folder
+// stays open, so a change ends in the store that it began in, wherever its path leads by then.
 pub type Store {
   lock: io.Lock?,
   pub readonly folder: io.Folder,
@@ -97,32 +97,44 @@ pub fn Store.open_to_read(folder: Path, wait: Duration) -> Store {
   Store.open(folder, wait, is_shared: true)
 }
 
-// Opens the store to read the sound of one recording, or with no name of all of them. Changes go on
-// meanwhile. That's safe because none touches a committed byte of sound until its recording has
-// been deleted, and the mark keeps that from happening.
-pub fn Store.open_to_play(folder: Path, wait: Duration, name: Str?) -> Store {
-  claim if succeeds and name is none { Volume.mark(_, marks.playing(none)) returned _ }
-  claim if succeeds and name is some(one) and result.catalog.anchor_of(one) != root_page {
-    Volume.mark(_, marks.playing(result.catalog.anchor_of(one))) returned _
+// Opens the store to read one recording's sound, while changes go on.
+pub fn Store.open_to_export(folder: Path, wait: Duration, name: Str) -> Store {
+  claim if succeeds and result.catalog.anchor_of(name) is some(anchor) {
+    Volume.mark(_, marks.exporting(anchor)) returned _
   }
 
   var store = Store.open_to_read(folder, wait)
-  anchor = name.map(one => store.catalog.anchor_of(one))
-  if anchor != root_page { store.volume.mark(marks.playing(anchor)) }
-  if store.journal.has_doubtful_commit() {
-    store.volume.mark(marks.relying_on(store.journal.number_at(store.journal.entries.size - 1)))
+  if store.catalog.anchor_of(name) is some(anchor) { store.volume.mark(marks.exporting(anchor)) }
+  store.let_changes_in()
+  store
+}
+
+// Opens the store to read every recording's sound, while changes go on.
+pub fn Store.open_to_check(folder: Path, wait: Duration) -> Store {
+  claim if succeeds { Volume.mark(_, marks.checking()) returned _ }
+
+  var store = Store.open_to_read(folder, wait)
+  store.volume.mark(marks.checking())
+  store.let_changes_in()
+  store
+}
+
+// Gives up a reader's lock. That's safe because no change touches a committed byte of sound until
+// its recording has been deleted, and the reader's mark keeps that from happening.
+fn Store.let_changes_in(edit self) {
+  if @journal.has_doubtful_commit() {
+    @volume.mark(marks.relying_on(@journal.number_at(@journal.entries.size - 1)))
   }
 
-  store.lock = none
-  store
+  @lock = none
 }
 
 pub fn check_not_live(volume: Volume, name: Str) {
   if volume.has_mark(marks.live(name)) { fail Refusal.being_recorded(name) }
 }
 
-pub fn check_not_playing(volume: Volume, anchor: Page) {
-  if volume.has_mark(marks.playing(anchor)) { fail Refusal.busy }
+pub fn check_not_playing(volume: Volume, anchor: Page?) {
+  if volume.has_mark(marks.readers_of(anchor)) { fail Refusal.busy }
 }
 
 // Looks at the marks without locking the store, so that a change which they rule out neither waits

@@ -44,8 +44,11 @@ test "a waiting deletion spares the recording that has taken its name" with scen
   })
 }
 
-// Reads as an export of that recording does, or with no name as a check does, until it's dropped.
-fn start_reader(name: Str?) -> Store { on_host(() => Store.open_to_play("s", 0s, name)) }
+// Reads as `export show` does, until it's dropped.
+fn start_export() -> Store { on_host(() => Store.open_to_export("s", 0s, "show")) }
+
+// Reads as `check` does, until it's dropped.
+fn start_check() -> Store { on_host(() => Store.open_to_check("s", 0s)) }
 
 // Starts `delete show`, and stops it once it has been waiting for a reader for a while.
 fn start_waiting_deletion() -> HostProcess {
@@ -65,7 +68,7 @@ fn let_finish(stopped: HostProcess) -> CommandResult {
 test "a deletion that waits for a check spares the next show of that name" with scenarios {
   with_store(() => {
     _ = run_command("s import show -", input: "monday")
-    reader = start_reader(none)
+    reader = start_check()
     deleter = start_waiting_deletion()
     expect run_command("s rename show filed") == CommandResult {}
     expect run_command("s import show -", input: "tuesday") == CommandResult {}
@@ -80,7 +83,7 @@ test "a deletion that waits for an export spares a show that has taken the same 
     with scenarios {
   with_store(() => {
     _ = run_command("s import show -", input: "monday")
-    reader = start_reader("show")
+    reader = start_export()
     deleter = start_waiting_deletion()
     expect run_command("s rename show filed") == CommandResult {}
     _ = take reader
@@ -162,7 +165,7 @@ fn expect_right_deletion(
   }
 
   is_exported = obstacle is :export and library.sounds["show"] != ""
-  var reader: Store? = start_reader(if is_exported { "show" } else { none })
+  var reader: Store? = if is_exported { start_export() } else { start_check() }
   opening: io.Lock? = if obstacle is :opening_check { share_store() } else { none }
   deleter = start_waiting_deletion()
   _ = take opening
