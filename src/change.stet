@@ -41,7 +41,8 @@ pub fn extend_recording(take store: Store, name: Name, edit source: io.Reader) {
   }
 
   check_not_live(store.volume, name)
-  _ = extend(store, "extend {name}", name, edit source)
+  recording = store.catalog.find(name) else fail Refusal.not_found(name)
+  _ = commit_sound(store, "extend {name}", recording, store.free_space(), edit source)
 }
 
 // Makes an empty recording for a live feed, and returns its listing.
@@ -61,8 +62,26 @@ pub fn save_piece(take store: Store, name: Name, sound: [u8]) -> Listing {
     changed == [name] and is_extended(store.catalog, catalog, name)
   }
 
-  var piece = Piece { rest: sound }
-  extend(store, "record {name}", name, edit piece, is_feed: true)
+  recording = store.catalog.find(name) else fail Refusal.not_found(name)
+  var space = store.free_space(), piece = Piece { rest: sound }
+  leave_room_for_other_feeds(store, name, edit space)
+  commit_sound(store, "record {name}", recording, space, edit piece)
+}
+
+fn leave_room_for_other_feeds(store: Store, name: Str, edit space: Space) {
+  claim space.page_count == old space.page_count
+  claim every page: Int { space.is_free(page) == (old space).is_free(page) }
+
+  for shelf in store.catalog.shelves {
+    for other in shelf.recordings {
+      end = other.extents.last()?.end else continue
+      if other.name != name
+          and space.has_gap_at(end)
+          and store.volume.has_mark(marks.live(other.name)) {
+        space.leave_room(end, other.room_to_grow())
+      }
+    }
+  }
 }
 
 fn create(store: Store, description: Str, name: Name, edit source: any Source) -> Listing {
@@ -72,24 +91,8 @@ fn create(store: Store, description: Str, name: Name, edit source: any Source) -
   claim before commit(_, _, changed, catalog, _, _) { changed == [name] and catalog.has_name(name) }
 
   if store.catalog.find(name) is not none { fail Refusal.name_taken(name) }
-  record(store, description, Recording { id: bookkeeping.new_id(), name }, edit source)
-}
-
-fn extend(
-  store: Store,
-  description: Str,
-  name: Name,
-  edit source: any Source,
-  is_feed: Bool = false,
-) -> Listing {
-  proved require store.catalog.is_complete()
-  claim if succeeds { has_committed(name, result) }
-  claim before commit(_, _, changed, catalog, _, _) {
-    changed == [name] and is_extended(store.catalog, catalog, name)
-  }
-
-  recording = store.catalog.find(name) else fail Refusal.not_found(name)
-  record(store, description, recording, edit source, is_feed)
+  recording = Recording { id: bookkeeping.new_id(), name }
+  commit_sound(store, description, recording, store.free_space(), edit source)
 }
 
 // The pages that this frees are left as they are, and only a later change can take them.
@@ -227,19 +230,21 @@ fn commit(
   log.commit(images, page_count)
 }
 
-// Adds all of the source's bytes to the recording, and commits it. Returns its new listing.
-fn record(
+// Adds all of the source's bytes to the recording, in pages from `space`, and commits it. Returns
+// its new listing. Imports, extensions and saves all come here.
+fn commit_sound(
   store: Store,
   description: Str,
   take recording: Recording,
+  take space: Space,
   edit source: any Source,
-  is_feed: Bool = false,
 ) -> Listing {
   require store.journal.is_settled()
   proved require store.catalog.has(recording)
     or (recording.size == 0 and recording.extents.is_empty() and recording.pointer_pages.is_empty())
 
-  // No page is taken while it might be a lost recording's.
+  // No page is taken that's in use, or while it might be a lost recording's.
+  proved require store.catalog.is_outside(space) and space.page_count == store.journal.page_count()
   proved require store.catalog.is_complete() and not recording.is_lost
 
   claim if succeeds { has_committed(old recording.name, result) }
@@ -283,11 +288,6 @@ fn record(
   }
 
   var catalog = copy store.catalog
-  var space = catalog.free_space(store.journal.page_count())
-  if is_feed {
-    leave_room_for_other_feeds(store, recording.name, edit space)
-  }
-
   var log = JournalFile.begin(store.folder, store.journal, description)
 
   // Neither the catalog nor the recording has a free page, and their sound is shielded already.
@@ -328,22 +328,6 @@ fn record(
 
   commit(store, edit log, [recording.name], catalog, images, space.page_count)
   recording.listing()
-}
-
-fn leave_room_for_other_feeds(store: Store, name: Str, edit space: Space) {
-  claim space.page_count == old space.page_count
-  claim every page: Int { space.is_free(page) == (old space).is_free(page) }
-
-  for shelf in store.catalog.shelves {
-    for other in shelf.recordings {
-      end = other.extents.last()?.end else continue
-      if other.name != name
-          and space.has_gap_at(end)
-          and store.volume.has_mark(marks.live(other.name)) {
-        space.leave_room(end, other.room_to_grow())
-      }
-    }
-  }
 }
 
 fn copy_sound(

@@ -22,9 +22,9 @@ import ./volume { Volume }
 claim never uses JournalFile.commit except [change.commit]
 
 // Nothing writes to the volume or shortens it but the functions whose claims say where they may.
-claim never uses Volume.write except [change.record, Volume.write_image]
+claim never uses Volume.write except [change.commit_sound, Volume.write_image]
 claim never uses Volume.write_image except [recovery.replay]
-claim never uses Volume.trim except [change.record, recovery.replay, Store.settle]
+claim never uses Volume.trim except [change.commit_sound, recovery.replay, Store.settle]
 
 // Nothing recovers or settles a store but the functions whose claims say that it's the one on disk.
 claim never uses recovery.replay except [Store.settle, store.recover]

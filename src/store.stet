@@ -14,6 +14,7 @@ import ./recording { Recording }
 import ./recovery
 import ./reserve
 import ./safety
+import ./space { Space }
 import ./volume { Volume }
 
 // A journal of a megabyte holds about 50 changes.
@@ -252,12 +253,15 @@ pub fn Store.recordings_by_name(self) -> List<Recording> {
   @catalog.recordings().sorted_by(recording => recording.name[..])
 }
 
+// The pages that the last commit left free.
+pub fn Store.free_space(self) -> Space { @catalog.free_space(@journal.page_count()) }
+
 // Looks for the damage that opening the store doesn't notice, and that a write could make worse.
 // `list` and `export` skip this, so that sound can still be rescued from such a store.
 pub fn Store.check_bookkeeping(self) {
   claim if succeeds { @catalog.ends_before(@journal.page_count()) }
 
-  _ = @catalog.free_space(@journal.page_count())
+  _ = @free_space()
   _ = recovery.images_to_write(@journal, @catalog)
   @volume.check_length(@journal.page_count())
 }
