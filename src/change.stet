@@ -1,7 +1,7 @@
 // The changes that can be made to a store. Each is one transaction, whose writes go in this order:
 //
 // 1. Sound goes straight to free pages of the volume, which is then synced. If the journal has an
-//    image of one of those pages, a cancellation is logged first.
+//    image of one of those pages, a cancellation is logged first. See src/placement.stet.
 // 2. Images of the changed bookkeeping pages go to the journal, which is then synced.
 // 3. The commit goes to the journal, which is synced again, and then the commit is confirmed.
 //
@@ -13,15 +13,13 @@ import ./entries { is_shielded }
 import ./journal_file { CommitInDoubt, JournalFile }
 import ./marks { Mark }
 import ./pages { Page, page_size }
+import ./placement
 import ./recording { Recording }
 import ./safety { replays_to }
 import ./source { Piece, Source }
 import ./space { Space }
 import ./store { Refusal, Store, check_not_live, check_not_playing }
 import ./volume { Volume }
-
-// How much sound is held in memory at once.
-const chunk_size = 256 * page_size
 
 pub fn import_recording(take store: Store, name: Name, edit source: io.Reader) {
   proved require store.catalog.is_complete()
@@ -302,7 +300,7 @@ fn commit_sound(
   prove if store.is_safe() { recording.is_tidy() and catalog.has_room_for(recording) }
 
   proof unused_bytes(catalog, recording)
-  copy_sound(store.volume, edit log, edit space, edit recording, edit source) catch e {
+  placement.copy_sound(store.volume, edit log, edit space, edit recording, edit source) catch e {
     // It may have filled the disk. If this fails too, the next change gives the space back.
     store.volume.trim(store.journal.page_count()) catch _ {}
     fail e
@@ -313,6 +311,10 @@ fn commit_sound(
   recording.allocate_pointer_pages(edit space)
 
   // The recording's new pages were all free, so it still shares none.
+  prove every page: Int {
+    if recording.holds(page) { (old recording).holds(page) or not catalog.holds(page) }
+  }
+
   prove catalog.is_outside(space)
   prove if store.is_safe() { recording.is_tidy() and recording.is_outside(space) }
   prove if store.is_safe() { catalog.has_room_for(recording) }
@@ -328,116 +330,4 @@ fn commit_sound(
 
   commit(store, edit log, [recording.name], catalog, images, space.page_count)
   recording.listing()
-}
-
-fn copy_sound(
-  volume: Volume,
-  edit log: JournalFile,
-  edit space: Space,
-  edit recording: Recording,
-  edit source: any Source,
-) {
-  from constants
-
-  claim before Volume.write_sound(_, extent, _) {
-    every page in extent.start..extent.end { (old space).is_free(page) }
-  }
-
-  // It writes only to free pages, and to the unused end of the recording's last page.
-  claim before Volume.write(_, offset, bytes) {
-    if (old recording).is_tidy() {
-      every byte in offset..offset + bytes.size {
-        (old space).is_free(byte / page_size)
-          or ((old recording).holds_sound(byte / page_size)
-            and not (old recording).holds_byte(byte))
-      }
-    }
-  }
-
-  // It only cuts off pages that are still free, so none of the sound that it has written.
-  claim before Volume.trim(_, page_count) {
-    page_count >= old space.page_count
-      and every Volume.write_sound(_, extent, _) returned _ { extent.end <= page_count }
-  }
-
-  claim every page: Int {
-    if space.is_free(page) { (old space).is_free(page) }
-  }
-
-  claim recording.pointer_pages == old recording.pointer_pages
-  claim entries.has_begun(old log.journal.entries, log.journal.entries)
-  claim every page: Int {
-    if entries.cancels(log.journal.entries, old log.journal.entries.size, page) {
-      (old space).is_free(page)
-    }
-  }
-
-  claim recording.extends(old recording)
-  claim if succeeds {
-    every page: Int {
-      if is_shielded(old log.journal.entries, page)
-          or (recording.holds_sound(page) and not (old recording).holds_sound(page)) {
-        is_shielded(log.journal.entries, page)
-      }
-    }
-  }
-
-  claim every page: Int {
-    if recording.holds_sound(page) {
-      (old recording).holds_sound(page) or (old space).is_free(page)
-    }
-  }
-
-  claim if (old recording).is_tidy() and (old recording).is_outside(old space) {
-    recording.is_tidy() and recording.is_outside(space)
-  }
-
-  claim if succeeds {
-    every Volume.write_sound(_, extent, _) returned _ {
-      every page in extent.start..extent.end {
-        is_shielded(log.journal.entries, page)
-          and (old space).is_free(page)
-          and not space.is_free(page)
-      }
-    }
-  }
-
-  loop {
-    invariant if recording.extents.last() is some(last) {
-      (old space).is_free(last.end - 1)
-        or (recording.extents == old recording.extents
-          and recording.room() <= (old recording).room())
-    }
-
-    available = min(source.fill(chunk_size), chunk_size)
-    if available == 0 { return }
-
-    if recording.room() > 0 {
-      last = recording.extents.last() else panic("a recording with sound has an extent")
-      sound = source.buffered().first_items(recording.room())
-      volume.top_up(last, recording.room(), sound)
-      recording.top_up(sound)
-      source.skip(sound.size)
-      continue
-    }
-
-    wanted = available.ceil_div(page_size)
-    extent = space.next_extent(wanted)
-    sound = source.buffered().first_items(extent.page_count() * page_size)
-    log.cancel_images(extent)
-    {
-      volume.write_zeros(space.page_count, extent.start)
-      volume.write_sound(extent, sound)
-    } catch e {
-      // If the store can't grow, the other feeds' rooms are better than no save.
-      if e.reason is not (:full | :too_large) or not space.give_up_rooms() { fail e }
-      volume.trim(space.page_count)
-      continue
-    }
-
-    _ = space.allocate(wanted)
-    recording.add_sound(extent, sound)
-    prove recording.extents.last()?.end == extent.end and (old space).is_free(extent.end - 1)
-    source.skip(sound.size)
-  }
 }

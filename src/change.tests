@@ -9,6 +9,7 @@ import ./bookkeeping { extents_per_page, listings_per_page }
 import ./damage
 import ./journal_file { CommitInDoubt }
 import ./pages { Extent }
+import ./placement { chunk_size }
 import ./playback
 import ./report
 import ./reserve

@@ -14,6 +14,17 @@ pub spec fn Space.is_free(self, page: Int) -> Bool {
   page >= @page_count or any gap in @gaps { gap.start <= page < gap.end }
 }
 
+// Whether the extent is past the end, or lies within one gap.
+pub spec fn Space.is_free_run(self, extent: Extent) -> Bool {
+  extent.start >= @page_count
+    or any gap in @gaps { gap.start <= extent.start and extent.end <= gap.end }
+}
+
+// Whether only their rooms differ.
+pub spec fn Space.has_same_pages_as(self, other: Space) -> Bool {
+  @gaps == other.gaps and @page_count == other.page_count
+}
+
 // Returns none if two of the used extents share a page, or one goes past the end.
 pub fn Space.around(used: [Extent], page_count: Page) -> Space? {
   claim if result is some(space) { space.page_count == page_count }
@@ -67,8 +78,7 @@ fn Space.skip_room(self, start: Page) -> Page { start + (@rooms.get(start) else 
 pub fn Space.next_extent(self, wanted: Page) -> Extent {
   require wanted > 0
   claim result.page_count() <= wanted
-  claim result.start >= @page_count
-    or any gap in @gaps { gap.start <= result.start and result.end <= gap.end }
+  claim @is_free_run(result)
 
   for gap in reverse @gaps {
     start = @skip_room(gap.start)
@@ -79,7 +89,31 @@ pub fn Space.next_extent(self, wanted: Page) -> Extent {
   Extent { start, end: start + wanted }
 }
 
-// Takes the next extent, and grows the store if it's past the end.
+// Takes these pages, and grows the store if they're past its end.
+pub fn Space.occupy(edit self, taken: Extent) {
+  proved require @is_free_run(taken)
+  claim every page: Int {
+    @is_free(page) == ((old self).is_free(page) and not taken.has(page))
+  }
+
+  at = @gaps.find_last_where(gap => gap.has(taken.start)) else {
+    if @page_count < taken.start {
+      @gaps.insert(0, Extent { start: @page_count, end: taken.start })
+    }
+
+    @page_count = taken.end
+    return
+  }
+
+  gap = @gaps.remove(at)
+  if gap.start < taken.start {
+    @gaps.insert(at, Extent { start: gap.start, end: taken.start })
+  }
+
+  if taken.end < gap.end { @gaps.insert(at, Extent { start: taken.end, end: gap.end }) }
+}
+
+// Takes the next extent.
 pub fn Space.allocate(edit self, wanted: Page) -> Extent {
   require wanted > 0
   claim result == (old self).next_extent(wanted)
@@ -90,20 +124,6 @@ pub fn Space.allocate(edit self, wanted: Page) -> Extent {
   }
 
   taken = @next_extent(wanted)
-  at = @gaps.find_last_where(gap => gap.has(taken.start)) else {
-    if @page_count < taken.start {
-      @gaps.insert(0, Extent { start: @page_count, end: taken.start })
-    }
-
-    @page_count = taken.end
-    return taken
-  }
-
-  gap = @gaps.remove(at)
-  if gap.start < taken.start {
-    @gaps.insert(at, Extent { start: gap.start, end: taken.start })
-  }
-
-  if taken.end < gap.end { @gaps.insert(at, Extent { start: taken.end, end: gap.end }) }
+  @occupy(taken)
   taken
 }
