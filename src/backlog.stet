@@ -31,7 +31,7 @@ pub type Backlog {
 
 pub fn Backlog.new(piece_size: PieceSize) -> Backlog { Backlog { piece_size } }
 
-pub fn Backlog.has_room(self) -> Bool {
+pub fn Backlog.wants_more(self) -> Bool {
   @size < if @is_held_up { held_up_limit } else { max(usual_limit, @piece_size) }
 }
 

@@ -29,7 +29,7 @@ test "the pieces are the feed, cut wherever another piece's worth has arrived" (
 // Returns how many more MiB it takes.
 fn fill_up(edit backlog: Backlog) -> Int {
   var count = 0
-  while backlog.has_room() {
+  while backlog.wants_more() {
     backlog.add(List.filled(1 << 20, u8(0)))
     count += 1
   }

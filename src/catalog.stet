@@ -236,13 +236,13 @@ pub spec fn Catalog.is_tidy(self) -> Bool {
       if @has(recording) {
         recording.is_tidy()
           and (recording.is_lost or recording.has_its_pointer_pages())
-          and @has_room_for(recording)
+          and @shares_no_page_with(recording)
       }
     }
 }
 
 // Whether the recording shares no page with the directory, or with a recording of another name.
-pub spec fn Catalog.has_room_for(self, recording: Recording) -> Bool {
+pub spec fn Catalog.shares_no_page_with(self, recording: Recording) -> Bool {
   (every shelf in @shelves { not recording.holds(shelf.page) }) and every other: Recording {
     if @has(other) and other.name != recording.name {
       every page: Int { not (recording.holds(page) and other.holds(page)) }
@@ -351,7 +351,7 @@ pub fn Catalog.put(edit self, recording: Recording, edit space: Space) -> List<I
   spec is_ready = (old self).is_tidy()
     and (old self).is_complete()
     and (old self).is_outside(old space)
-    and (old self).has_room_for(recording)
+    and (old self).shares_no_page_with(recording)
     and recording.is_tidy()
     and recording.has_its_pointer_pages()
     and recording.is_outside(old space)
@@ -407,7 +407,7 @@ pub fn Catalog.put(edit self, recording: Recording, edit space: Space) -> List<I
     spec added = @shelves[@shelves.size - 1].page
     prove if is_ready { not (old self).holds(added) and not recording.holds(added) }
     prove every each: Recording {
-      if is_ready and @has(each) { not each.holds(added) and @has_room_for(each) }
+      if is_ready and @has(each) { not each.holds(added) and @shares_no_page_with(each) }
     }
 
     images.extend([@image_of(@shelves.size - 2), @image_of(@shelves.size - 1)])

@@ -297,7 +297,9 @@ fn commit_sound(
     }
   }
 
-  prove if store.is_safe() { recording.is_tidy() and catalog.has_room_for(recording) }
+  prove if store.is_safe() {
+    recording.is_tidy() and catalog.shares_no_page_with(recording)
+  }
 
   proof unused_bytes(catalog, recording)
   placement.copy_sound(store.volume, edit log, edit space, edit recording, edit source) catch e {
@@ -317,7 +319,7 @@ fn commit_sound(
 
   prove catalog.is_outside(space)
   prove if store.is_safe() { recording.is_tidy() and recording.is_outside(space) }
-  prove if store.is_safe() { catalog.has_room_for(recording) }
+  prove if store.is_safe() { catalog.shares_no_page_with(recording) }
 
   images = catalog.put(recording, edit space)
   store.volume.fill_to(space.page_count)

@@ -227,19 +227,19 @@ fn prepare(start: Start) -> Model {
 }
 
 // How much of the disk other programs leave free, just before an action.
-table Room | free_bytes: Int {
-  no_byte  | 0
-  sliver   | 100
-  a_little | 3 * page_size
-  plenty   | 1_000_000_000
+table FreeSpace | free_bytes: Int {
+  no_byte       | 0
+  sliver        | 100
+  a_little      | 3 * page_size
+  plenty        | 1_000_000_000
 }
 
-// `rooms` has one for each action, or none if the disk never fills.
+// `free_spaces` has one for each action, or none if the disk never fills.
 fn run_history(
   history: [(Action, Fault)],
   start: Start = :blank,
   head_start: Size = 0,
-  rooms: [Room] = [],
+  free_spaces: [FreeSpace] = [],
 ) {
   Disk.garbles_torn_writes = true
   var seen = prepare(start)
@@ -247,9 +247,9 @@ fn run_history(
   // The states that a power cut may leave. There are only several after a commit that's in doubt.
   var possible: List<Model> = [seen]
   for step, (action, fault) in history {
-    room = rooms.get(step) else Room.plenty
-    Disk.free_bytes = room.free_bytes
-    may_not_fit = room is not :plenty and action is not (:delete(_) | :recover)
+    free_space = free_spaces.get(step) else FreeSpace.plenty
+    Disk.free_bytes = free_space.free_bytes
+    may_not_fit = free_space is not :plenty and action is not (:delete(_) | :recover)
 
     wanted = after(seen, action, step)
     match attempt(action, step, fault, head_start) {
@@ -269,7 +269,7 @@ fn run_history(
     expect possible.has(seen)
   }
 
-  if not rooms.is_empty() { Disk.free_bytes = 0 }
+  if not free_spaces.is_empty() { Disk.free_bytes = 0 }
   store.recover("s", 0s, _ => {})
   Disk.restart(0)
   expect observe() == seen
@@ -296,12 +296,12 @@ test "whatever fails, each change is whole and lasts with several directory or p
 }
 
 // Each fault may leave the other programs a journal's worth of space, so there can't be too many.
-type Cramped = List<(Action, Fault, Room)> where it.size <= 16
+type Cramped = List<(Action, Fault, FreeSpace)> where it.size <= 16
 
 test "however full the disk is, and whatever failed before, deleting and recovering work" (
   history: Cramped,
 ) {
-  run_history(history.map(step => (step.0, step.1)), rooms: history.map(step => step.2))
+  run_history(history.map(step => (step.0, step.1)), free_spaces: history.map(step => step.2))
 }
 
 test "a deletion or a recovery that's stopped at any write on a full disk can be done again" {
@@ -317,7 +317,7 @@ test "a deletion or a recovery that's stopped at any write on a full disk can be
     (:delete(:b), :no_fault),
   ]
 
-  run_history(history, rooms: [:plenty, :plenty, :plenty, :no_byte, :no_byte])
+  run_history(history, free_spaces: [:plenty, :plenty, :plenty, :no_byte, :no_byte])
 }
 
 // Together they log more than the 8 MB that a store may set aside. Other programs may have taken
@@ -345,7 +345,7 @@ test "the longest journal can be recovered on a full disk, even if its commit is
     delete_recording(Store.open_to_change("s", 0s, _ => {}), "filler {number}")
   }
 
-  // This loses the settled mark, and other programs get its page.
+  // This loses the settled entry, and other programs get its page.
   Fs.files["s/journal"].truncate(256 * page_size)
   expect journal_file.load(io.Folder.open_to_read("s")).has_doubtful_commit()
   Disk.free_bytes = 0
@@ -364,7 +364,7 @@ test "an import, an extension or a save never takes the last of the reserve, eve
   Fs.files["s/reserve"].truncate(left)
   Disk.free_bytes = 0
   _ = attempt(each<Action>(:import(:c, :short), :extend(:a, :page), :save(:a, :page)), 3, :no_fault)
-  expect Fs.files["s/reserve"].size >= min(left, reserve.deletion_room)
+  expect Fs.files["s/reserve"].size >= min(left, reserve.kept_for_deletions)
 
   Disk.free_bytes = 0
   expect attempt(:delete(:a), 4, :no_fault) is :done
@@ -373,7 +373,8 @@ test "an import, an extension or a save never takes the last of the reserve, eve
 test "a rename works on a full disk, but leaves enough of the reserve for a deletion" {
   run_as_written()
   run_history([(:import(:a, :long), :no_fault), (:import(:b, :long), :no_fault)])
-  (left, outcome) = each((reserve.full_size, Outcome.done), (reserve.deletion_room, Outcome.failed))
+  (left, outcome) =
+    each((reserve.full_size, Outcome.done), (reserve.kept_for_deletions, Outcome.failed))
   Fs.files["s/reserve"].truncate(left)
   Disk.free_bytes = 0
   expect attempt(:rename(:a, :c), 2, :no_fault) == outcome
@@ -661,7 +662,7 @@ test "the next change reports a kill once, if that left anything in the journal"
   size_before = Fs.files["s/journal"].size
   _ = attempt(:import(:b, :long), 1, :kill(each(0..max_delay)))
 
-  // A whole import adds its start, two images, its commit and its settled mark.
+  // A whole import adds its start, two images, its commit and its settled entry.
   added = (Fs.files["s/journal"].size - size_before) / page_size
   expect count_reports(journal_limit: 256) == if added is 0 | 5 { 0 } else { 1 }
   expect count_reports(journal_limit: 256) == 0

@@ -145,7 +145,7 @@ pub spec fn writes_to(entries: [Entry], at: Int, page: Int) -> Bool {
     and is_applied(entries, at)
 }
 
-// Whether `after` is `before`, then these images, their commit, and perhaps its settled mark.
+// Whether `after` is `before`, then these images, their commit, and perhaps its settled entry.
 pub spec fn commits(before: [Entry], images: [Image], after: [Entry]) -> Bool {
   end = before.size + images.size
   before.is_prefix_of(after)
@@ -164,7 +164,7 @@ pub spec fn cancels(entries: [Entry], from: Int, page: Int) -> Bool {
   any at in 0..entries.size { at >= from and is_cancellation_of(entries[at], page) }
 }
 
-// A change that's cut short before its commit, or a settled mark, makes no difference to a replay.
+// A change that's cut short before its commit, or a settled entry, makes no difference to a replay.
 pub proof fn only_commits_count(entries: [Entry], more: [Entry]) {
   require every entry in more { entry is not :commit(_) }
   claim every at in 0..entries.size + more.size {

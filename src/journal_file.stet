@@ -76,7 +76,7 @@ pub fn JournalFile.begin(
   folder: io.Folder,
   journal: Journal,
   description: Str,
-  spared: Size = reserve.deletion_room,
+  spared: Size = reserve.kept_for_deletions,
 ) -> JournalFile {
   require journal.is_settled()
   claim if succeeds {
@@ -107,11 +107,11 @@ fn JournalFile.append(edit self, entry: Entry) {
 
   @journal.add(entry)
   (offset, sealed) = @journal.sealed_entry(@journal.entries.size - 1)
-  @make_room_for(() => @file.write_at(offset, sealed))
+  @write_with_reserve(() => @file.write_at(offset, sealed))
 }
 
 // Recovery may have to save a copy of the journal, so the reserve keeps enough for that.
-fn JournalFile.make_room_for(self, write: fn() fails io.Error) {
+fn JournalFile.write_with_reserve(self, write: fn() fails io.Error) {
   keeping = @journal.file_size() + page_size + @spared
   reserve.spend(@folder, step: page_size, keeping: keeping, write)
 }
@@ -213,12 +213,12 @@ pub fn JournalFile.commit(edit self, images: [Image], page_count: Page) {
   {
     @append(:commit(page_count))
     @file.sync()
-    @make_room_for(() => @confirm(@journal.number_at(@journal.entries.size - 1)))
+    @write_with_reserve(() => @confirm(@journal.number_at(@journal.entries.size - 1)))
     @confirmed.sync()
   } catch cause {
     fail CommitInDoubt { cause }
   }
 
-  // The change is safe now. Without this mark, the next one just starts with a recovery.
+  // The change is safe now. Without this entry, the next change just starts with a recovery.
   @append(:settled) catch _ {}
 }

@@ -19,7 +19,7 @@ const patience = 10ms
 // How long a `record` that has saved everything waits for the store, to see if it was replaced.
 const last_look = 500ms
 
-shared port Feed = Backlog { has_room, add, end, hold_up, hurry, next_piece }
+shared port Feed = Backlog { wants_more, add, end, hold_up, hurry, next_piece }
 
 pub data Plan { folder: Path, name: Name, piece_size: PieceSize, may_resume: Bool }
 
@@ -72,7 +72,7 @@ fn record_until_canceled(
 // Returns a failure instead of failing, so that what was read before it still gets saved.
 fn read_feed(edit source: io.Reader) -> io.Error? {
   failure: io.Error? = {
-    while changed.wait_until(forever, () => Feed.has_room())
+    while changed.wait_until(forever, () => Feed.wants_more())
         and tasks.yield_now()
         and source.fill(1) > 0 {
       Feed.add(source.buffered())

@@ -81,13 +81,13 @@ pub fn copy_sound(
     invariant if recording.extents.last() is some(last) {
       (old space).is_free(last.end - 1)
         or (recording.extents == old recording.extents
-          and recording.room() <= (old recording).room())
+          and recording.slack() <= (old recording).slack())
     }
 
     if source.fill(chunk_size) == 0 { return }
 
     chunk = source.buffered().first_items(chunk_size)
-    written = if recording.room() > 0 {
+    written = if recording.slack() > 0 {
       top_up(volume, edit recording, chunk)
     } else {
       add_extent(volume, edit log, edit space, edit recording, chunk)
@@ -109,8 +109,8 @@ spec fn has_taken_what_it_wrote(log: JournalFile, earlier: Space, space: Space) 
 // Puts as much of the chunk as fits in the recording's last page, and returns how much that is.
 fn top_up(volume: Volume, edit recording: Recording, chunk: [u8]) -> Size {
   last = recording.extents.last() else panic("a recording with sound has an extent")
-  sound = chunk.first_items(recording.room())
-  volume.top_up(last, recording.room(), sound)
+  sound = chunk.first_items(recording.slack())
+  volume.top_up(last, recording.slack(), sound)
   recording.top_up(sound)
   sound.size
 }

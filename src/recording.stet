@@ -201,11 +201,11 @@ pub fn Recording.add_sound(edit self, extent: Extent, sound: [u8]) {
 pub fn Recording.room_to_grow(self) -> Page { min(@size / page_size / 8, max_room_to_grow) }
 
 // How many more bytes fit in the last page of sound.
-pub fn Recording.room(self) -> Size { @size.round_up(page_size) - @size }
+pub fn Recording.slack(self) -> Size { @size.round_up(page_size) - @size }
 
-// Notes that `sound` was written to the room in the last page.
+// Notes that `sound` was written to the slack of the last page.
 pub fn Recording.top_up(edit self, sound: [u8]) {
-  require sound.size <= @room()
+  require sound.size <= @slack()
   claim @extends(old self) and @extents == old @extents and @pointer_pages == old @pointer_pages
   claim if (old self).is_tidy() { @is_tidy() }
 

@@ -12,7 +12,7 @@ type Finding =
   | uncommitted_image(Image)
   | honored(Page)
   | uncommitted_cancellation(Page)
-  | mark  // A commit or a settled mark, which has no line.
+  | ending  // A commit or a settled entry, which has no line.
   | torn
 
 spec fn is_true(finding: Finding, logged: [Entry], at: Int) -> Bool {
@@ -27,7 +27,7 @@ spec fn is_true(finding: Finding, logged: [Entry], at: Int) -> Bool {
     :uncommitted_image(image) => logged[at] == :image(image) and not is_committed(logged, at)
     :honored(page) => logged[at] == :cancel(page) and is_committed(logged, at)
     :uncommitted_cancellation(page) => logged[at] == :cancel(page) and not is_committed(logged, at)
-    :mark => logged[at] is :commit(_) | :settled
+    :ending => logged[at] is :commit(_) | :settled
     :torn => false
   }
 }
@@ -77,7 +77,7 @@ fn finding_for(entry: Entry, verdict: Verdict) -> Finding {
     } else {
       :honored(page)
     }
-    :commit(_) | :settled => :mark
+    :commit(_) | :settled => :ending
   }
 }
 
@@ -110,7 +110,7 @@ fn line_for(finding: Finding, journal: Journal, at: Size) -> Text? {
     :honored(page) => "{label} honored the cancellation of page {page}"
     :uncommitted_cancellation(page) =>
       "{label} skipped the cancellation of page {page}, never committed"
-    :mark => none
+    :ending => none
     :torn => "{label} skipped, in the journal's torn end"
   }
 }

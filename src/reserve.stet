@@ -4,11 +4,12 @@
 import io
 import ./pages { page_size }
 
-// The journal is usually emptied at a megabyte, and recovery may need room for a copy of it.
+// The journal is usually emptied at a megabyte, and recovery may need space for a copy of it.
 pub const full_size = 1024 * page_size
 
-// What an import or an extension has to leave for deletions, with plenty to spare.
-pub const deletion_room = 64 * page_size
+// What an import, an extension, a save or a rename has to leave for deletions, with plenty to
+// spare.
+pub const kept_for_deletions = 64 * page_size
 
 // The file is this line over and over. That tells it from someone else's file of the same name, and
 // unlike zeros, a copy can't turn it into a hole that takes no space.
@@ -36,10 +37,10 @@ pub fn can_create(folder: io.Folder) -> Bool { is_vacant(folder) or size_in(fold
 
 // Whether another change might leave too little to copy a journal of this size.
 pub fn is_low(folder: io.Folder, journal_size: Size) -> Bool {
-  size_in(folder) is some(size) and size < journal_size + 2 * deletion_room
+  size_in(folder) is some(size) and size < journal_size + 2 * kept_for_deletions
 }
 
-// Makes the reserve if there's room for all of it, or else takes back as much as it can.
+// Makes the reserve if all of it fits, or else takes back as much as it can.
 pub fn fill(folder: io.Folder) {
   claim before io.Folder.save(_, path, _, _, _) { path == name }
   claim before io.File.write_at(file, _, _) { file.name == folder.name_of(name) }

@@ -36,7 +36,7 @@ test "a write takes only what it lacks, and that comes back as space does" {
 }
 
 test "a write that needs too much fails, and leaves what has to be kept" {
-  keeping = each(0, deletion_room)
+  keeping = each(0, kept_for_deletions)
   fill(here())
   Disk.free_bytes = 0
   expect spend(here(), step: full_size, keeping: keeping, () => write_pages(1024)) fails io.Error {

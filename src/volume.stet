@@ -56,11 +56,11 @@ pub fn Volume.write_sound(self, extent: Extent, sound: [u8]) {
   @write(extent.start * page_size, sound)
 }
 
-// Writes into the last `room` bytes of the extent, and leaves the sound before them alone.
-pub fn Volume.top_up(self, extent: Extent, room: Size, sound: [u8]) {
-  require sound.size <= room < page_size
+// Writes into the last `slack` bytes of the extent, and leaves the sound before them alone.
+pub fn Volume.top_up(self, extent: Extent, slack: Size, sound: [u8]) {
+  require sound.size <= slack < page_size
 
-  @write(extent.end * page_size - room, sound)
+  @write(extent.end * page_size - slack, sound)
 }
 
 // Writes zeros to the pages from `start` up to `end`, if there are any. A hole in their place could

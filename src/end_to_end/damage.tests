@@ -58,7 +58,7 @@ test "a damaged cancellation stops every command, and nothing is written" with s
   })
 }
 
-test "damage across the last commit and its mark isn't taken for a crash" with scenarios {
+test "damage across the last commit and its settled entry isn't taken for a crash" with scenarios {
   command = each(every_command(on: "a"))
   with_store(() => {
     _ = run_command("s import a -", input: "jingle")
@@ -73,7 +73,7 @@ test "damage across the last commit and its mark isn't taken for a crash" with s
   })
 }
 
-test "a damaged commit is reported even if a power cut took its mark" with scenarios {
+test "a damaged commit is reported even if a power cut took its settled entry" with scenarios {
   with_store(() => {
     _ = run_command("s import a -", input: "jingle")
     main_host().edit_disk((edit disk) => disk.restart(0))

@@ -32,7 +32,7 @@ test "a save that doesn't fit ends the recording, and the earlier ones stay" wit
   })
 }
 
-test "on a full disk, deleting an old show makes room for the next" with scenarios {
+test "on a full disk, deleting an old show frees pages for the next" with scenarios {
   with_store(() => {
     import_three()
     _ = run_command("s import old -", input: sound("old", 1_000_000))
@@ -47,7 +47,7 @@ test "on a full disk, deleting an old show makes room for the next" with scenari
   })
 }
 
-test "a store without a reserve gets one at its next change that has room" with scenarios {
+test "a store without a reserve gets one at its next change that finds the space" with scenarios {
   with_store(() => {
     remove_file("s/reserve")
     set_free_bytes(100 * page_size)

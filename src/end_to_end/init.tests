@@ -101,9 +101,9 @@ test "whatever fails in init, the store has its whole reserve after its first ch
 }
 
 test "init makes the reserve if all of it fits, and a store either way" with scenarios {
-  (room, reserved) = each((8_000_000, some(4_194_304)), (100 * page_size, none))
+  (free_bytes, reserved) = each((8_000_000, some(4_194_304)), (100 * page_size, none))
   with_store(() => {
-    set_free_bytes(room)
+    set_free_bytes(free_bytes)
     expect run_command("other init") == CommandResult {}
     expect run_command("other list") == CommandResult {}
     expect read_file_bytes("other/reserve")?.size == reserved
