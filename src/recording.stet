@@ -234,6 +234,7 @@ pub fn Recording.allocate_pointer_pages(edit self, edit space: Space) {
   }
 
   while @pointer_pages.size * extents_per_page < @extents.size {
+    // Each new page was free, so it's none of the recording's own.
     invariant if (old self).is_tidy() and (old self).is_outside(old space) {
       @is_tidy() and @is_outside(space)
     }
